@@ -1,0 +1,176 @@
+// What one side can do, and which terms satisfy it.
+import ./terms { Range, Terms, Topic }
+
+pub const default_max_rounds = 16
+
+// Rounds are numbered from 1.
+pub type Round = Int where it >= 1
+
+pub data Feature {
+  name: Text,
+  is_required: Bool = false,
+  // The features that have to be enabled for this one to be. Features may need each other.
+  needs: List<Text> = [],
+  // The limits that have to be agreed for this feature to be enabled.
+  needs_limits: List<Text> = [],
+}
+
+// A number that both sides have to agree on, such as the size of a message.
+pub data Limit {
+  name: Text,
+  min: Int,
+  max: Int,
+  // The value to ask for when this side opens the handshake. If it's none, that's max.
+  preferred: Int? = none,
+  is_required: Bool = true,
+}
+
+pub fn Limit.range(self) -> Range { Range { min: @min, max: @max } }
+
+pub fn Limit.opening_value(self) -> Int { @preferred else @max }
+
+pub type InvalidDeclaration =
+  | no_versions
+  | no_rounds
+  | declared_twice(Topic)
+  | undeclared_prerequisite(feature: Text, needs: Topic)
+  | empty_range(limit: Text)
+  | preferred_out_of_range(limit: Text)
+
+pub InvalidDeclaration is Shown {
+  fn text(self) -> Text {
+    match self {
+      :no_versions => "no version is declared"
+      :no_rounds => "max_rounds must be at least 1"
+      :declared_twice(topic) => "{topic} is declared twice"
+      :undeclared_prerequisite(feature, needs) =>
+        "the feature {feature} needs {needs}, which isn't declared"
+      :empty_range(limit) => "the limit {limit} has a min that's above its max"
+      :preferred_out_of_range(limit) => "the limit {limit} prefers a value outside its range"
+    }
+  }
+}
+
+pub type Declaration {
+  pub readonly versions: List<Int>,
+  pub readonly features: Map<Text, Feature>,
+  pub readonly limits: Map<Text, Limit>,
+  pub readonly max_rounds: Round,
+}
+  claim @versions.size > 0
+  claim every _, limit in @limits { limit.min <= limit.opening_value() <= limit.max }
+  claim every _, feature in @features {
+    (every need in feature.needs { @features.has(need) })
+      and every need in feature.needs_limits { @limits.has(need) }
+  }
+
+// Checks that a declaration makes sense by itself. The order of each list doesn't matter.
+pub fn Declaration.new(
+  versions: [Int],
+  features: [Feature] = [],
+  limits: [Limit] = [],
+  max_rounds: Int = default_max_rounds,
+) -> Declaration fails InvalidDeclaration {
+  // It holds all that was declared, and nothing else.
+  claim if succeeds {
+    result.versions == versions and result.max_rounds == max_rounds
+  }
+
+  claim if succeeds {
+    (every feature in features { result.features.get(feature.name) == feature })
+      and every name, feature in result.features { feature.name == name and features.has(feature) }
+  }
+
+  claim if succeeds {
+    (every limit in limits { result.limits.get(limit.name) == limit })
+      and every name, limit in result.limits { limit.name == name and limits.has(limit) }
+  }
+
+  if versions.is_empty() { fail :no_versions }
+  rounds = Round.of(max_rounds) else fail :no_rounds
+  known_limits = limits_by_name(limits)
+  known_features = features_by_name(features)
+  for name, feature in known_features {
+    if feature.needs.first_where(need => not known_features.has(need)) is some(need) {
+      fail :undeclared_prerequisite(name, :feature(need))
+    }
+
+    if feature.needs_limits.first_where(need => not known_limits.has(need)) is some(need) {
+      fail :undeclared_prerequisite(name, :limit(need))
+    }
+  }
+
+  Declaration { versions, features: known_features, limits: known_limits, max_rounds: rounds }
+}
+
+fn features_by_name(features: [Feature]) -> Map<Text, Feature> fails InvalidDeclaration {
+  var by_name = Map<Text, Feature>()
+  for feature in features {
+    if by_name.has(feature.name) { fail :declared_twice(:feature(feature.name)) }
+    by_name[feature.name] = feature
+  }
+
+  by_name
+}
+
+fn limits_by_name(limits: [Limit]) -> Map<Text, Limit> fails InvalidDeclaration {
+  var by_name = Map<Text, Limit>()
+  for limit in limits {
+    if by_name.has(limit.name) { fail :declared_twice(:limit(limit.name)) }
+    if limit.min > limit.max { fail :empty_range(limit.name) }
+    if not limit.range().has(limit.opening_value()) { fail :preferred_out_of_range(limit.name) }
+    by_name[limit.name] = limit
+  }
+
+  by_name
+}
+
+// Whether this side could work under these terms.
+pub fn Declaration.allows(self, terms: Terms) -> Bool {
+  claim result == @is_satisfied_by(terms)
+
+  @versions.has(terms.version)
+    and terms.features.all(name => @features.has(name))
+    and terms.limits.all((name, _) => @limits.has(name))
+    and @features.all((name, feature) => feature.allows(name, terms))
+    and @limits.all((name, limit) => limit.allows(terms.limits.get(name)))
+}
+
+fn Feature.allows(self, name: Str, terms: Terms) -> Bool {
+  if not terms.features.has(name) { return not @is_required }
+  @needs.all(need => terms.features.has(need)) and @needs_limits.all(need => terms.limits.has(need))
+}
+
+fn Limit.allows(self, agreed: Int?) -> Bool {
+  if agreed is some(value) { @range().has(value) } else { not @is_required }
+}
+
+// The package's claims are written in terms of these definitions, which are never compiled.
+
+pub spec fn Declaration.is_satisfied_by(self, terms: Terms) -> Bool {
+  @versions.has(terms.version)
+    and @is_satisfied_by_limits(terms.limits)
+    and @can_enable(terms.features, terms.limits)
+    and every name, feature in @features {
+      if feature.is_required { terms.features.has(name) }
+    }
+}
+
+// Each of these limits is declared and in its range, and no required one is left out.
+pub spec fn Declaration.is_satisfied_by_limits(self, values: Map<Text, Int>) -> Bool {
+  (every name, value in values {
+    @limits.get(name) is some(limit) and limit.min <= value <= limit.max
+  })
+    and every name, limit in @limits {
+      if limit.is_required { values.has(name) }
+    }
+}
+
+// Each of these features is declared, and has all of its prerequisites.
+pub spec fn Declaration.can_enable(self, enabled: Set<Text>, values: Map<Text, Int>) -> Bool {
+  every name in enabled {
+    @features.get(name) is some(feature)
+      and (every need in feature.needs { enabled.has(need) })
+      and every need in feature.needs_limits { values.has(need) }
+  }
+}
