@@ -7,6 +7,12 @@ pub data Range { min: Int, max: Int }
 
 pub fn Range.has(self, value: Int) -> Bool { @min <= value <= @max }
 
+pub fn Range.overlaps(self, other: Range) -> Bool { max(@min, other.min) <= min(@max, other.max) }
+
+pub Range is Shown {
+  fn text(self) -> Text { "{@min} to {@max}" }
+}
+
 // One of the things that terms settle.
 pub type Topic = version | feature(Text) | limit(Text)
 
