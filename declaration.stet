@@ -151,9 +151,14 @@ pub spec fn Declaration.is_satisfied_by(self, terms: Terms) -> Bool {
   @versions.has(terms.version)
     and @is_satisfied_by_limits(terms.limits)
     and @can_enable(terms.features, terms.limits)
-    and every name, feature in @features {
-      if feature.is_required { terms.features.has(name) }
-    }
+    and @has_requirements_in(terms.features)
+}
+
+// No required feature is left out of these.
+pub spec fn Declaration.has_requirements_in(self, enabled: Set<Text>) -> Bool {
+  every name, feature in @features {
+    if feature.is_required { enabled.has(name) }
+  }
 }
 
 // Each of these limits is declared and in its range, and no required one is left out.

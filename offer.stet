@@ -1,7 +1,7 @@
 // Which terms a side opens with, and how it counters terms that it can't accept.
-import ./declaration { Declaration, Limit }
-import ./reason { LimitConflict, MissingLimit, Reason, VersionConflict }
-import ./terms { Range, Terms }
+import ./declaration { Declaration, Feature, Limit }
+import ./reason { LimitConflict, MissingFeature, MissingLimit, Reason, VersionConflict }
+import ./terms { Range, Terms, Topic }
 
 // Some terms, and the other versions and values that their sender would take. Saying so lets the
 // peer settle all of those in one counteroffer, or name the conflict.
@@ -29,6 +29,23 @@ pub fn opening_terms(own: Declaration) -> Terms {
   var limits = Map<Text, Int>()
   for name, limit in own.limits { limits[name] = limit.opening_value() }
   Terms { version, features: Set.of(own.features.keys()), limits }
+}
+
+// Returns the most of an offer that this side can take.
+pub fn counter_terms(own: Declaration, offer: Offer) -> Terms fails Reason {
+  claim if succeeds { own.is_satisfied_by(result) }
+
+  // It gives up nothing that both sides could have.
+  claim every possible: Terms {
+    if own.is_satisfied_by(possible) and offer.leaves_room_for(possible) {
+      succeeds and result.covers(possible)
+    }
+  }
+
+  version = counter_version(own, offer)
+  limits = counter_limits(own, offer)
+  features = counter_features(own, offer.terms.features, limits)
+  Terms { version, features, limits }
 }
 
 // Keeps the offered version if this side speaks it, and otherwise picks the highest that both do.
@@ -90,4 +107,130 @@ fn conflicting_range(name: Str, limit: Limit, offer: Offer) -> Range? {
 fn limit_refusal(name: Str, limit: Limit, offer: Offer) -> Reason {
   offered = conflicting_range(name, limit, offer) else return :missing_limit(MissingLimit { name })
   :no_common_value(LimitConflict { name, declared: limit.range(), offered })
+}
+
+// Keeps the offered features that this side knows, and whose prerequisites are kept too.
+fn counter_features(own: Declaration, offered: Set<Text>, limits: Map<Text, Int>) -> Set<Text>
+    fails Reason {
+  claim if succeeds {
+    own.can_enable(result, limits) and own.has_requirements_in(result)
+  }
+
+  claim every possible: Terms {
+    if is_within_reach(own, possible, offered, limits)
+        and own.has_requirements_in(possible.features) {
+      succeeds and every name in possible.features { result.has(name) }
+    }
+  }
+
+  dropped = dropped_features(own, offered, limits)
+  var kept = Set<Text>()
+  for name, feature in own.features {
+    invariant every seen in kept { own.features.has(seen) and not dropped.has(seen) }
+    invariant every seen, declared in own.features {
+      _rest.has(seen) or kept.has(seen) or (dropped.has(seen) and not declared.is_required)
+    }
+
+    if dropped.get(name) is some(lacks) {
+      if feature.is_required { fail :missing_feature(MissingFeature { name, lacks }) }
+    } else {
+      kept.add(name)
+    }
+  }
+
+  kept
+}
+
+// Finds each declared feature that can't be enabled, and the missing thing that's the cause.
+fn dropped_features(
+  own: Declaration,
+  offered: Set<Text>,
+  limits: Map<Text, Int>,
+) -> Map<Text, Topic> {
+  claim terminates
+  claim every name, feature in own.features {
+    result.has(name) or (offered.has(name) and has_prerequisites(feature, result, limits))
+  }
+
+  claim every possible: Terms {
+    if is_within_reach(own, possible, offered, limits) {
+      every name in possible.features { not result.has(name) }
+    }
+  }
+
+  var dropped = Map<Text, Topic>()
+  for name, _ in own.features {
+    invariant every seen, _ in own.features {
+      _rest.has(seen) or dropped.has(seen) or offered.has(seen)
+    }
+
+    if not offered.has(name) { dropped[name] = :feature(name) }
+  }
+
+  // Dropping a feature can strand one that this pass has already seen, so go on until none is.
+  loop {
+    invariant every name, _ in own.features { dropped.has(name) or offered.has(name) }
+    invariant every name, _ in dropped { own.features.has(name) }
+    decreases own.features.size - dropped.size
+
+    dropped_before = dropped.size
+    for name, feature in own.features {
+      invariant every seen, _ in own.features { dropped.has(seen) or offered.has(seen) }
+      invariant dropped.size >= dropped_before
+      invariant dropped.size > dropped_before or every seen, declared in own.features {
+        _rest.has(seen) or dropped.has(seen) or has_prerequisites(declared, dropped, limits)
+      }
+
+      if not dropped.has(name) and missing_prerequisite(feature, dropped, limits) is some(cause) {
+        dropped[name] = cause
+      }
+    }
+
+    proof pigeonhole(dropped.keys(), name => name, own.features.keys())
+    if dropped.size == dropped_before { return dropped }
+  }
+}
+
+fn missing_prerequisite(
+  feature: Feature,
+  dropped: Map<Text, Topic>,
+  limits: Map<Text, Int>,
+) -> Topic? {
+  claim (result is none) == has_prerequisites(feature, dropped, limits)
+
+  for need in feature.needs {
+    if dropped.get(need) is some(cause) { return cause }
+  }
+
+  :limit(try feature.needs_limits.first_where(need => not limits.has(need)))
+}
+
+// Whether haggling over this offer could still lead to these terms.
+pub spec fn Offer.leaves_room_for(self, possible: Terms) -> Bool {
+  @versions.has(possible.version)
+    and @terms.covers(possible)
+    and every name, value in possible.limits {
+      if @ranges.get(name) is some(range) { range.min <= value <= range.max }
+    }
+}
+
+spec fn has_prerequisites(
+  feature: Feature,
+  dropped: Map<Text, Topic>,
+  limits: Map<Text, Int>,
+) -> Bool {
+  (every need in feature.needs { not dropped.has(need) })
+    and every need in feature.needs_limits { limits.has(need) }
+}
+
+// Whether this side could enable the features of some terms, given these features and limits.
+spec fn is_within_reach(
+  own: Declaration,
+  possible: Terms,
+  offered: Set<Text>,
+  limits: Map<Text, Int>,
+) -> Bool {
+  own.can_enable(possible.features, possible.limits)
+    and (every name in possible.features { offered.has(name) })
+    and every name, _ in possible.limits { limits.has(name) }
 }

@@ -1,5 +1,3 @@
-import ./declaration { Feature }
-
 fn opening_offer(own: Declaration) -> Offer { Offer.of(own, opening_terms(own)) }
 
 fn with_size(min: Int, max: Int, is_required: Bool = true) -> Declaration {
@@ -56,4 +54,53 @@ test "a required limit that can't be agreed is named" {
       offered: Range { min: 10, max: 20 },
     }
   )
+}
+
+fn feature(name: Str, needs: List<Text> = [], is_required: Bool = false) -> Feature {
+  Feature { name, needs, is_required }
+}
+
+fn kept(features: [Feature], offered: List<Text>) -> List<Text> {
+  offer = Offer { terms: Terms { version: 1, features: Set.of(offered) }, versions: [1] }
+  counter_terms(Declaration.new([1], features), offer).features.keys()
+}
+
+test "an unknown feature is dropped, and one that wasn't offered isn't added" {
+  expect kept([feature("a"), feature("b")], ["b", "new"]) == ["b"]
+}
+
+test "a feature's dependents are dropped with it, in whatever order they're declared" {
+  chain = [feature("c", ["b"]), feature("b", ["a"]), feature("a"), feature("d")]
+  expect kept(chain, ["b", "c", "d"]) == ["d"]
+  expect kept(chain.reversed(), ["b", "c", "d"]) == ["d"]
+}
+
+test "features that need each other are kept or dropped together" {
+  ring = [feature("a", ["b"]), feature("b", ["a", "b"])]
+  expect kept(ring, ["a", "b"]) == ["a", "b"]
+  expect kept(ring, [each("a", "b")]).is_empty()
+}
+
+test "a feature is dropped with a limit that it needs" {
+  zip = Feature { name: "zip", needs_limits: ["window"] }
+  window = Limit { name: "window", min: 8, max: 15, is_required: false }
+  offer = opening_offer(Declaration.new([1], [zip], [Limit { ..window, min: 16, max: 20 }]))
+  expect counter_terms(Declaration.new([1], [zip], [window]), offer) == Terms { version: 1 }
+  expect counter_terms(
+    Declaration.new([1], [Feature { ..zip, is_required: true }], [window]),
+    offer,
+  ) fails :missing_feature(MissingFeature { name: "zip", lacks: :limit("window") })
+}
+
+test "a required feature isn't dropped, and the reason names the root cause" {
+  chain = [feature("c", ["b"], is_required: true), feature("b", ["a"]), feature("a")]
+  expect kept(chain, ["a", "b"]) fails :missing_feature(MissingFeature {
+    name: "c",
+    lacks: :feature("c"),
+  })
+
+  expect kept(chain, ["b", "c"]) fails :missing_feature(MissingFeature {
+    name: "c",
+    lacks: :feature("a"),
+  })
 }

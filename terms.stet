@@ -2,6 +2,13 @@
 
 pub data Terms { version: Int, features: Set<Text> = Set(), limits: Map<Text, Int> = Map() }
 
+// Whether these terms have as high a version as the others, and all of their features and limits.
+pub spec fn Terms.covers(self, other: Terms) -> Bool {
+  @version >= other.version
+    and (every name in other.features { @features.has(name) })
+    and every name, _ in other.limits { @limits.has(name) }
+}
+
 // The values from min to max, including both.
 pub data Range { min: Int, max: Int }
 
