@@ -3,14 +3,38 @@
 pub module
 
 import ./declaration
+import ./message
+import ./negotiation
+import ./offer
+import ./reason
 import ./terms
 
-pub type Round = declaration.Round
-
+// What each side declares.
 pub type Declaration = declaration.Declaration
 pub type Feature = declaration.Feature
 pub type Limit = declaration.Limit
+pub type Round = declaration.Round
 pub type InvalidDeclaration = declaration.InvalidDeclaration
+
+// One side of a handshake, and how it ends.
+pub type Negotiation = negotiation.Negotiation
+pub type Role = negotiation.Role
+pub type Outcome = negotiation.Outcome
 pub type Terms = terms.Terms
-pub type Range = terms.Range
+pub type Failure = negotiation.Failure
+
+// Why it failed.
+pub type Reason = reason.Reason
+pub type VersionConflict = reason.VersionConflict
+pub type LimitConflict = reason.LimitConflict
+pub type MissingLimit = reason.MissingLimit
+pub type MissingFeature = reason.MissingFeature
+pub type OutOfRounds = reason.OutOfRounds
+pub type Dispute = reason.Dispute
 pub type Topic = terms.Topic
+
+// What the sides send each other.
+pub type Message = message.Message
+pub type Proposal = message.Proposal
+pub type Offer = offer.Offer
+pub type Range = terms.Range

@@ -8,6 +8,9 @@ pub type Reason =
   | no_common_value(LimitConflict)
   | missing_limit(MissingLimit)
   | missing_feature(MissingFeature)
+  | out_of_rounds(OutOfRounds)
+  | out_of_turn
+  | wrong_terms_accepted(Dispute)
 
 pub data VersionConflict { declared: List<Int>, offered: List<Int> }
 
@@ -21,6 +24,12 @@ pub data MissingLimit { name: Text }
 // offered, or else the prerequisite, however indirect, that's missing.
 pub data MissingFeature { name: Text, lacks: Topic }
 
+// Nothing is disputed if the peer sent a proposal after the last round, since that isn't read.
+pub data OutOfRounds { max_rounds: Int, disputed: List<Topic> }
+
+// Where the two sides' latest terms differ.
+pub data Dispute { disputed: List<Topic> }
+
 pub Reason is Shown {
   fn text(self) -> Text {
     match self {
@@ -33,6 +42,15 @@ pub Reason is Shown {
         "it requires the feature {missing.name}, which wasn't offered"
       :missing_feature(missing) =>
         "it requires the feature {missing.name}, which can't work without {missing.lacks}"
+      :out_of_rounds(ended) if ended.disputed.is_empty() =>
+        "the peer went past max_rounds, which is {ended.max_rounds}"
+      :out_of_rounds(ended) =>
+        "max_rounds is {ended.max_rounds}, which didn't settle {listed(ended.disputed)}"
+      :out_of_turn => "a message came out of turn"
+      :wrong_terms_accepted(dispute) =>
+        "the peer accepted terms that differ from the proposal in {listed(dispute.disputed)}"
     }
   }
 }
+
+fn listed(topics: [Topic]) -> Text { topics.map(topic => "{topic}").join(", ") }

@@ -2,6 +2,21 @@
 
 pub data Terms { version: Int, features: Set<Text> = Set(), limits: Map<Text, Int> = Map() }
 
+// Lists what these terms and the others settle differently.
+pub fn Terms.differences(self, other: Terms) -> List<Topic> {
+  var topics = List<Topic>()
+  if @version != other.version { topics.push(:version) }
+  for name in @features.union(other.features) {
+    if @features.has(name) != other.features.has(name) { topics.push(:feature(name)) }
+  }
+
+  for name in Set.of(@limits.keys() + other.limits.keys()) {
+    if @limits.get(name) != other.limits.get(name) { topics.push(:limit(name)) }
+  }
+
+  topics
+}
+
 // Whether these terms have as high a version as the others, and all of their features and limits.
 pub spec fn Terms.covers(self, other: Terms) -> Bool {
   @version >= other.version

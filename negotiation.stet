@@ -1,0 +1,120 @@
+// One side of a handshake. It does no input or output, so its user carries the messages.
+import ./declaration { Declaration }
+import ./message { Message, Proposal }
+import ./offer { Offer, counter_terms, opening_terms }
+import ./reason { Dispute, OutOfRounds, Reason }
+import ./terms { Terms }
+
+pub type Role = initiator | responder
+
+pub fn Role.peer(self) -> Role {
+  if self is :initiator { :responder } else { :initiator }
+}
+
+pub type Outcome = pending | agreed(Terms) | failed(Failure)
+
+// Both sides hold the same Failure once the rejection has been delivered.
+pub data Failure { rejected_by: Role, reason: Reason }
+
+pub Failure is Shown {
+  fn text(self) -> Text { "the {@rejected_by.name} gave up: {@reason}" }
+}
+
+pub type Negotiation {
+  pub readonly declaration: Declaration,
+  pub readonly role: Role,
+  pub readonly outcome: Outcome = :pending,
+  // The round and the terms of this side's latest proposal, or 0 and none if it has made none.
+  pub readonly round: Int = 0,
+  pub readonly proposed: Terms? = none,
+}
+  // Whatever the peer sends, this side only proposes or agrees to terms that satisfy it.
+  claim if @outcome is :agreed(terms) { @declaration.is_satisfied_by(terms) }
+  claim if @proposed is some(terms) { @declaration.is_satisfied_by(terms) }
+  claim 0 <= @round <= @declaration.max_rounds
+
+// Starts the side that speaks first, and returns it with the message to send.
+pub fn Negotiation.initiate(take declaration: Declaration) -> (Negotiation, Message) {
+  terms = opening_terms(declaration)
+  offer = Offer.of(declaration, terms)
+  opening = Proposal { round: 1, max_rounds: declaration.max_rounds, offer }
+  (Negotiation { declaration, role: :initiator, round: 1, proposed: terms }, :propose(opening))
+}
+
+// Starts the side that waits for the first message.
+pub fn Negotiation.respond(take declaration: Declaration) -> Negotiation {
+  Negotiation { declaration, role: :responder }
+}
+
+// Takes the peer's next message, and returns the reply to send, if there is one. Send it even if
+// the outcome is no longer pending, since that's how the peer learns it. Once the outcome is
+// settled, messages are ignored.
+pub fn Negotiation.receive(edit self, message: Message) -> Message? {
+  claim identical(@declaration, old @declaration) and @role == old @role
+  claim if old @outcome is not :pending { result is none and identical(self, old self) }
+
+  // It never stalls: either it finishes, or it answers the next round with the one after that.
+  claim if @outcome is :pending {
+    @round == old @round + 2 and result is some(:propose(counter)) and counter.round == @round
+  }
+
+  if @outcome is not :pending { return none }
+  match message {
+    :propose(proposal) => @send(@answer(proposal) catch reason { :reject(reason) })
+    :accept(terms) => {
+      proposed = @proposed else return @send(:reject(:out_of_turn))
+      if terms != proposed {
+        return @send(:reject(:wrong_terms_accepted(Dispute {
+          disputed: proposed.differences(terms),
+        })))
+      }
+
+      @outcome = :agreed(proposed)
+      none
+    }
+    :reject(reason) => {
+      @outcome = :failed(Failure { rejected_by: @role.peer(), reason })
+      none
+    }
+  }
+}
+
+// Accepts a proposal or counters it, or fails with the reason to reject it.
+fn Negotiation.answer(self, proposal: Proposal) -> Message fails Reason {
+  if proposal.round - 1 != @round { fail :out_of_turn }
+  max_rounds = min(@declaration.max_rounds, proposal.max_rounds)
+  if proposal.round > max_rounds {
+    fail :out_of_rounds(OutOfRounds { max_rounds, disputed: [] })
+  }
+
+  offered = proposal.offer.terms
+  if @declaration.allows(offered) { return :accept(offered) }
+
+  // This comes before the count of rounds, since a conflict is the more useful reason.
+  counter = counter_terms(@declaration, proposal.offer)
+  if proposal.round == max_rounds {
+    fail :out_of_rounds(OutOfRounds { max_rounds, disputed: offered.differences(counter) })
+  }
+
+  offer = Offer.of(@declaration, counter)
+  :propose(Proposal { round: proposal.round + 1, max_rounds, offer })
+}
+
+// Holds this side to what a reply says, and returns the reply.
+fn Negotiation.send(edit self, take reply: Message) -> Message {
+  proved require if reply is :accept(terms) { @declaration.is_satisfied_by(terms) }
+  proved require if reply is :propose(proposal) {
+    @declaration.is_satisfied_by(proposal.offer.terms) and proposal.round <= @declaration.max_rounds
+  }
+
+  match reply {
+    :propose(proposal) => {
+      @round = proposal.round
+      @proposed = proposal.offer.terms
+    }
+    :accept(terms) => @outcome = :agreed(terms)
+    :reject(reason) => @outcome = :failed(Failure { rejected_by: @role, reason })
+  }
+
+  reply
+}

@@ -1,0 +1,93 @@
+import ./declaration { Feature, Limit }
+import ./reason { MissingFeature }
+
+// It speaks the versions 1 and 2, knows "zip", and takes a size from 10 to 20.
+fn own(max_rounds: Int = 16) -> Declaration {
+  Declaration.new(
+    [1, 2],
+    [Feature { name: "zip" }],
+    [Limit { name: "size", min: 10, max: 20 }],
+    max_rounds,
+  )
+}
+
+fn sized(size: Int, version: Int = 2, features: List<Text> = ["zip"]) -> Terms {
+  Terms { version, features: Set.of(features), limits: Map.of_pairs([("size", size)]) }
+}
+
+fn proposing(round: Int, terms: Terms, max_rounds: Int = 16) -> Message {
+  :propose(Proposal { round, max_rounds, offer: Offer { terms, versions: [1, 2, 3] } })
+}
+
+fn expect_rejection(edit side: Negotiation, message: Message, reason: Reason) {
+  expect side.receive(message) == :reject(reason)
+  expect side.outcome == :failed(Failure { rejected_by: side.role, reason })
+}
+
+test "an acceptable proposal is accepted, and both sides then agree" {
+  var (initiator, opening) = Negotiation.initiate(own())
+  var responder = Negotiation.respond(own())
+  expect responder.receive(opening) == :accept(sized(20))
+  expect initiator.outcome is :pending and initiator.receive(:accept(sized(20))) is none
+  expect initiator.outcome == :agreed(sized(20)) and responder.outcome == initiator.outcome
+}
+
+test "one counterproposal mends the version, the features and the limits" {
+  var side = Negotiation.respond(own())
+  reply = side.receive(proposing(1, sized(99, 3, ["new", "zip"]), max_rounds: 5))
+  expect reply == :propose(Proposal { round: 2, max_rounds: 5, offer: Offer.of(own(), sized(20)) })
+  expect side.outcome is :pending
+}
+
+test "a rejection gives both sides the same failure" {
+  var (initiator, opening) = Negotiation.initiate(own())
+  var responder =
+    Negotiation.respond(Declaration.new([1], [Feature { name: "tls", is_required: true }]))
+  reason = Reason.missing_feature(MissingFeature { name: "tls", lacks: :feature("tls") })
+  expect_rejection(edit responder, opening, reason)
+  expect initiator.receive(:reject(reason)) is none and initiator.outcome == responder.outcome
+}
+
+test "the last round can be accepted but not countered, whichever side set the limit" {
+  (ours, theirs) = each((1, 16), (16, 1))
+  var side = Negotiation.respond(own(ours))
+  expect side.receive(proposing(1, sized(15), theirs)) == :accept(sized(15))
+
+  side = Negotiation.respond(own(ours))
+  ended = OutOfRounds { max_rounds: 1, disputed: [:version, :feature("new"), :limit("size")] }
+  expect_rejection(
+    edit side,
+    proposing(1, sized(9, 3, ["zip", "new"]), theirs),
+    :out_of_rounds(ended),
+  )
+}
+
+test "a peer can't add rounds" {
+  var (side, _) = Negotiation.initiate(own(1))
+  ended = OutOfRounds { max_rounds: 1, disputed: [] }
+  expect_rejection(edit side, proposing(2, sized(15), 99), :out_of_rounds(ended))
+}
+
+test "a message out of turn is rejected, as when both sides initiate" {
+  var (initiator, opening) = Negotiation.initiate(own())
+  expect_rejection(
+    edit initiator,
+    each(opening, proposing(Int.max_value(), sized(15))),
+    :out_of_turn,
+  )
+
+  var responder = Negotiation.respond(own())
+  expect_rejection(edit responder, each(:accept(sized(15)), proposing(2, sized(15))), :out_of_turn)
+}
+
+test "a peer can't accept terms that weren't proposed, even acceptable ones" {
+  var (side, _) = Negotiation.initiate(own())
+  dispute = Dispute { disputed: [:feature("zip")] }
+  expect_rejection(edit side, :accept(sized(20, features: [])), :wrong_terms_accepted(dispute))
+}
+
+test "nothing changes an outcome" (late: Message) {
+  var side = Negotiation.respond(own())
+  _ = side.receive(proposing(1, sized(15)))
+  expect side.receive(late) is none and side.outcome == :agreed(sized(15))
+}
