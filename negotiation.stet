@@ -27,6 +27,8 @@ pub type Negotiation {
   // The round and the terms of this side's latest proposal, or 0 and none if it has made none.
   pub readonly round: Int = 0,
   pub readonly proposed: Terms? = none,
+  // The peer's terms that this side has turned down.
+  pub readonly refused: List<Terms> = [],
 }
   // Whatever the peer sends, this side only proposes or agrees to terms that satisfy it.
   claim if @outcome is :agreed(terms) { @declaration.is_satisfied_by(terms) }
@@ -58,15 +60,25 @@ pub fn Negotiation.receive(edit self, message: Message) -> Message? {
     @round == old @round + 2 and result is some(:propose(counter)) and counter.round == @round
   }
 
+  // It never haggles over the same terms twice.
+  claim if @outcome is :pending {
+    message is :propose(proposal)
+      and not (old @refused).has(proposal.offer.terms)
+      and identical(@refused, old @refused + [proposal.offer.terms])
+  }
+
   if @outcome is not :pending { return none }
   match message {
-    :propose(proposal) => @send(@answer(proposal) catch reason { :reject(reason) })
+    :propose(proposal) => {
+      reply = @answer(proposal) catch reason { :reject(reason) }
+      if reply is :propose(_) { @refused.push(proposal.offer.terms) }
+      @send(reply)
+    }
     :accept(terms) => {
       proposed = @proposed else return @send(:reject(:out_of_turn))
       if terms != proposed {
-        return @send(:reject(:wrong_terms_accepted(Dispute {
-          disputed: proposed.differences(terms),
-        })))
+        dispute = Dispute { disputed: proposed.differences(terms) }
+        return @send(:reject(:wrong_terms_accepted(dispute)))
       }
 
       @outcome = :agreed(proposed)
@@ -90,8 +102,12 @@ fn Negotiation.answer(self, proposal: Proposal) -> Message fails Reason {
   offered = proposal.offer.terms
   if @declaration.allows(offered) { return :accept(offered) }
 
-  // This comes before the count of rounds, since a conflict is the more useful reason.
+  // The most specific reason comes first: a conflict, then a circle, then the count of rounds.
   counter = counter_terms(@declaration, proposal.offer)
+  if @refused.has(offered) {
+    fail :circular(Dispute { disputed: offered.differences(counter) })
+  }
+
   if proposal.round == max_rounds {
     fail :out_of_rounds(OutOfRounds { max_rounds, disputed: offered.differences(counter) })
   }

@@ -91,3 +91,43 @@ test "nothing changes an outcome" (late: Message) {
   _ = side.receive(proposing(1, sized(15)))
   expect side.receive(late) is none and side.outcome == :agreed(sized(15))
 }
+
+test "a peer that repeats itself is haggling in a circle, however it orders its terms" {
+  var side = Negotiation.respond(own())
+  expect side.receive(proposing(1, sized(15, features: ["zip", "new"]))) is some(:propose(_))
+  again = proposing(3, sized(15, features: ["new", "zip"]))
+  expect_rejection(edit side, again, :circular(Dispute { disputed: [:feature("new")] }))
+}
+
+test "a longer circle is found as soon as it closes" {
+  var (side, _) = Negotiation.initiate(own())
+  for turn, size in [30, 5, 40] {
+    expect side.receive(proposing(2 + 2 * turn, sized(size))) is some(:propose(_))
+  }
+
+  expect_rejection(
+    edit side,
+    proposing(8, sized(30)),
+    :circular(Dispute { disputed: [:limit("size")] }),
+  )
+}
+
+test "a peer that gives way slowly isn't in a circle, though it gets the same counterproposal" {
+  var side = Negotiation.respond(own())
+  for turn, size in [80, 40, 21] {
+    expect side.receive(proposing(1 + 2 * turn, sized(size))) is some(:propose(counter))
+      and counter.offer.terms == sized(20)
+  }
+
+  expect side.receive(proposing(7, sized(20))) == :accept(sized(20))
+}
+
+test "a peer that never repeats itself runs out of rounds" {
+  var side = Negotiation.respond(own(5))
+  for round in [1, 3] {
+    expect side.receive(proposing(round, sized(30 + round))) is some(:propose(_))
+  }
+
+  ended = OutOfRounds { max_rounds: 5, disputed: [:limit("size")] }
+  expect_rejection(edit side, proposing(5, sized(35)), :out_of_rounds(ended))
+}

@@ -8,6 +8,8 @@ pub type Reason =
   | no_common_value(LimitConflict)
   | missing_limit(MissingLimit)
   | missing_feature(MissingFeature)
+  // The peer came back with terms that had already been countered.
+  | circular(Dispute)
   | out_of_rounds(OutOfRounds)
   | out_of_turn
   | wrong_terms_accepted(Dispute)
@@ -42,6 +44,7 @@ pub Reason is Shown {
         "it requires the feature {missing.name}, which wasn't offered"
       :missing_feature(missing) =>
         "it requires the feature {missing.name}, which can't work without {missing.lacks}"
+      :circular(dispute) => "the haggling went in a circle over {listed(dispute.disputed)}"
       :out_of_rounds(ended) if ended.disputed.is_empty() =>
         "the peer went past max_rounds, which is {ended.max_rounds}"
       :out_of_rounds(ended) =>
