@@ -31,6 +31,7 @@ pub type MissingLimit = reason.MissingLimit
 pub type MissingFeature = reason.MissingFeature
 pub type OutOfRounds = reason.OutOfRounds
 pub type Dispute = reason.Dispute
+pub type Malformed = reason.Malformed
 pub type Topic = terms.Topic
 
 // What the sides send each other.

@@ -1,4 +1,5 @@
 // What the peers send each other.
+import json { Json }
 import ./declaration { Round }
 import ./offer { Offer }
 import ./reason { Reason }
@@ -10,3 +11,13 @@ pub type Message = propose(Proposal) | accept(Terms) | reject(Reason)
 
 // max_rounds is the smallest that the sender knows of.
 pub data Proposal { round: Round, max_rounds: Round, offer: Offer }
+
+// Fields that aren't known are skipped, so that a later release can add some.
+pub Message is Json { tag = :member("type") }
+
+// Writes a message as one line of JSON, without a line ending.
+pub fn Message.to_json(self) -> Text {
+  claim json.try_decode<Message>(result) == self
+
+  json.encode(self)
+}

@@ -1,8 +1,9 @@
 // One side of a handshake. It does no input or output, so its user carries the messages.
+import json
 import ./declaration { Declaration }
 import ./message { Message, Proposal }
 import ./offer { Offer, counter_terms, opening_terms }
-import ./reason { Dispute, OutOfRounds, Reason }
+import ./reason { Dispute, Malformed, OutOfRounds, Reason }
 import ./terms { Terms }
 
 pub type Role = initiator | responder
@@ -89,6 +90,20 @@ pub fn Negotiation.receive(edit self, message: Message) -> Message? {
       none
     }
   }
+}
+
+// Does what `receive` does, with messages in JSON. One that can't be read ends the handshake.
+pub fn Negotiation.receive_json(edit self, line: [u8]) -> Text? {
+  claim identical(@declaration, old @declaration) and @role == old @role
+  claim if old @outcome is not :pending { result is none and identical(self, old self) }
+  claim if @outcome is :pending { @round == old @round + 2 and result is not none }
+
+  if @outcome is not :pending { return none }
+  message = json.decode<Message>(line) catch e {
+    return @send(:reject(:malformed(Malformed { problem: "{e}" }))).to_json()
+  }
+
+  (try @receive(message)).to_json()
 }
 
 // Accepts a proposal or counters it, or fails with the reason to reject it.

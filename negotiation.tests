@@ -131,3 +131,39 @@ test "a peer that never repeats itself runs out of rounds" {
   ended = OutOfRounds { max_rounds: 5, disputed: [:limit("size")] }
   expect_rejection(edit side, proposing(5, sized(35)), :out_of_rounds(ended))
 }
+
+test "messages in JSON are answered as they would be otherwise" (messages: List<Message>) {
+  var (plain, _) = Negotiation.initiate(own())
+  var wired = copy plain
+  for message in [proposing(2, sized(30))] + messages {
+    expect wired.receive_json(message.to_json())
+      == plain.receive(message).map(reply => reply.to_json())
+    expect wired.outcome == plain.outcome
+  }
+}
+
+test "fields from a later release are skipped" {
+  var side = Negotiation.respond(own())
+  line = `{"type":"propose","round":1,"max_rounds":4,"greeting":"hi","offer":{`
+    + `"terms":{"version":2,"features":["zip"],"limits":{"size":15},"codec":[1]},`
+    + `"versions":[2],"ranges":{"size":{"min":1,"max":15,"step":5}}}}`
+
+  expect side.receive_json(line) == Message.accept(sized(15)).to_json()
+}
+
+test "a message that can't be read ends the handshake, and the peer is told" {
+  line = each(
+    "",
+    "GET / HTTP/1.1",
+    `{"type":"hello"}`,
+    `{"type":"accept","version":2,"limits":{"size":20,"size":10}}`,
+    `{"type":"propose","round":0,"max_rounds":4,"offer":{"terms":{"version":2},"versions":[2]}}`,
+  )
+
+  var (initiator, _) = Negotiation.initiate(own())
+  var responder = Negotiation.respond(own())
+  reply = responder.receive_json(line) else panic("there's no reply")
+  expect responder.outcome is :failed(Failure { rejected_by: :responder, reason: :malformed(_) })
+  expect initiator.receive_json(reply) is none and initiator.outcome == responder.outcome
+  expect responder.receive_json(line) is none
+}

@@ -1,4 +1,5 @@
 // Why a handshake failed.
+import json { Json }
 import ./terms { Range, Topic }
 
 // A reason is worded from the side that gave up. What's `declared` is that side's, and what's
@@ -13,6 +14,9 @@ pub type Reason =
   | out_of_rounds(OutOfRounds)
   | out_of_turn
   | wrong_terms_accepted(Dispute)
+  | malformed(Malformed)
+
+pub Reason is Json { tag = :member("reason") }
 
 pub data VersionConflict { declared: List<Int>, offered: List<Int> }
 
@@ -32,6 +36,9 @@ pub data OutOfRounds { max_rounds: Int, disputed: List<Topic> }
 // Where the two sides' latest terms differ.
 pub data Dispute { disputed: List<Topic> }
 
+// A message couldn't be read.
+pub data Malformed { problem: Text }
+
 pub Reason is Shown {
   fn text(self) -> Text {
     match self {
@@ -49,6 +56,7 @@ pub Reason is Shown {
         "the peer went past max_rounds, which is {ended.max_rounds}"
       :out_of_rounds(ended) =>
         "max_rounds is {ended.max_rounds}, which didn't settle {listed(ended.disputed)}"
+      :malformed(malformed) => "a message couldn't be read: {malformed.problem}"
       :out_of_turn => "a message came out of turn"
       :wrong_terms_accepted(dispute) =>
         "the peer accepted terms that differ from the proposal in {listed(dispute.disputed)}"

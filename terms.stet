@@ -1,4 +1,5 @@
 // What two peers agree on.
+import json { Json }
 
 pub data Terms { version: Int, features: Set<Text> = Set(), limits: Map<Text, Int> = Map() }
 
@@ -31,12 +32,16 @@ pub fn Range.has(self, value: Int) -> Bool { @min <= value <= @max }
 
 pub fn Range.overlaps(self, other: Range) -> Bool { max(@min, other.min) <= min(@max, other.max) }
 
+pub Range is Json
+
 pub Range is Shown {
   fn text(self) -> Text { "{@min} to {@max}" }
 }
 
 // One of the things that terms settle.
 pub type Topic = version | feature(Text) | limit(Text)
+
+pub Topic is Json
 
 pub Topic is Shown {
   fn text(self) -> Text {
