@@ -3,6 +3,7 @@
 pub module
 
 import ./declaration
+import ./dry_run
 import ./message
 import ./negotiation
 import ./offer
@@ -39,3 +40,9 @@ pub type Message = message.Message
 pub type Proposal = message.Proposal
 pub type Offer = offer.Offer
 pub type Range = terms.Range
+
+// Returns what peers with these declarations would agree on, or fails as they would. It suits a
+// test that a new release can still talk to an old one.
+pub fn negotiate(initiator: Declaration, responder: Declaration) -> Terms fails Failure {
+  dry_run.negotiate(initiator, responder)
+}

@@ -1,0 +1,247 @@
+// Compares whole handshakes with a search of all the terms that there are. The search is written
+// from the spec, and calls nothing of the package's.
+import handshake { Declaration, Failure, Feature, Limit, Negotiation, Outcome, Terms }
+
+// These are few, so that the two sides often name the same ones.
+type FeatureName = a | b | c | d
+type LimitName = x | y
+type Small = Int where 0 <= it <= 3
+type Stance = optional | required | unknown
+
+data FeaturePlan { stance: Stance, needs: List<FeatureName>, needs_limit: LimitName? }
+data LimitPlan { stance: Stance, values: [Small; 3] }
+
+data Plan {
+  version: Small,
+  more_versions: List<Small>,
+  features: [FeaturePlan; 4],
+  limits: [LimitPlan; 2],
+}
+
+data Side { versions: List<Int>, features: List<Feature> = [], limits: List<Limit> = [] }
+
+// Every plan makes a valid declaration.
+fn side_of(plan: Plan) -> Side {
+  var side = Side { versions: plan.more_versions.map(version => Int(version)) }
+  side.versions.push(plan.version)
+  for at, limit in plan.limits {
+    if limit.stance is :unknown { continue }
+    values = limit.values.sorted()
+    side.limits.push(Limit {
+      name: LimitName.all[at].name,
+      min: values[0],
+      preferred: values[1],
+      max: values[2],
+      is_required: limit.stance is :required,
+    })
+  }
+
+  for at, feature in plan.features {
+    if feature.stance is :unknown { continue }
+    var declared = Feature {
+      name: FeatureName.all[at].name,
+      is_required: feature.stance is :required,
+    }
+
+    for need in feature.needs.first_items(2) {
+      if plan.features[Int(need)].stance is not :unknown { declared.needs.push(need.name) }
+    }
+
+    if feature.needs_limit is some(need) and plan.limits[Int(need)].stance is not :unknown {
+      declared.needs_limits.push(need.name)
+    }
+
+    side.features.push(declared)
+  }
+
+  side
+}
+
+fn Side.declare(self, max_rounds: Int = 16) -> Declaration {
+  Declaration.new(@versions, @features, @limits, max_rounds)
+}
+
+fn Side.is_happy_with(self, terms: Terms) -> Bool {
+  if not @versions.has(terms.version) { return false }
+  for name in terms.features {
+    feature = @features.first_where(each => each.name == name) else return false
+    if feature.needs.any(need => not terms.features.has(need)) { return false }
+    if feature.needs_limits.any(need => not terms.limits.has(need)) { return false }
+  }
+
+  for name, value in terms.limits {
+    if not @limits.any(limit => limit.name == name and limit.min <= value <= limit.max) {
+      return false
+    }
+  }
+
+  @features.all(feature => terms.features.has(feature.name) or not feature.is_required)
+    and @limits.all(limit => terms.limits.has(limit.name) or not limit.is_required)
+}
+
+// Every set of terms that has these names and values. A value of -1 leaves its limit out.
+fn all_terms() -> List<Terms> {
+  var all = List<Terms>()
+  for version in 0..4 {
+    for chosen in 0..16 {
+      names = FeatureName.all
+        .filter(name => ((chosen >> Int(name)) & 1) == 1)
+        .map(name => Text(name.name))
+      for x in -1..4 {
+        for y in -1..4 {
+          var limits = Map<Text, Int>.of_pairs([("x", x), ("y", y)])
+          limits.retain((_, value) => value >= 0)
+          all.push(Terms { version, features: Set.of(names), limits })
+        }
+      }
+    }
+  }
+
+  all
+}
+
+const candidates = all_terms()
+
+// The best has the highest version, the most options, and the values nearest the initiator's wish.
+fn best_terms(initiator: Side, responder: Side) -> Terms? {
+  possible =
+    candidates.filter(terms => initiator.is_happy_with(terms) and responder.is_happy_with(terms))
+  possible.max_by(terms => {
+    distance = initiator.limits.sum(limit => {
+      value = terms.limits.get(limit.name) else return 0
+      (value - (limit.preferred else limit.max)).abs()
+    })
+
+    (terms.version, terms.features.size + terms.limits.size, -distance)
+  })
+}
+
+data Conversation { outcome: Outcome, rounds: Int }
+
+// Runs both sides over JSON, and checks that they end the same way.
+fn converse(first: Declaration, second: Declaration) -> Conversation {
+  var (speaker, opening) = Negotiation.initiate(first)
+  var listener = Negotiation.respond(second), line = opening.to_json(), replies = 0
+  while listener.receive_json(line) is some(reply) {
+    line = reply
+    replies += 1
+    swap(edit speaker, edit listener)
+  }
+
+  expect speaker.outcome == listener.outcome and speaker.outcome is not :pending
+  Conversation { outcome: speaker.outcome, rounds: replies }  // Each proposal gets one reply.
+}
+
+fn expect_best(initiator: Side, responder: Side) {
+  outcome = converse(initiator.declare(), responder.declare()).outcome
+  if best_terms(initiator, responder) is some(best) {
+    expect outcome == :agreed(best)
+    expect handshake.negotiate(initiator.declare(), responder.declare()) == best
+    return
+  }
+
+  :failed(failure) = outcome else panic("they agreed on terms that don't suit them both")
+  expect handshake.negotiate(initiator.declare(), responder.declare()) fails failure
+  if failure.rejected_by is :initiator {
+    expect is_true(failure.reason, initiator, responder)
+  } else {
+    expect is_true(failure.reason, responder, initiator)
+  }
+}
+
+// Whether what a reason names is enough, by itself, to rule out an agreement.
+fn is_true(reason: handshake.Reason, own: Side, peer: Side) -> Bool {
+  match reason {
+    :no_common_version(conflict) => conflict.declared == own.versions
+      and conflict.offered == peer.versions
+      and not own.versions.any(version => peer.versions.has(version))
+    :no_common_value(conflict) => {
+      ours = own.limits.first_where(limit => limit.name == conflict.name) else return false
+      theirs = peer.limits.first_where(limit => limit.name == conflict.name) else return false
+      ours.is_required
+        and (ours.max < theirs.min or theirs.max < ours.min)
+        and (conflict.declared.min, conflict.declared.max) == (ours.min, ours.max)
+        and (conflict.offered.min, conflict.offered.max) == (theirs.min, theirs.max)
+    }
+    :missing_limit(missing) => own.limits.any(
+      limit => limit.name == missing.name and limit.is_required
+    ) and not peer.limits.any(limit => limit.name == missing.name)
+    :missing_feature(missing) => {
+      workable = candidates.filter(
+        terms => own.relaxed().is_happy_with(terms) and peer.relaxed().is_happy_with(terms)
+      )
+      own.features.any(feature => feature.name == missing.name and feature.is_required)
+        and not workable.any(terms => terms.features.has(missing.name))
+        and not workable.any(terms => has_topic(terms, missing.lacks))
+    }
+    // Two sides that both use this package have no cause for any other.
+    else => false
+  }
+}
+
+fn has_topic(terms: Terms, topic: handshake.Topic) -> Bool {
+  match topic {
+    :version => true
+    :feature(name) => terms.features.has(name)
+    :limit(name) => terms.limits.has(name)
+  }
+}
+
+// The same side, with nothing required and a version that any other relaxed side has.
+fn Side.relaxed(self) -> Side {
+  Side {
+    versions: [0],
+    features: @features.map(feature => Feature { ..feature, is_required: false }),
+    limits: @limits.map(limit => Limit { ..limit, is_required: false }),
+  }
+}
+
+test "the sides find the best terms, or a true reason that there are none" (
+  first: Plan,
+  second: Plan,
+) {
+  expect_best(side_of(first), side_of(second))
+}
+
+// Most random pairs conflict at once, so this one has them haggle for longer.
+test "they do so when one of them requires nothing" (first: Plan, second: Plan) {
+  easy = Side { ..side_of(first).relaxed(), versions: [0, 1, 2, 3] }
+  expect_best(easy, side_of(second))
+  expect_best(side_of(second), easy)
+  expect_best(easy, side_of(second).relaxed())
+}
+
+test "fewer rounds change nothing but a handshake that needed more" (
+  first: Plan,
+  second: Plan,
+  ours: Small,
+  theirs: Small,
+) {
+  (initiator, responder) = (side_of(first).relaxed(), side_of(second).relaxed())
+  full = converse(initiator.declare(), responder.declare())
+  short = converse(initiator.declare(ours + 1), responder.declare(theirs + 1))
+  max_rounds = min(ours, theirs) + 1
+  if full.rounds <= max_rounds {
+    expect short == full
+  } else {
+    expect short.rounds == max_rounds
+    expect short.outcome is :failed(Failure { reason: :out_of_rounds(ended), .. })
+      and ended.max_rounds == max_rounds
+      and not ended.disputed.is_empty()
+  }
+}
+
+test "sides that disagree about prerequisites use a round for each disagreement" {
+  // Each feature needs the one before it, but the sides take turns to know that.
+  var first = Side { versions: [1], features: [Feature { name: "0" }] }
+  var second = Side { versions: [1] }
+  for n in 1..12 {
+    plain = Feature { name: "{n}" }
+    chained = Feature { ..plain, needs: ["{n - 1}"] }
+    first.features.push(if n % 2 == 1 { chained } else { plain })
+    second.features.push(if n % 2 == 1 { plain } else { chained })
+  }
+
+  expect converse(first.declare(), second.declare())
+    == Conversation { outcome: :agreed(Terms { version: 1 }), rounds: 13 }
+}
