@@ -161,14 +161,18 @@ pub spec fn Declaration.has_requirements_in(self, enabled: Set<Text>) -> Bool {
   }
 }
 
-// Each of these limits is declared and in its range, and no required one is left out.
+// These limits are in range, and no required one is left out.
 pub spec fn Declaration.is_satisfied_by_limits(self, values: Map<Text, Int>) -> Bool {
-  (every name, value in values {
+  @is_in_range(values) and every name, limit in @limits {
+    if limit.is_required { values.has(name) }
+  }
+}
+
+// Each of these limits is declared, and has a value in its range.
+pub spec fn Declaration.is_in_range(self, values: Map<Text, Int>) -> Bool {
+  every name, value in values {
     @limits.get(name) is some(limit) and limit.min <= value <= limit.max
-  })
-    and every name, limit in @limits {
-      if limit.is_required { values.has(name) }
-    }
+  }
 }
 
 // Each of these features is declared, and has all of its prerequisites.

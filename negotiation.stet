@@ -38,6 +38,10 @@ pub type Negotiation {
 
 // Starts the side that speaks first, and returns it with the message to send.
 pub fn Negotiation.initiate(take declaration: Declaration) -> (Negotiation, Message) {
+  claim result.1 is :propose(first)
+    and first.round == 1
+    and first.max_rounds == old declaration.max_rounds
+
   terms = opening_terms(declaration)
   offer = Offer.of(declaration, terms)
   opening = Proposal { round: 1, max_rounds: declaration.max_rounds, offer }
@@ -59,6 +63,18 @@ pub fn Negotiation.receive(edit self, message: Message) -> Message? {
   // It never stalls: either it finishes, or it answers the next round with the one after that.
   claim if @outcome is :pending {
     @round == old @round + 2 and result is some(:propose(counter)) and counter.round == @round
+  }
+
+  // It keeps to the smaller max_rounds, and doesn't blame the rounds before they've run out.
+  claim if result is some(:reject(:out_of_rounds(_))) {
+    message is :propose(proposal)
+      and proposal.round >= min(@declaration.max_rounds, proposal.max_rounds)
+  }
+
+  claim if result is some(:propose(counter)) {
+    message is :propose(proposal)
+      and counter.max_rounds == min(@declaration.max_rounds, proposal.max_rounds)
+      and counter.round <= counter.max_rounds
   }
 
   // It never haggles over the same terms twice.

@@ -8,10 +8,7 @@ import ./terms { Range, Terms, Topic }
 pub data Offer { terms: Terms, versions: List<Int>, ranges: Map<Text, Range> = Map() }
 
 pub fn Offer.of(own: Declaration, take terms: Terms) -> Offer {
-  claim identical(result.terms, old terms) and result.versions == own.versions
-  claim every name, range in result.ranges {
-    own.limits.get(name) is some(limit) and range.min == limit.min and range.max == limit.max
-  }
+  claim identical(result.terms, old terms) and result.is_from(own)
 
   var ranges = Map<Text, Range>()
   for name, limit in own.limits { ranges[name] = limit.range() }
@@ -35,6 +32,10 @@ pub fn opening_terms(own: Declaration) -> Terms {
 pub fn counter_terms(own: Declaration, offer: Offer) -> Terms fails Reason {
   claim if succeeds { own.is_satisfied_by(result) }
 
+  // It adds no option, and asks for no version or value that the peer has ruled out.
+  claim if succeeds { offer.terms.has_options_of(result) }
+  claim if succeeds and offer.tolerates(offer.terms) { offer.tolerates(result) }
+
   // It gives up nothing that both sides could have.
   claim every possible: Terms {
     if own.is_satisfied_by(possible) and offer.leaves_room_for(possible) {
@@ -51,6 +52,7 @@ pub fn counter_terms(own: Declaration, offer: Offer) -> Terms fails Reason {
 // Keeps the offered version if this side speaks it, and otherwise picks the highest that both do.
 fn counter_version(own: Declaration, offer: Offer) -> Int fails Reason {
   claim if succeeds { own.versions.has(result) }
+  claim if succeeds { result == offer.terms.version or offer.versions.has(result) }
   claim every version in own.versions {
     if offer.versions.has(version) and version <= offer.terms.version {
       succeeds and version <= result
@@ -207,10 +209,22 @@ fn missing_prerequisite(
 
 // Whether haggling over this offer could still lead to these terms.
 pub spec fn Offer.leaves_room_for(self, possible: Terms) -> Bool {
-  @versions.has(possible.version)
-    and @terms.covers(possible)
-    and every name, value in possible.limits {
-      if @ranges.get(name) is some(range) { range.min <= value <= range.max }
+  @terms.covers(possible) and @tolerates(possible)
+}
+
+// Whether the sender would take the version and the values of these terms.
+pub spec fn Offer.tolerates(self, terms: Terms) -> Bool {
+  @versions.has(terms.version) and every name, value in terms.limits {
+    @ranges.get(name) is some(range) and range.min <= value <= range.max
+  }
+}
+
+// Whether an offer gives the true versions and ranges of a declaration.
+pub spec fn Offer.is_from(self, sender: Declaration) -> Bool {
+  @versions == sender.versions
+    and (every name, _ in @ranges { sender.limits.has(name) })
+    and every name, limit in sender.limits {
+      @ranges.get(name) is some(range) and range.min == limit.min and range.max == limit.max
     }
 }
 

@@ -20,8 +20,11 @@ pub fn Terms.differences(self, other: Terms) -> List<Topic> {
 
 // Whether these terms have as high a version as the others, and all of their features and limits.
 pub spec fn Terms.covers(self, other: Terms) -> Bool {
-  @version >= other.version
-    and (every name in other.features { @features.has(name) })
+  @version >= other.version and @has_options_of(other)
+}
+
+pub spec fn Terms.has_options_of(self, other: Terms) -> Bool {
+  (every name in other.features { @features.has(name) })
     and every name, _ in other.limits { @limits.has(name) }
 }
 
