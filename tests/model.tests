@@ -245,3 +245,33 @@ test "sides that disagree about prerequisites use a round for each disagreement"
   expect converse(first.declare(), second.declare())
     == Conversation { outcome: :agreed(Terms { version: 1 }), rounds: 13 }
 }
+
+test "two rounds are enough, plus one for each option that the sides share" (
+  first: Plan,
+  second: Plan,
+) {
+  (initiator, responder) = (side_of(first).relaxed(), side_of(second).relaxed())
+  common = initiator.features.count(
+    ours => responder.features.any(theirs => theirs.name == ours.name)
+  ) + initiator.limits.count(ours => responder.limits.any(theirs => theirs.name == ours.name))
+
+  expect converse(initiator.declare(), responder.declare()).rounds <= 2 + common
+}
+
+test "two rounds are enough if shared features have the same prerequisites" (
+  first: Plan,
+  second: Plan,
+  keep: [Bool; 4],
+) {
+  newer = side_of(first).relaxed()
+  var older = Side { versions: [0], limits: side_of(second).relaxed().limits }
+  for at, feature in newer.features {
+    is_supported = feature.needs.all(need => older.features.any(each => each.name == need))
+      and feature.needs_limits.all(need => older.limits.any(each => each.name == need))
+
+    if keep[at] and is_supported { older.features.push(feature) }
+  }
+
+  expect converse(newer.declare(), older.declare()).rounds <= 2
+  expect converse(older.declare(), newer.declare()).rounds <= 2
+}

@@ -1,0 +1,32 @@
+fn said(reason: Reason) -> Text { "{reason}" }
+
+test "a conflict is named, with what each side wanted" {
+  expect said(:no_common_version(VersionConflict { declared: [1, 2], offered: [3] }))
+    == "it speaks the versions [1, 2], but was offered [3]"
+
+  sizes = LimitConflict {
+    name: "size",
+    declared: Range { min: 1, max: 9 },
+    offered: Range { min: 10, max: 20 },
+  }
+
+  expect said(:no_common_value(sizes)) == "it needs size to be 1 to 9, but was offered 10 to 20"
+  expect said(:missing_limit(MissingLimit { name: "size" }))
+    == "it requires the limit size, which wasn't offered"
+  expect said(:missing_feature(MissingFeature { name: "zip", lacks: :feature("zip") }))
+    == "it requires the feature zip, which wasn't offered"
+  expect said(:missing_feature(MissingFeature { name: "zip", lacks: :limit("window") }))
+    == "it requires the feature zip, which can't work without the limit window"
+}
+
+test "haggling that fails names what was still in dispute" {
+  disputed: List<Topic> = [:version, :feature("zip")]
+  expect said(:circular(Dispute { disputed }))
+    == "the haggling went in a circle over the version, the feature zip"
+  expect said(:out_of_rounds(OutOfRounds { max_rounds: 2, disputed }))
+    == "max_rounds is 2, which didn't settle the version, the feature zip"
+  expect said(:out_of_rounds(OutOfRounds { max_rounds: 2, disputed: [] }))
+    == "the peer went past max_rounds, which is 2"
+  expect said(:wrong_terms_accepted(Dispute { disputed: [:version] }))
+    == "the peer accepted terms that differ from the proposal in the version"
+}
