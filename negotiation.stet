@@ -71,6 +71,12 @@ pub fn Negotiation.receive(edit self, message: Message) -> Message? {
       and proposal.round >= min(@declaration.max_rounds, proposal.max_rounds)
   }
 
+  claim if result is some(:accept(_)) {
+    message is :propose(proposal)
+      and proposal.round == old @round + 1
+      and proposal.round <= min(@declaration.max_rounds, proposal.max_rounds)
+  }
+
   claim if result is some(:propose(counter)) {
     message is :propose(proposal)
       and counter.max_rounds == min(@declaration.max_rounds, proposal.max_rounds)
