@@ -13,4 +13,15 @@
 4. No feature is enabled without its prerequisites.
 5. The handshake ends within the number of rounds that I stated.
 6. We never give up anything that we could both have had, unless we run out of rounds.
-7. When it fails, we're both told the same reason, and it names what we couldn't agree on.
+7. When it fails and the rejection arrives, we both hold the same reason, and it names what we couldn't agree on.
+
+## Other rules that a user would notice
+- Names are compared byte for byte. A feature and a limit may have the same name, and are unrelated.
+- Features may need each other. They're then enabled or dropped together.
+- An optional limit is still agreed when the features that need it have been dropped.
+- A side accepts any proposal that satisfies it, even if better terms were possible.
+- If there are several conflicts, the reason names one: the version, then a limit, then a feature. A conflict comes before a circle, and a circle before running out of rounds.
+- A side that requires a feature isn't told why its peer dropped it, only that it wasn't offered.
+- A repeated message, or an opening when both sides initiate, ends the handshake as `out_of_turn`.
+- A message or a reason of a kind that this release doesn't know is `malformed`. So a later release may add fields to the JSON, but not kinds.
+- Dropping a chain of dependents can take time in proportion to the square of its length: about 10 ms for 1,000 features.

@@ -1,3 +1,101 @@
 # handshake
 
-Brings two peers to the same version, features and limits, or names what they can't agree on.
+A Stet package that brings two peers to the same version, features and limits, or names what they can't agree on. It does no input or output: you carry its messages over your own connection.
+
+Add it with `stet add PATH/TO/THIS/FOLDER local/handshake`.
+
+```stet
+import local/handshake { Declaration, Feature, Limit, Negotiation }
+
+fn main() {
+  new_release = Declaration.new(
+    versions: [2, 3],
+    features: [
+      Feature { name: "checksums", is_required: true },
+      Feature { name: "streams" },
+      Feature { name: "resume", needs: ["streams"] },
+    ],
+    limits: [Limit { name: "message_size", min: 1024, max: 65536 }],
+  )
+
+  old_release = Declaration.new(
+    versions: [1, 2],
+    features: [Feature { name: "checksums" }],
+    limits: [Limit { name: "message_size", min: 256, max: 4096 }],
+  )
+
+  // In real use, these are in two programs, and each line crosses a connection.
+  var (client, opening) = Negotiation.initiate(new_release)
+  var server = Negotiation.respond(old_release)
+  var line = opening.to_json()
+  loop {
+    line = server.receive_json(line) else break
+    line = client.receive_json(line) else break
+  }
+
+  match client.outcome {
+    // This prints: version 2, ["checksums"], 4096 bytes
+    :agreed(terms) => Console.print(
+      "version {terms.version}, {terms.features.keys()}, {terms.limits["message_size"]} bytes",
+    )
+    :failed(failure) => Console.print("{failure}")
+    :pending => Console.print("the server didn't answer")
+  }
+}
+```
+
+demo/main.stet is a longer program, which prints each message.
+
+## Using it
+| Call | What it does |
+|-|-|
+| `Declaration.new(versions, features, limits, max_rounds)` | Says what a side can do. It fails if that contradicts itself. `max_rounds` is 16 unless you give it. |
+| `Negotiation.initiate(declaration)` | Returns the side that speaks first, and its opening message. |
+| `Negotiation.respond(declaration)` | Returns the side that waits. |
+| `side.receive_json(line)` | Takes the peer's message, and returns the reply, if there is one. |
+| `side.receive(message)` | The same with `Message` values, for a protocol that has its own encoding. |
+| `side.outcome` | `:pending`, `:agreed(terms)` or `:failed(failure)`. |
+| `declaration.allows(terms)` | Says whether terms satisfy a declaration. |
+| `handshake.negotiate(initiator, responder)` | Runs a whole handshake in memory, as in a test that two releases can talk. |
+
+On a connection, read a message and pass it to `receive_json` for as long as the outcome is pending. **Send every reply, even when the outcome has just been settled,** since that's how the peer learns it.
+
+The connection is your job. It should deliver messages once and in order, or the handshake may fail or stay pending. Put a time limit and a size limit on your reads. The package doesn't authenticate messages, so use a secure connection if someone could tamper with them.
+
+## How terms are chosen
+The initiator proposes everything that it can do. The sides then take turns to accept, counter or reject.
+
+- **The version** is the highest that both sides speak.
+- **A `Feature`** is optional unless it `is_required`. It's enabled if both sides know it, and it has the prerequisites that either side gives it, which are other features (`needs`) and limits (`needs_limits`). If not, it's dropped with its dependents.
+- **A `Limit`** gets the value in both ranges that's nearest to the initiator's `preferred` value, or else to its `max`. It's required unless you say `is_required: false`, and then it's dropped if the peer doesn't know it or the ranges don't meet. So make a limit optional when you add it to a protocol that has old peers.
+- **A round** is one proposal or counterproposal, and the smaller `max_rounds` applies. Two rounds are enough if the sides give their shared features the same prerequisites. If they don't, it takes at most one more for each feature or limit that they share.
+
+A `Failure` says which side gave up, and has one of these reasons.
+
+| Reason | What it names |
+|-|-|
+| `no_common_version` | Both sides' versions. |
+| `no_common_value` | A required limit, and both sides' ranges. |
+| `missing_limit` | A required limit that wasn't offered. |
+| `missing_feature` | A required feature that wasn't offered, or the prerequisite that it lacks. |
+| `circular` | What's in dispute, when the peer comes back with terms that were already countered. |
+| `out_of_rounds` | `max_rounds`, and what was still in dispute. |
+| `out_of_turn`, `wrong_terms_accepted`, `malformed` | How the peer broke the protocol. |
+
+## What's proved
+Whatever messages the peer sends:
+- The terms that a side agrees to satisfy its declaration. They have its required features and limits, each enabled feature has its prerequisites, each value is in range, and nothing is undeclared.
+- A side takes part in no more than its `max_rounds`, and each message either ends its handshake or uses up two rounds. An outcome never changes once it's settled.
+- A side never counters the same terms twice.
+
+When both sides use this package:
+- If both finish successfully, they hold the same terms, even if messages are lost, repeated or reordered (proved.stet). If the acceptance is lost, one side has agreed while the other is still waiting.
+- If every message arrives, and any terms would satisfy both sides, then they agree or run out of rounds. What they agree on has the highest version, and every feature and limit, that they could have had (dry_run.stet).
+
+These are about `receive`. A message is also proved to read back from its JSON unchanged.
+
+## What's only tested
+- Which value a limit gets, how many rounds are enough, and that both sides get the same reason and it's true. These are compared with a search of all possible terms, for small declarations.
+- That `receive_json` answers as `receive` does, rejects what it can't read, and skips fields that it doesn't know.
+- Which declarations are refused, and the wording of reasons.
+- That nothing panics.
