@@ -29,8 +29,11 @@ pub fn negotiate(initiator: Declaration, responder: Declaration) -> Terms fails 
     invariant (identical(speaker.declaration, initiator)
         and identical(listener.declaration, responder))
       or (identical(speaker.declaration, responder) and identical(listener.declaration, initiator))
-    invariant is_turn(speaker, message, listener)
-    invariant is_narrowing(speaker, listener)
+
+    // The sides stay in step, and their proposals only get narrower.
+    invariant is_turn(speaker, message, listener) and is_narrowing(speaker, listener)
+
+    // Nothing that both could have has been given up.
     invariant every possible: Terms {
       if initiator.is_satisfied_by(possible) and responder.is_satisfied_by(possible) {
         speaker.proposed is some(terms) and terms.covers(possible)

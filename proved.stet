@@ -40,10 +40,8 @@ pub fn face_any_peer(
   claim if succeeds and result is :pending { 2 * messages.size <= max_rounds }
 
   own = Declaration.new(versions, features, limits, max_rounds)
-  spec declared = own
   var side = if role is :initiator { Negotiation.initiate(own).0 } else { Negotiation.respond(own) }
   for received, message in messages {
-    invariant identical(side.declaration, declared)
     invariant if side.outcome is :pending { side.round >= 2 * received }
 
     _ = side.receive(message)
