@@ -85,7 +85,7 @@ A `Failure` says which side gave up, and has one of these reasons.
 ## What's proved
 Whatever messages the peer sends:
 - The terms that a side agrees to satisfy its declaration. They have its required features and limits, each enabled feature has its prerequisites, each value is in range, and nothing is undeclared.
-- A side takes part in no more than its `max_rounds`, and each message either ends its handshake or uses up two rounds. An outcome never changes once it's settled.
+- A side takes part in no more rounds than the smallest `max_rounds` that either side has stated, even if the peer later states a larger one. Each message either ends its handshake or uses up two rounds. An outcome never changes once it's settled.
 - A side never counters the same terms twice.
 
 When both sides use this package:

@@ -1,6 +1,6 @@
 // One side of a handshake. It does no input or output, so its user carries the messages.
 import json
-import ./declaration { Declaration }
+import ./declaration { Declaration, Round }
 import ./message { Message, Proposal }
 import ./offer { Offer, counter_terms, opening_terms }
 import ./reason { Dispute, Malformed, OutOfRounds, Reason }
@@ -25,6 +25,8 @@ pub type Negotiation {
   pub readonly declaration: Declaration,
   pub readonly role: Role,
   pub readonly outcome: Outcome = :pending,
+  // The smallest max_rounds that either side had stated, as of this side's latest proposal.
+  pub readonly max_rounds: Round,
   // The round and the terms of this side's latest proposal, or 0 and none if it has made none.
   pub readonly round: Int = 0,
   pub readonly proposed: Terms? = none,
@@ -34,7 +36,7 @@ pub type Negotiation {
   // Whatever the peer sends, this side only proposes or agrees to terms that satisfy it.
   claim if @outcome is :agreed(terms) { @declaration.is_satisfied_by(terms) }
   claim if @proposed is some(terms) { @declaration.is_satisfied_by(terms) }
-  claim 0 <= @round <= @declaration.max_rounds
+  claim 0 <= @round <= @max_rounds <= @declaration.max_rounds
 
 // Starts the side that speaks first, and returns it with the message to send.
 pub fn Negotiation.initiate(take declaration: Declaration) -> (Negotiation, Message) {
@@ -44,13 +46,15 @@ pub fn Negotiation.initiate(take declaration: Declaration) -> (Negotiation, Mess
 
   terms = opening_terms(declaration)
   offer = Offer.of(declaration, terms)
-  opening = Proposal { round: 1, max_rounds: declaration.max_rounds, offer }
-  (Negotiation { declaration, role: :initiator, round: 1, proposed: terms }, :propose(opening))
+  max_rounds = declaration.max_rounds
+  side = Negotiation { declaration, role: :initiator, max_rounds, round: 1, proposed: terms }
+  (side, :propose(Proposal { round: 1, max_rounds, offer }))
 }
 
 // Starts the side that waits for the first message.
 pub fn Negotiation.respond(take declaration: Declaration) -> Negotiation {
-  Negotiation { declaration, role: :responder }
+  max_rounds = declaration.max_rounds
+  Negotiation { declaration, role: :responder, max_rounds }
 }
 
 // Takes the peer's next message, and returns the reply to send, if there is one. Send it even if
@@ -65,21 +69,21 @@ pub fn Negotiation.receive(edit self, message: Message) -> Message? {
     @round == old @round + 2 and result is some(:propose(counter)) and counter.round == @round
   }
 
-  // It keeps to the smaller max_rounds, and doesn't blame the rounds before they've run out.
+  // It keeps to the smallest max_rounds so far, and doesn't blame the rounds before they run out.
   claim if result is some(:reject(:out_of_rounds(_))) {
-    message is :propose(proposal)
-      and proposal.round >= min(@declaration.max_rounds, proposal.max_rounds)
+    message is :propose(proposal) and proposal.round >= min(old @max_rounds, proposal.max_rounds)
   }
 
   claim if result is some(:accept(_)) {
     message is :propose(proposal)
       and proposal.round == old @round + 1
-      and proposal.round <= min(@declaration.max_rounds, proposal.max_rounds)
+      and proposal.round <= min(old @max_rounds, proposal.max_rounds)
   }
 
   claim if result is some(:propose(counter)) {
     message is :propose(proposal)
-      and counter.max_rounds == min(@declaration.max_rounds, proposal.max_rounds)
+      and counter.max_rounds == min(old @max_rounds, proposal.max_rounds)
+      and counter.max_rounds == @max_rounds
       and counter.round <= counter.max_rounds
   }
 
@@ -131,7 +135,7 @@ pub fn Negotiation.receive_json(edit self, line: [u8]) -> Text? {
 // Accepts a proposal or counters it, or fails with the reason to reject it.
 fn Negotiation.answer(self, proposal: Proposal) -> Message fails Reason {
   if proposal.round - 1 != @round { fail :out_of_turn }
-  max_rounds = min(@declaration.max_rounds, proposal.max_rounds)
+  max_rounds = min(@max_rounds, proposal.max_rounds)
   if proposal.round > max_rounds {
     fail :out_of_rounds(OutOfRounds { max_rounds, disputed: [] })
   }
@@ -157,11 +161,13 @@ fn Negotiation.answer(self, proposal: Proposal) -> Message fails Reason {
 fn Negotiation.send(edit self, take reply: Message) -> Message {
   proved require if reply is :accept(terms) { @declaration.is_satisfied_by(terms) }
   proved require if reply is :propose(proposal) {
-    @declaration.is_satisfied_by(proposal.offer.terms) and proposal.round <= @declaration.max_rounds
+    @declaration.is_satisfied_by(proposal.offer.terms)
+      and proposal.round <= proposal.max_rounds <= @max_rounds
   }
 
   match reply {
     :propose(proposal) => {
+      @max_rounds = proposal.max_rounds
       @round = proposal.round
       @proposed = proposal.offer.terms
     }

@@ -68,6 +68,26 @@ test "a peer can't add rounds" {
   expect_rejection(edit side, proposing(2, sized(15), 99), :out_of_rounds(ended))
 }
 
+test "a peer can't take back the smaller max_rounds that it stated" {
+  var side = Negotiation.respond(own(16))
+  expect side.receive(proposing(1, sized(30), max_rounds: 2)) is some(:propose(counter))
+    and counter.max_rounds == 2
+
+  // It makes no difference whether the late terms are acceptable.
+  late = proposing(3, sized(each(15, 31)), max_rounds: 16)
+  expect_rejection(edit side, late, :out_of_rounds(OutOfRounds { max_rounds: 2, disputed: [] }))
+}
+
+test "a max_rounds that's lowered partway holds from then on" {
+  var (side, _) = Negotiation.initiate(own(16))
+  expect side.receive(proposing(2, sized(30), max_rounds: 6)) is some(:propose(_))
+  expect side.receive(proposing(4, sized(31), max_rounds: 16)) is some(:propose(counter))
+    and counter.max_rounds == 6
+
+  ended = OutOfRounds { max_rounds: 6, disputed: [:limit("size")] }
+  expect_rejection(edit side, proposing(6, sized(32), max_rounds: 16), :out_of_rounds(ended))
+}
+
 test "a message out of turn is rejected, as when both sides initiate" {
   var (initiator, opening) = Negotiation.initiate(own())
   expect_rejection(

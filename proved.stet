@@ -1,7 +1,7 @@
 // Laws about whole handshakes. Each is a function that makes the real calls. This file is only here
 // for its proofs, and the package's users can't import it.
 import ./declaration { Declaration, Feature, Limit }
-import ./message { Message }
+import ./message { Message, Proposal }
 import ./negotiation { Negotiation, Outcome, Role }
 
 // One side, against a peer that may send anything at all.
@@ -48,6 +48,36 @@ pub fn face_any_peer(
   }
 
   side.outcome
+}
+
+// Lists the rounds that a side takes part in, against a peer that may send anything at all. Those
+// are the proposals that it makes, counters or accepts.
+pub fn rounds_played(own: Declaration, role: Role, messages: [Message]) -> List<Proposal> {
+  // There are no more of them than either side ever said there could be.
+  claim result.size <= own.max_rounds
+  claim every proposal in result { result.size <= proposal.max_rounds }
+
+  var side = Negotiation.respond(own), played = List<Proposal>()
+  if role is :initiator {
+    (initiator, opening) = Negotiation.initiate(own)
+    side = initiator
+    if opening is :propose(first) { played.push(first) }
+  }
+
+  for message in messages {
+    invariant side.max_rounds <= own.max_rounds and played.size <= own.max_rounds
+    invariant every proposal in played { played.size <= proposal.max_rounds }
+    invariant if side.outcome is :pending {
+      played.size == side.round
+        and every proposal in played { side.max_rounds <= proposal.max_rounds }
+    }
+
+    reply = side.receive(message) else continue
+    if message is :propose(proposal) and reply is not :reject(_) { played.push(proposal) }
+    if reply is :propose(counter) { played.push(counter) }
+  }
+
+  played
 }
 
 // Hands a side one of the messages that its peer has sent so far.

@@ -1,3 +1,4 @@
+import ./offer { Offer }
 import ./terms { Terms }
 
 // The law about networks would also hold if the sides never agreed, so these show that they do.
@@ -20,4 +21,15 @@ test "a lost acceptance leaves one side waiting" {
 
 test "a repeated proposal fails the handshake" {
   expect outcomes([(:responder, 0), (:responder, 0), (:initiator, 1)]) is (:failed(_), :failed(_))
+}
+
+test "a peer that raises its max_rounds gets only the rounds that it first stated" {
+  // Only round 5 is acceptable. If round 3 is the last, it's rejected, and so isn't listed.
+  (first_stated, played) = each((2, 2), (3, 2), (4, 4), (5, 5))
+  messages = [(1, first_stated, 3), (3, 16, 2), (5, 16, 1)].map(((round, max_rounds, version)) => {
+    offer = Offer { terms: Terms { version }, versions: [1, 2, 3] }
+    Message.propose(Proposal { round, max_rounds, offer })
+  })
+
+  expect rounds_played(Declaration.new([1]), :responder, messages).size == played
 }
