@@ -97,5 +97,6 @@ These are about `receive`. A message is also proved to read back from its JSON u
 ## What's only tested
 - Which value a limit gets, how many rounds are enough, and that both sides get the same reason and it's true. These are compared with a search of all possible terms, for small declarations.
 - That `receive_json` answers as `receive` does, rejects what it can't read, and skips fields that it doesn't know.
+- That the JSON stays the same from one release to the next. A line is pinned for a proposal, an acceptance and each of the nine reasons, and is both written and read.
 - Which declarations are refused, and the wording of reasons.
 - That nothing panics.

@@ -1,8 +1,20 @@
-import ./reason { Dispute }
+import ./reason {
+  Dispute, LimitConflict, Malformed, MissingFeature, MissingLimit, OutOfRounds, VersionConflict,
+}
 import ./terms { Range }
 
-// Other releases have to read these, so a change here breaks the handshake with them.
-test "the wire format stays as it is" {
+// Other releases write and read these lines, so a change to one breaks the handshake with them.
+fn expect_pinned(message: Message, line: Str) {
+  expect message.to_json() == line
+  expect json.decode<Message>(line) == message
+
+  // A later release may add a field, before or after the others.
+  fields = line[1..line.size - 1]
+  expect json.decode<Message>(`{"hint":{"retry":[1]},` + fields + `}`) == message
+  expect json.decode<Message>(`{` + fields + `,"hint":{"retry":[1]}}`) == message
+}
+
+test "the wire format of proposals and acceptances stays as it is" {
   terms = Terms { version: 2, features: Set.of(["zip"]), limits: Map.of_pairs([("size", 20)]) }
   offer = Offer {
     terms,
@@ -10,16 +22,62 @@ test "the wire format stays as it is" {
     ranges: Map.of_pairs([("size", Range { min: 10, max: 20 })]),
   }
 
-  expect Message.propose(Proposal { round: 1, max_rounds: 16, offer }).to_json()
-    == `{"type":"propose","round":1,"max_rounds":16,"offer":{`
+  expect_pinned(
+    :propose(Proposal { round: 1, max_rounds: 16, offer }),
+    `{"type":"propose","round":1,"max_rounds":16,"offer":{`
       + `"terms":{"version":2,"features":["zip"],"limits":{"size":20}},`
-      + `"versions":[1,2],"ranges":{"size":{"min":10,"max":20}}}}`
+      + `"versions":[1,2],"ranges":{"size":{"min":10,"max":20}}}}`,
+  )
 
-  expect Message.accept(terms).to_json()
-    == `{"type":"accept","version":2,"features":["zip"],"limits":{"size":20}}`
+  expect_pinned(
+    :accept(terms),
+    `{"type":"accept","version":2,"features":["zip"],"limits":{"size":20}}`,
+  )
 
-  expect Message.reject(:circular(Dispute { disputed: [:version, :limit("size")] })).to_json()
-    == `{"type":"reject","reason":"circular","disputed":["version",{"limit":"size"}]}`
+  expect_pinned(
+    :accept(Terms { version: 2 }),
+    `{"type":"accept","version":2,"features":[],"limits":{}}`,
+  )
+}
+
+const sample_reasons: List<Reason> = [
+  :no_common_version(VersionConflict { declared: [1, 2], offered: [3] }),
+  :no_common_value(LimitConflict {
+    name: "size",
+    declared: Range { min: 1, max: 9 },
+    offered: Range { min: 10, max: 20 },
+  }),
+  :missing_limit(MissingLimit { name: "size" }),
+  :missing_feature(MissingFeature { name: "resume", lacks: :feature("streams") }),
+  :circular(Dispute { disputed: [:version, :limit("size")] }),
+  :out_of_rounds(OutOfRounds { max_rounds: 2, disputed: [:feature("zip")] }),
+  :out_of_turn,
+  :wrong_terms_accepted(Dispute { disputed: [:version] }),
+  :malformed(Malformed { problem: "not JSON" }),
+]
+
+// The JSON of each sample. This has no `else`, so that a new kind of reason stops the tests here:
+// older releases couldn't read it.
+fn pinned_fields(sample: Reason) -> Text {
+  match sample {
+    :no_common_version(_) => `"reason":"no_common_version","declared":[1,2],"offered":[3]`
+    :no_common_value(_) => `"reason":"no_common_value","name":"size",`
+      + `"declared":{"min":1,"max":9},"offered":{"min":10,"max":20}`
+    :missing_limit(_) => `"reason":"missing_limit","name":"size"`
+    :missing_feature(_) =>
+      `"reason":"missing_feature","name":"resume","lacks":{"feature":"streams"}`
+    :circular(_) => `"reason":"circular","disputed":["version",{"limit":"size"}]`
+    :out_of_rounds(_) => `"reason":"out_of_rounds","max_rounds":2,"disputed":[{"feature":"zip"}]`
+    :out_of_turn => `"reason":"out_of_turn"`
+    :wrong_terms_accepted(_) => `"reason":"wrong_terms_accepted","disputed":["version"]`
+    :malformed(_) => `"reason":"malformed","problem":"not JSON"`
+  }
+}
+
+test "the wire format of each rejection stays as it is" {
+  for reason in sample_reasons {
+    expect_pinned(:reject(reason), `{"type":"reject",` + pinned_fields(reason) + `}`)
+  }
 }
 
 test "a message is one line, whatever its names hold" (message: Message) {

@@ -176,6 +176,7 @@ test "a message that can't be read ends the handshake, and the peer is told" {
     "",
     "GET / HTTP/1.1",
     `{"type":"hello"}`,
+    `{"type":"reject","reason":"too_busy"}`,
     `{"type":"accept","version":2,"limits":{"size":20,"size":10}}`,
     `{"type":"propose","round":0,"max_rounds":4,"offer":{"terms":{"version":2},"versions":[2]}}`,
   )
