@@ -87,6 +87,7 @@ Whatever messages the peer sends:
 - The terms that a side agrees to satisfy its declaration. They have its required features and limits, each enabled feature has its prerequisites, each value is in range, and nothing is undeclared.
 - A side takes part in no more rounds than the smallest `max_rounds` that either side has stated, even if the peer later states a larger one. Each message either ends its handshake or uses up two rounds. An outcome never changes once it's settled.
 - A side never counters the same terms twice.
+- Nothing in the package panics, and `receive_json` returns for any bytes at all. That doesn't limit the time or memory that a huge line takes.
 
 When both sides use this package:
 - If both finish successfully, they hold the same terms, even if messages are lost, repeated or reordered (proved.stet). If the acceptance is lost, one side has agreed while the other is still waiting.
@@ -99,4 +100,3 @@ These are about `receive`. A message is also proved to read back from its JSON u
 - That `receive_json` answers as `receive` does, rejects what it can't read, and skips fields that it doesn't know.
 - That the JSON stays the same from one release to the next. A line is pinned for a proposal, an acceptance and each of the nine reasons, and is both written and read.
 - Which declarations are refused, and the wording of reasons.
-- That nothing panics.

@@ -2,6 +2,9 @@
 
 pub module
 
+// This code reads what a stranger sends, before anything else has.
+must not panic
+
 import ./declaration
 import ./dry_run
 import ./message

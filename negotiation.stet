@@ -120,6 +120,10 @@ pub fn Negotiation.receive(edit self, message: Message) -> Message? {
 
 // Does what `receive` does, with messages in JSON. One that can't be read ends the handshake.
 pub fn Negotiation.receive_json(edit self, line: [u8]) -> Text? {
+  // No line can crash this side, or keep it busy for ever.
+  claim never panics
+  claim terminates
+
   claim identical(@declaration, old @declaration) and @role == old @role
   claim if old @outcome is not :pending { result is none and identical(self, old self) }
   claim if @outcome is :pending { @round == old @round + 2 and result is not none }

@@ -1,5 +1,6 @@
 import ./declaration { Feature, Limit }
 import ./reason { MissingFeature }
+import ./terms { Range }
 
 // It speaks the versions 1 and 2, knows "zip", and takes a size from 10 to 20.
 fn own(max_rounds: Int = 16) -> Declaration {
@@ -171,6 +172,15 @@ test "fields from a later release are skipped" {
   expect side.receive_json(line) == Message.accept(sized(15)).to_json()
 }
 
+fn expect_malformed(line: [u8]) {
+  var (initiator, _) = Negotiation.initiate(own())
+  var responder = Negotiation.respond(own())
+  reply = responder.receive_json(line) else panic("there's no reply")
+  expect responder.outcome is :failed(Failure { rejected_by: :responder, reason: :malformed(_) })
+  expect initiator.receive_json(reply) is none and initiator.outcome == responder.outcome
+  expect responder.receive_json(line) is none
+}
+
 test "a message that can't be read ends the handshake, and the peer is told" {
   line = each(
     "",
@@ -181,10 +191,39 @@ test "a message that can't be read ends the handshake, and the peer is told" {
     `{"type":"propose","round":0,"max_rounds":4,"offer":{"terms":{"version":2},"versions":[2]}}`,
   )
 
-  var (initiator, _) = Negotiation.initiate(own())
-  var responder = Negotiation.respond(own())
-  reply = responder.receive_json(line) else panic("there's no reply")
-  expect responder.outcome is :failed(Failure { rejected_by: :responder, reason: :malformed(_) })
-  expect initiator.receive_json(reply) is none and initiator.outcome == responder.outcome
-  expect responder.receive_json(line) is none
+  expect_malformed(line)
+}
+
+// The proof that there's no panic takes std's JSON reader as given, so these try that too.
+test "a line that's cut short anywhere, or isn't UTF-8, is malformed" {
+  line = Negotiation.initiate(own()).1.to_json().into_bytes()
+  for at in 0..line.size {
+    expect_malformed(line[..at])
+    var damaged = copy line
+    damaged[at] = 0xff
+    expect_malformed(damaged)
+  }
+}
+
+test "a line that nests without end is malformed, even in a field that would be skipped" {
+  expect_malformed(`{"type":"accept","extra":` + each("[", `{"a":`).repeat(100_000))
+}
+
+test "a number that doesn't fit is malformed" {
+  number = each("9223372036854775808", "-9223372036854775809", "1e400", "1.5")
+  expect_malformed(`{"type":"accept","version":` + number + `}`)
+}
+
+test "the most extreme values and ranges are countered in range, or rejected" {
+  extremes = [Int.min_value(), Int.max_value()]
+  (size, range) = (each(extremes), Range { min: each(extremes), max: each(extremes) })
+  offer = Offer { terms: sized(size), versions: [2], ranges: Map.of_pairs([("size", range)]) }
+  opening = Message.propose(Proposal { round: 1, max_rounds: Int.max_value(), offer })
+  var side = Negotiation.respond(own(Int.max_value()))
+  expect side.receive_json(opening.to_json()) is not none
+  if range.min < range.max {
+    expect side.proposed == sized(if size < 0 { 10 } else { 20 })
+  } else {
+    expect side.outcome is :failed(Failure { reason: :no_common_value(_), .. })
+  }
 }
