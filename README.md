@@ -91,6 +91,7 @@ Whatever messages the peer sends:
 
 When both sides use this package:
 - If both finish successfully, they hold the same terms, even if messages are lost, repeated or reordered (proved.stet). If the acceptance is lost, one side has agreed while the other is still waiting.
+- If every message arrives, once and in order, neither side is left waiting. They end with the same terms, or with the same failure.
 - If every message arrives, and any terms would satisfy both sides, then they agree or run out of rounds. What they agree on has the highest version, and every feature and limit, that they could have had (dry_run.stet).
 
 These are about `receive`. A message is also proved to read back from its JSON unchanged.

@@ -1,10 +1,10 @@
 // A whole handshake in memory.
 import ./declaration { Declaration }
 import ./message { Message }
-import ./negotiation { Failure, Negotiation, Outcome }
+import ./negotiation { Failure, Negotiation }
 import ./terms { Terms }
 
-// Has two sides take turns until one of them accepts or rejects.
+// Returns the terms that both sides end with, or fails as they both do.
 pub fn negotiate(initiator: Declaration, responder: Declaration) -> Terms fails Failure {
   claim terminates
   claim if succeeds {
@@ -19,6 +19,42 @@ pub fn negotiate(initiator: Declaration, responder: Declaration) -> Terms fails 
         result.covers(possible)
       } else {
         fails Failure { reason: :out_of_rounds(_), .. }
+      }
+    }
+  }
+
+  match converse(initiator, responder).answerer.outcome {
+    :agreed(terms) => terms
+    :failed(failure) => fail failure
+    :pending => panic("a conversation settles both sides")
+  }
+}
+
+// The side that made a handshake's last proposal, and the side that accepted or rejected it.
+pub data Ending { proposer: Negotiation, answerer: Negotiation }
+
+// Has two sides take turns until one of them accepts or rejects, and the other has heard that.
+pub fn converse(initiator: Declaration, responder: Declaration) -> Ending {
+  claim terminates
+
+  // Neither side is left waiting, and they hold the same terms or the same failure.
+  claim result.answerer.outcome is not :pending
+  claim result.proposer.outcome == result.answerer.outcome
+  claim if result.answerer.outcome is :failed(failure) {
+    failure.rejected_by == result.answerer.role
+  }
+
+  claim if result.answerer.outcome is :agreed(terms) {
+    initiator.is_satisfied_by(terms) and responder.is_satisfied_by(terms)
+  }
+
+  // They give up nothing that both could have had, unless they run out of rounds.
+  claim every possible: Terms {
+    if initiator.is_satisfied_by(possible) and responder.is_satisfied_by(possible) {
+      if result.answerer.outcome is :agreed(terms) {
+        terms.covers(possible)
+      } else {
+        result.answerer.outcome is :failed(Failure { reason: :out_of_rounds(_), .. })
       }
     }
   }
@@ -42,21 +78,23 @@ pub fn negotiate(initiator: Declaration, responder: Declaration) -> Terms fails 
 
     decreases initiator.max_rounds + responder.max_rounds - speaker.round
 
-    match take_turn(speaker, edit message, edit listener) {
-      :agreed(terms) => return terms
-      :failed(failure) => fail failure
-      :pending => swap(edit speaker, edit listener)
-    }
+    take_turn(speaker, edit message, edit listener)
+    if listener.outcome is not :pending { break }
+    swap(edit speaker, edit listener)
   }
+
+  _ = speaker.receive(message)
+  Ending { proposer: speaker, answerer: listener }
 }
 
-// Has the listener answer the speaker. If it counters, that becomes the message.
-fn take_turn(speaker: Negotiation, edit message: Message, edit listener: Negotiation) -> Outcome {
+// Has the listener answer the speaker. Its answer becomes the message.
+fn take_turn(speaker: Negotiation, edit message: Message, edit listener: Negotiation) {
   proved require is_turn(speaker, message, listener) and is_narrowing(speaker, listener)
   claim identical(listener.declaration, old listener.declaration)
-  claim if result is :pending { is_turn(listener, message, speaker) }
-  claim if result is :pending { is_narrowing(listener, speaker) }
-  claim if result is :agreed(terms) {
+  claim listener.role == old listener.role and is_latest_from(listener, message)
+  claim if listener.outcome is :pending { is_turn(listener, message, speaker) }
+  claim if listener.outcome is :pending { is_narrowing(listener, speaker) }
+  claim if listener.outcome is :agreed(terms) {
     identical(speaker.proposed, some(terms)) and listener.declaration.is_satisfied_by(terms)
   }
 
@@ -65,7 +103,7 @@ fn take_turn(speaker: Negotiation, edit message: Message, edit listener: Negotia
         and listener.declaration.is_satisfied_by(possible)
         and speaker.proposed is some(offered)
         and offered.covers(possible) {
-      match result {
+      match listener.outcome {
         :agreed(_) => true
         :failed(failure) => failure.reason is :out_of_rounds(_)
         :pending => listener.proposed is some(counter) and counter.covers(possible)
@@ -80,7 +118,6 @@ fn take_turn(speaker: Negotiation, edit message: Message, edit listener: Negotia
   }
 
   if listener.receive(message) is some(reply) { message = reply }
-  listener.outcome
 }
 
 // Two sides of this package never haggle in a circle. Terms that came round again would have just
@@ -101,10 +138,20 @@ spec fn is_turn(speaker: Negotiation, message: Message, listener: Negotiation) -
   speaker.outcome is :pending
     and listener.outcome is :pending
     and speaker.round == listener.round + 1
-    and message is :propose(proposal)
-    and proposal.round == speaker.round
-    and proposal.offer.is_from(speaker.declaration)
-    and identical(speaker.proposed, some(proposal.offer.terms))
+    and speaker.role != listener.role
+    and is_latest_from(speaker, message)
+}
+
+// Whether the message says where its sender now stands.
+spec fn is_latest_from(sender: Negotiation, message: Message) -> Bool {
+  match sender.outcome {
+    :pending => message is :propose(proposal)
+      and proposal.round == sender.round
+      and proposal.offer.is_from(sender.declaration)
+      and identical(sender.proposed, some(proposal.offer.terms))
+    :agreed(terms) => message is :accept(accepted) and accepted == terms
+    :failed(failure) => message == :reject(failure.reason) and failure.rejected_by == sender.role
+  }
 }
 
 // No proposal adds an option, and each after the first has a version and values that suit both.
