@@ -18,6 +18,7 @@ pub Message is Json { tag = :member("type") }
 // Writes a message as one line of JSON, without a line ending.
 pub fn Message.to_json(self) -> Text {
   claim json.try_decode<Message>(result) == self
+  claim json.spells(result, self)
 
   json.encode(self)
 }

@@ -128,12 +128,38 @@ pub fn Negotiation.receive_json(edit self, line: [u8]) -> Text? {
   claim if old @outcome is not :pending { result is none and identical(self, old self) }
   claim if @outcome is :pending { @round == old @round + 2 and result is not none }
 
+  // A line that can be read has just the effect of its message, and gets the same reply.
+  claim if json.decode<Message>(line) returns message {
+    (side, reply) = after_receiving(old self, message)
+    identical(self, side)
+      and if reply is some(sent) {
+        result is some(text) and json.spells(text, sent)
+      } else {
+        result is none
+      }
+  }
+
+  // Any other line fails the handshake, and the peer is sent the same reason.
+  claim if old @outcome is :pending and json.decode<Message>(line) fails _ {
+    @outcome is :failed(failure)
+      and failure.rejected_by == @role
+      and failure.reason is :malformed(_)
+      and result is some(text)
+      and json.spells(text, Message.reject(failure.reason))
+  }
+
   if @outcome is not :pending { return none }
   message = json.decode<Message>(line) catch e {
     return @send(:reject(:malformed(Malformed { problem: "{e}" }))).to_json()
   }
 
   (try @receive(message)).to_json()
+}
+
+// A claim can't make a call that edits, so this is how one speaks of `receive`.
+fn after_receiving(take side: Negotiation, message: Message) -> (Negotiation, Message?) {
+  reply = side.receive(message)
+  (side, reply)
 }
 
 // Accepts a proposal or counters it, or fails with the reason to reject it.
