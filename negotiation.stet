@@ -157,7 +157,7 @@ pub fn Negotiation.receive_json(edit self, line: [u8]) -> Text? {
 }
 
 // A claim can't make a call that edits, so this is how one speaks of `receive`.
-fn after_receiving(take side: Negotiation, message: Message) -> (Negotiation, Message?) {
+pub fn after_receiving(take side: Negotiation, message: Message) -> (Negotiation, Message?) {
   reply = side.receive(message)
   (side, reply)
 }

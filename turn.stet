@@ -1,0 +1,171 @@
+// One turn between two sides of this package. Its claims are about the sides and not the messages,
+// so the laws in dry_run.stet that rest on them hold for either encoding.
+import ./declaration { Declaration }
+import ./message { Message }
+import ./negotiation { Negotiation, after_receiving }
+import ./packet { Packet }
+import ./terms { Terms }
+
+// Has the listener answer the speaker's proposal. Its answer becomes the packet.
+pub fn take_turn(speaker: Negotiation, edit packet: Packet, edit listener: Negotiation) {
+  proved require is_turn(speaker, listener) and carries_latest_from(speaker, packet)
+  claim has_answered(speaker, old listener, listener)
+  claim carries_latest_from(listener, packet)
+
+  proof reading_keeps_meaning(speaker)
+  prove every read: Message {
+    if is_latest_from(speaker, read) {
+      (after, reply) = after_receiving(listener, read)
+      has_answered(speaker, listener, after) and reply is some(sent) and is_latest_from(after, sent)
+    }
+  } by {
+    answers_proposal(speaker, read, listener)
+  }
+
+  if packet.deliver(edit listener) is some(reply) { packet = reply }
+}
+
+// Hands the side that made the last proposal the acceptance or the rejection.
+pub fn hear_verdict(answerer: Negotiation, packet: Packet, edit proposer: Negotiation) {
+  proved require carries_latest_from(answerer, packet) and answerer.role != proposer.role
+  proved require answerer.outcome is not :pending and proposer.outcome is :pending
+  proved require if answerer.outcome is :agreed(terms) { proposer.proposed == terms }
+  claim proposer.outcome == answerer.outcome
+  claim identical(proposer.declaration, old proposer.declaration)
+  claim proposer.round == old proposer.round
+
+  proof reading_keeps_meaning(answerer)
+  prove every read: Message {
+    if is_latest_from(answerer, read) {
+      after_receiving(proposer, read).0.outcome == answerer.outcome
+    }
+  }
+
+  _ = packet.deliver(edit proposer)
+}
+
+// Whether the speaker has made a proposal that the listener is waiting for.
+pub spec fn is_turn(speaker: Negotiation, listener: Negotiation) -> Bool {
+  speaker.outcome is :pending
+    and listener.outcome is :pending
+    and speaker.proposed is not none
+    and speaker.round == listener.round + 1
+    and speaker.role != listener.role
+    and is_narrowing(speaker, listener)
+}
+
+// What a turn does to the listener.
+pub spec fn has_answered(speaker: Negotiation, before: Negotiation, after: Negotiation) -> Bool {
+  opaque
+  offered = speaker.proposed else return false
+  (own, peer) = (before.declaration, speaker.declaration)
+  identical(after.declaration, own) and after.role == before.role and match after.outcome {
+    :agreed(terms) => terms == offered
+    :pending => is_turn(after, speaker)
+      and after.proposed is some(counter)
+      and every possible: Terms {
+        if is_still_open(own, peer, offered, possible) { counter.covers(possible) }
+      }
+    :failed(failure) => failure.reason is :out_of_rounds(_)
+      or every possible: Terms { not is_still_open(own, peer, offered, possible) }
+  }
+}
+
+// Whether these terms satisfy both sides, and haven't been given up by what's now offered.
+spec fn is_still_open(own: Declaration, peer: Declaration, offered: Terms, terms: Terms) -> Bool {
+  own.is_satisfied_by(terms) and peer.is_satisfied_by(terms) and offered.covers(terms)
+}
+
+pub spec fn carries_latest_from(sender: Negotiation, packet: Packet) -> Bool {
+  any message: Message { packet.holds(message) and is_latest_from(sender, message) }
+}
+
+// Whether the message says where its sender now stands.
+spec fn is_latest_from(sender: Negotiation, message: Message) -> Bool {
+  match sender.outcome {
+    :pending => message is :propose(proposal)
+      and proposal.round == sender.round
+      and proposal.offer.is_from(sender.declaration)
+      and sender.proposed == proposal.offer.terms
+    :agreed(terms) => message is :accept(accepted) and accepted == terms
+    :failed(failure) => message == :reject(failure.reason) and failure.rejected_by == sender.role
+  }
+}
+
+// No proposal adds an option, and each after the first has a version and values that suit both.
+spec fn is_narrowing(speaker: Negotiation, listener: Negotiation) -> Bool {
+  only_narrowed(speaker)
+    and only_narrowed(listener)
+    and if listener.proposed is some(earlier) {
+      speaker.proposed is some(latest)
+        and earlier.has_options_of(latest)
+        and listener.declaration.versions.has(latest.version)
+        and listener.declaration.is_in_range(latest.limits)
+    } else {
+      true
+    }
+}
+
+spec fn only_narrowed(side: Negotiation) -> Bool {
+  every refused in side.refused {
+    side.proposed is some(terms) and refused.has_options_of(terms)
+  }
+}
+
+proof fn answers_proposal(speaker: Negotiation, message: Message, listener: Negotiation) {
+  require is_turn(speaker, listener) and is_latest_from(speaker, message)
+
+  spec after = after_receiving(listener, message).0
+  claim after_receiving(listener, message).1 is some(reply) and is_latest_from(after, reply)
+  claim has_answered(speaker, listener, after)
+
+  never_circles(speaker, listener)
+  if speaker.proposed is some(offered) and message is :propose(proposal) {
+    offer = proposal.offer
+    equal_terms_are_alike(offered, offer.terms)
+    prove offer.tolerates(offer.terms)
+    prove every possible: Terms {
+      if is_still_open(listener.declaration, speaker.declaration, offered, possible) {
+        offer.leaves_room_for(possible)
+      }
+    }
+
+    prove listener.refused.has(offer.terms) == listener.refused.has(offered)
+    prove if after.outcome is :pending {
+      after.proposed is some(counter)
+        and offer.terms.has_options_of(counter)
+        and offer.tolerates(counter)
+    }
+
+    prove if after.outcome is :pending { only_narrowed(after) }
+    prove if after.outcome is :pending { is_narrowing(after, speaker) }
+  }
+}
+
+// A message that's read from JSON equals the one that was sent, but isn't identical to it.
+proof fn reading_keeps_meaning(sender: Negotiation) {
+  claim every sent: Message {
+    every read: Message {
+      if is_latest_from(sender, sent) and read == sent { is_latest_from(sender, read) }
+    }
+  }
+}
+
+pub proof fn equal_terms_are_alike(a: Terms, b: Terms) {
+  require a == b
+  claim a.covers(b) and b.covers(a)
+  claim every own: Declaration { own.is_satisfied_by(a) == own.is_satisfied_by(b) }
+}
+
+// Two sides of this package never haggle in a circle. Terms that came round again would have just
+// the options of the listener's own last proposal, so it would accept them.
+proof fn never_circles(speaker: Negotiation, listener: Negotiation) {
+  require is_narrowing(speaker, listener)
+  claim if speaker.proposed is some(offered) and listener.refused.has(offered) {
+    listener.declaration.is_satisfied_by(offered)
+  }
+
+  if speaker.proposed is some(offered) and listener.proposed is some(earlier) {
+    prove if listener.refused.has(offered) { offered.has_options_of(earlier) }
+  }
+}
