@@ -5,6 +5,7 @@
 - **Who states the number of rounds?** Each side does, in its declaration, and the smaller number applies. A peer may lower its number in a later proposal, but raising it has no effect.
 - **What about a limit that only one side knows?** A limit is required unless it's declared optional, so the handshake fails. An optional one is dropped like any unknown option, along with the features that need it.
 - **Can a feature belong to some versions only?** The spec doesn't say so, and here it can't. The version is settled apart from the features and limits.
+- **What if a rejection reaches a side that has already finished?** An outcome never changes, so it's ignored, and the two sides' outcomes differ. That takes a faulty peer, or a connection that repeats, reorders or damages messages. It's the one case that rule 7 can't cover.
 
 ## Rules that must always hold
 1. If we both finish successfully, we hold the same terms.

@@ -91,10 +91,11 @@ Whatever messages the peer sends:
 
 When both sides use this package:
 - If both finish successfully, they hold the same terms, even if messages are lost, repeated or reordered (proved.stet). If the acceptance is lost, one side has agreed while the other is still waiting.
+- On such a network too, if one side says that its peer gave up, the peer holds that same failure.
 - If every message arrives, once and in order, neither side is left waiting. They end with the same terms, or with the same failure.
 - If every message arrives, and any terms would satisfy both sides, then they agree or run out of rounds. What they agree on has the highest version, and every feature and limit, that they could have had (dry_run.stet).
 
-These are about `receive`. A message is also proved to read back from its JSON unchanged. `receive_json` does just what `receive` does with a line that it can read, and rejects any other as `malformed`.
+These hold whether the two sides pass `Message` values to `receive` or lines to `receive_json`. A message is also proved to read back from its JSON unchanged. `receive_json` does just what `receive` does with a line that it can read, and rejects any other as `malformed`.
 
 ## What's only tested
 - Which value a limit gets, how many rounds are enough, and that both sides get the same reason and it's true. These are compared with a search of all possible terms, for small declarations.

@@ -2,7 +2,8 @@
 // for its proofs, and the package's users can't import it.
 import ./declaration { Declaration, Feature, Limit }
 import ./message { Message, Proposal }
-import ./negotiation { Negotiation, Outcome, Role }
+import ./negotiation { Failure, Negotiation, Outcome, Role, after_receiving }
+import ./packet { Encoding, Packet }
 
 // One side, against a peer that may send anything at all.
 pub fn face_any_peer(
@@ -87,6 +88,7 @@ pub data Delivery { to: Role, index: Size }
 pub fn cross_any_network(
   first: Declaration,
   second: Declaration,
+  encoding: Encoding,
   deliveries: [Delivery],
 ) -> (Outcome, Outcome) {
   // If both finish successfully, they hold the same terms, which satisfy both declarations.
@@ -94,21 +96,26 @@ pub fn cross_any_network(
     ours == theirs and first.is_satisfied_by(ours) and second.is_satisfied_by(theirs)
   }
 
+  // If one side says that its peer gave up, the peer did, and for that reason.
+  claim if result.0 is :failed(Failure { rejected_by: :responder, .. }) { result.0 == result.1 }
+  claim if result.1 is :failed(Failure { rejected_by: :initiator, .. }) { result.1 == result.0 }
+
   var (initiator, opening) = Negotiation.initiate(first)
   var responder = Negotiation.respond(second)
-  var from_initiator: List<Message> = [opening], from_responder = List<Message>()
+  var from_initiator: List<Packet> = [Packet.of(opening, encoding)], from_responder = List<Packet>()
   for delivery in deliveries {
     invariant identical(initiator.declaration, first) and identical(responder.declaration, second)
-    invariant could_have_sent(initiator, from_initiator)
-      and could_have_sent(responder, from_responder)
+    invariant initiator.role is :initiator and responder.role is :responder
+    invariant every packet in from_initiator { could_have_sent(initiator, packet) }
+    invariant every packet in from_responder { could_have_sent(responder, packet) }
     invariant is_in_step(initiator, responder) and is_in_step(responder, initiator)
 
     match delivery.to {
-      :initiator => if from_responder.get(delivery.index) is some(message) {
-        if initiator.receive(message) is some(reply) { from_initiator.push(reply) }
+      :initiator => if from_responder.get(delivery.index) is some(packet) {
+        relay(responder, packet, edit initiator, edit from_initiator)
       }
-      :responder => if from_initiator.get(delivery.index) is some(message) {
-        if responder.receive(message) is some(reply) { from_responder.push(reply) }
+      :responder => if from_initiator.get(delivery.index) is some(packet) {
+        relay(initiator, packet, edit responder, edit from_responder)
       }
     }
   }
@@ -116,26 +123,67 @@ pub fn cross_any_network(
   (initiator.outcome, responder.outcome)
 }
 
-spec fn could_have_sent(side: Negotiation, sent: [Message]) -> Bool {
-  every message in sent {
-    match message {
-      :propose(proposal) => proposal.round <= side.round
-      :accept(terms) => side.outcome is :agreed(agreed) and identical(agreed, terms)
-      :reject(_) => true
+// Hands a side one of its peer's packets, and adds any reply to those that it has sent.
+fn relay(peer: Negotiation, packet: Packet, edit side: Negotiation, edit sent: List<Packet>) {
+  proved require could_have_sent(peer, packet)
+  proved require every earlier in sent { could_have_sent(side, earlier) }
+  proved require is_in_step(side, peer) and is_in_step(peer, side) and side.role != peer.role
+  claim identical(side.declaration, old side.declaration) and side.role == old side.role
+  claim every earlier in sent { could_have_sent(side, earlier) }
+  claim is_in_step(side, peer) and is_in_step(peer, side)
+
+  prove every message: Message {
+    every read: Message {
+      if could_have_said(peer, message) and read == message { could_have_said(peer, read) }
     }
+  }
+
+  prove every read: Message {
+    if could_have_said(peer, read) {
+      (after, reply) = after_receiving(side, read)
+      is_in_step(after, peer)
+        and is_in_step(peer, after)
+        and is_later(after, side)
+        and if reply is some(message) { could_have_said(after, message) } else { true }
+    }
+  }
+
+  spec before = side
+  answer = packet.deliver(edit side)
+  prove is_later(side, before)
+  prove every message: Message {
+    if could_have_said(before, message) { could_have_said(side, message) }
+  }
+
+  if answer is some(new) { sent.push(new) }
+}
+
+spec fn is_later(after: Negotiation, before: Negotiation) -> Bool {
+  after.round >= before.round and (before.outcome is :pending or identical(after, before))
+}
+
+spec fn could_have_sent(side: Negotiation, packet: Packet) -> Bool {
+  any message: Message { packet.holds(message) and could_have_said(side, message) }
+}
+
+spec fn could_have_said(side: Negotiation, message: Message) -> Bool {
+  match message {
+    :propose(proposal) => proposal.round <= side.round
+    :accept(terms) => side.outcome == :agreed(terms)
+    :reject(reason) => side.outcome == :failed(Failure { rejected_by: side.role, reason })
   }
 }
 
 // The first side to agree did so by accepting a round that's later than all of its own. So its peer
 // can't accept one of those, and can only agree by receiving that acceptance.
 spec fn is_in_step(side: Negotiation, peer: Negotiation) -> Bool {
-  if side.outcome is :agreed(ours) {
-    match peer.outcome {
+  match side.outcome {
+    :pending => true
+    :agreed(ours) => match peer.outcome {
       :pending => side.round < peer.round
       :agreed(theirs) => ours == theirs
       :failed(_) => true
     }
-  } else {
-    true
+    :failed(failure) => failure.rejected_by == side.role or side.outcome == peer.outcome
   }
 }

@@ -6,6 +6,7 @@ fn outcomes(deliveries: [(Role, Size)]) -> (Outcome, Outcome) {
   cross_any_network(
     Declaration.new([1, 2]),
     Declaration.new([1]),
+    each(Encoding.all),
     deliveries.map(((to, index)) => Delivery { to, index }),
   )
 }
@@ -32,4 +33,24 @@ test "a peer that raises its max_rounds gets only the rounds that it first state
   })
 
   expect rounds_played(Declaration.new([1]), :responder, messages).size == played
+}
+
+test "if a repeat makes two rejections cross, each side keeps its own" {
+  strict = Declaration.new([1], [Feature { name: "tls", is_required: true }])
+  deliveries: List<(Role, Size)> = [
+    (:responder, 0),
+    (:responder, 0),
+    (:initiator, 0),
+    (:initiator, 1),
+    (:responder, 1),
+  ]
+  (ours, theirs) = cross_any_network(
+    strict,
+    Declaration.new([1]),
+    each(Encoding.all),
+    deliveries.map(((to, index)) => Delivery { to, index }),
+  )
+
+  expect ours is :failed(Failure { rejected_by: :initiator, reason: :missing_feature(_) })
+  expect theirs == :failed(Failure { rejected_by: :responder, reason: :out_of_turn })
 }
