@@ -13,7 +13,7 @@
 3. A feature that I require is never dropped to reach agreement.
 4. No feature is enabled without its prerequisites.
 5. The handshake ends within the number of rounds that I stated, and within any smaller number that my peer has stated.
-6. We never give up anything that we could both have had, unless we run out of rounds.
+6. We never give up anything that we could both have had, unless we run out of rounds. We don't run out if we both allow the number that README.md says is enough.
 7. When it fails and the rejection arrives, we both hold the same reason, and it names what we couldn't agree on.
 
 ## Other rules that a user would notice

@@ -2,8 +2,9 @@
 import ./declaration { Declaration }
 import ./negotiation { Failure, Negotiation }
 import ./packet { Encoding, Packet }
+import ./rounds { enough_rounds, is_on_pace, keeps_pace }
 import ./terms { Terms }
-import ./turn { carries_latest_from, hear_verdict, is_turn, take_turn }
+import ./turn { are_sides_of, can_counter, carries_latest_from, hear_verdict, is_turn, take_turn }
 
 // Returns the terms that both sides end with, or fails as they both do.
 pub fn negotiate(initiator: Declaration, responder: Declaration) -> Terms fails Failure {
@@ -13,13 +14,14 @@ pub fn negotiate(initiator: Declaration, responder: Declaration) -> Terms fails 
   }
 
   // If any terms satisfy both sides, they agree on terms with at least that version and those
-  // features and limits, unless they run out of rounds.
+  // features and limits, unless one of them allows too few rounds.
   claim every possible: Terms {
     if initiator.is_satisfied_by(possible) and responder.is_satisfied_by(possible) {
       if succeeds {
         result.covers(possible)
       } else {
-        fails Failure { reason: :out_of_rounds(_), .. }
+        min(initiator.max_rounds, responder.max_rounds) < enough_rounds(initiator, responder)
+          and fails Failure { reason: :out_of_rounds(_), .. }
       }
     }
   }
@@ -60,13 +62,20 @@ pub fn converse(initiator: Declaration, responder: Declaration, encoding: Encodi
     }
   }
 
+  // They never need more than `enough_rounds`, so they only run out if one of them allows fewer.
+  spec max_rounds = min(initiator.max_rounds, responder.max_rounds)
+  claim result.proposer.round <= min(max_rounds, enough_rounds(initiator, responder))
+  claim if result.answerer.outcome is :failed(Failure { reason: :out_of_rounds(ended), .. }) {
+    max_rounds < enough_rounds(initiator, responder)
+      and result.proposer.round == max_rounds
+      and ended.max_rounds == max_rounds
+  }
+
   var (speaker, opening) = Negotiation.initiate(initiator)
   var packet = Packet.of(opening, encoding)
   var listener = Negotiation.respond(responder)
   loop {
-    invariant (identical(speaker.declaration, initiator)
-        and identical(listener.declaration, responder))
-      or (identical(speaker.declaration, responder) and identical(listener.declaration, initiator))
+    invariant are_sides_of(initiator, responder, speaker, listener)
 
     // The sides stay in step, and their proposals only get narrower.
     invariant is_turn(speaker, listener) and carries_latest_from(speaker, packet)
@@ -78,7 +87,19 @@ pub fn converse(initiator: Declaration, responder: Declaration, encoding: Encodi
       }
     }
 
+    invariant min(speaker.max_rounds, listener.max_rounds) == max_rounds
+    invariant speaker.proposed is some(terms)
+      and is_on_pace(initiator, responder, speaker.round, terms)
     decreases initiator.max_rounds + responder.max_rounds - speaker.round
+
+    spec offered = speaker.proposed else Terms { version: 0 }
+    prove every counter: Terms {
+      if can_counter(listener.declaration, offered, counter) {
+        is_on_pace(initiator, responder, speaker.round + 1, counter)
+      }
+    } by {
+      keeps_pace(initiator, responder, speaker, listener, offered, counter)
+    }
 
     take_turn(speaker, edit packet, edit listener)
     if listener.outcome is not :pending { break }

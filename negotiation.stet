@@ -36,6 +36,7 @@ pub type Negotiation {
   // Whatever the peer sends, this side only proposes or agrees to terms that satisfy it.
   claim if @outcome is :agreed(terms) { @declaration.is_satisfied_by(terms) }
   claim if @proposed is some(terms) { @declaration.is_satisfied_by(terms) }
+  claim (@proposed is none) == (@round == 0)
   claim 0 <= @round <= @max_rounds <= @declaration.max_rounds
 
 // Starts the side that speaks first, and returns it with the message to send.
@@ -70,8 +71,10 @@ pub fn Negotiation.receive(edit self, message: Message) -> Message? {
   }
 
   // It keeps to the smallest max_rounds so far, and doesn't blame the rounds before they run out.
-  claim if result is some(:reject(:out_of_rounds(_))) {
-    message is :propose(proposal) and proposal.round >= min(old @max_rounds, proposal.max_rounds)
+  claim if result is some(:reject(:out_of_rounds(ended))) {
+    message is :propose(proposal)
+      and ended.max_rounds == min(old @max_rounds, proposal.max_rounds)
+      and proposal.round >= ended.max_rounds
   }
 
   claim if result is some(:accept(_)) {

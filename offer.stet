@@ -31,6 +31,7 @@ pub fn opening_terms(own: Declaration) -> Terms {
 // Returns the most of an offer that this side can take.
 pub fn counter_terms(own: Declaration, offer: Offer) -> Terms fails Reason {
   claim if succeeds { own.is_satisfied_by(result) }
+  claim if fails reason { reason is not :out_of_rounds(_) }
 
   // It adds no option, and asks for no version or value that the peer has ruled out.
   claim if succeeds { offer.terms.has_options_of(result) }
@@ -51,6 +52,7 @@ pub fn counter_terms(own: Declaration, offer: Offer) -> Terms fails Reason {
 
 // Keeps the offered version if this side speaks it, and otherwise picks the highest that both do.
 fn counter_version(own: Declaration, offer: Offer) -> Int fails Reason {
+  claim if fails reason { reason is :no_common_version(_) }
   claim if succeeds { own.versions.has(result) }
   claim if succeeds { result == offer.terms.version or offer.versions.has(result) }
   claim every version in own.versions {
@@ -71,6 +73,7 @@ fn counter_version(own: Declaration, offer: Offer) -> Int fails Reason {
 // Moves each value into this side's range. It drops a limit that's unknown here, or that's optional
 // and has no value that suits both sides.
 fn counter_limits(own: Declaration, offer: Offer) -> Map<Text, Int> fails Reason {
+  claim if fails reason { reason is :missing_limit(_) | :no_common_value(_) }
   claim if succeeds { own.is_satisfied_by_limits(result) }
   claim if succeeds {
     every name, limit in own.limits { result.get(name) == counter_value(name, limit, offer) }
@@ -114,6 +117,7 @@ fn limit_refusal(name: Str, limit: Limit, offer: Offer) -> Reason {
 // Keeps the offered features that this side knows, and whose prerequisites are kept too.
 fn counter_features(own: Declaration, offered: Set<Text>, limits: Map<Text, Int>) -> Set<Text>
     fails Reason {
+  claim if fails reason { reason is :missing_feature(_) }
   claim if succeeds {
     own.can_enable(result, limits) and own.has_requirements_in(result)
   }

@@ -2,7 +2,8 @@
 // so the laws in dry_run.stet that rest on them hold for either encoding.
 import ./declaration { Declaration }
 import ./message { Message }
-import ./negotiation { Negotiation, after_receiving }
+import ./negotiation { Failure, Negotiation, after_receiving }
+import ./offer { counter_terms }
 import ./packet { Packet }
 import ./terms { Terms }
 
@@ -50,8 +51,27 @@ pub spec fn is_turn(speaker: Negotiation, listener: Negotiation) -> Bool {
     and listener.outcome is :pending
     and speaker.proposed is not none
     and speaker.round == listener.round + 1
+    and speaker.round <= listener.max_rounds
     and speaker.role != listener.role
     and is_narrowing(speaker, listener)
+}
+
+// Whether the two sides have these declarations. The initiator speaks in the odd rounds.
+pub spec fn are_sides_of(
+  initiator: Declaration,
+  responder: Declaration,
+  speaker: Negotiation,
+  listener: Negotiation,
+) -> Bool {
+  if speaker.round % 2 == 1 {
+    speaker.role is :initiator
+      and identical(speaker.declaration, initiator)
+      and identical(listener.declaration, responder)
+  } else {
+    speaker.role is :responder
+      and identical(speaker.declaration, responder)
+      and identical(listener.declaration, initiator)
+  }
 }
 
 // What a turn does to the listener.
@@ -59,16 +79,28 @@ pub spec fn has_answered(speaker: Negotiation, before: Negotiation, after: Negot
   opaque
   offered = speaker.proposed else return false
   (own, peer) = (before.declaration, speaker.declaration)
+  max_rounds = min(before.max_rounds, speaker.max_rounds)
   identical(after.declaration, own) and after.role == before.role and match after.outcome {
     :agreed(terms) => terms == offered
     :pending => is_turn(after, speaker)
+      and after.max_rounds == max_rounds
       and after.proposed is some(counter)
+      and can_counter(own, offered, counter)
       and every possible: Terms {
         if is_still_open(own, peer, offered, possible) { counter.covers(possible) }
       }
-    :failed(failure) => failure.reason is :out_of_rounds(_)
-      or every possible: Terms { not is_still_open(own, peer, offered, possible) }
+    :failed(Failure { reason: :out_of_rounds(ended), .. }) => ended.max_rounds == max_rounds
+      and speaker.round == max_rounds
+      and any counter: Terms { can_counter(own, offered, counter) }
+    :failed(_) => every possible: Terms { not is_still_open(own, peer, offered, possible) }
   }
+}
+
+// Whether a side can't take what's offered, but can take these terms, which add nothing to it.
+pub spec fn can_counter(own: Declaration, offered: Terms, counter: Terms) -> Bool {
+  not own.is_satisfied_by(offered)
+    and own.is_satisfied_by(counter)
+    and offered.has_options_of(counter)
 }
 
 // Whether these terms satisfy both sides, and haven't been given up by what's now offered.
@@ -85,6 +117,7 @@ spec fn is_latest_from(sender: Negotiation, message: Message) -> Bool {
   match sender.outcome {
     :pending => message is :propose(proposal)
       and proposal.round == sender.round
+      and proposal.max_rounds == sender.max_rounds
       and proposal.offer.is_from(sender.declaration)
       and sender.proposed == proposal.offer.terms
     :agreed(terms) => message is :accept(accepted) and accepted == terms
@@ -135,6 +168,11 @@ proof fn answers_proposal(speaker: Negotiation, message: Message, listener: Nego
       after.proposed is some(counter)
         and offer.terms.has_options_of(counter)
         and offer.tolerates(counter)
+    }
+
+    prove if after.outcome is :failed(Failure { reason: :out_of_rounds(_), .. }) {
+      counter_terms(listener.declaration, offer) returns counter
+        and can_counter(listener.declaration, offered, counter)
     }
 
     prove if after.outcome is :pending { only_narrowed(after) }

@@ -244,6 +244,11 @@ test "sides that disagree about prerequisites use a round for each disagreement"
 
   expect converse(first.declare(), second.declare())
     == Conversation { outcome: :agreed(Terms { version: 1 }), rounds: 13 }
+
+  // They share 11 features, so the proved number of rounds can't be lowered.
+  expect handshake.negotiate(first.declare(13), second.declare()) == Terms { version: 1 }
+  expect converse(first.declare(), second.declare(12)).outcome
+    is :failed(Failure { reason: :out_of_rounds(_), .. })
 }
 
 test "two rounds are enough, plus one for each option that the sides share" (
