@@ -93,13 +93,13 @@ When both sides use this package:
 - If both finish successfully, they hold the same terms, even if messages are lost, repeated or reordered (proved.stet). If the acceptance is lost, one side has agreed while the other is still waiting.
 - On such a network too, if one side says that its peer gave up, the peer holds that same failure.
 - If every message arrives, once and in order, neither side is left waiting. They end with the same terms, or with the same failure.
-- If every message arrives, and any terms would satisfy both sides, then they agree or run out of rounds. What they agree on has the highest version, and every feature and limit, that they could have had (dry_run.stet).
+- If every message arrives, and any terms would satisfy both sides, then they agree or run out of rounds. What they agree on has the highest version, and every feature and limit, that they could have had. Each limit has the value in both ranges that's nearest to the initiator's preference (dry_run.stet).
 - They only run out of rounds if one of them allows fewer than the number given under "How terms are chosen", and they never use more than that (rounds.stet).
 
 These hold whether the two sides pass `Message` values to `receive` or lines to `receive_json`. A message is also proved to read back from its JSON unchanged. `receive_json` does just what `receive` does with a line that it can read, and rejects any other as `malformed`.
 
 ## What's only tested
-- Which value a limit gets, and that a reason is true. These are compared with a search of all possible terms, for small declarations.
+- That a reason is true. This is compared with a search of all possible terms, for small declarations.
 - Which lines can't be read, and that fields which aren't known are skipped.
 - That the JSON stays the same from one release to the next. A line is pinned for a proposal, an acceptance and each of the nine reasons, and is both written and read.
 - Which declarations are refused, and the wording of reasons.

@@ -1,6 +1,7 @@
 // A whole handshake in memory.
 import ./declaration { Declaration }
 import ./negotiation { Failure, Negotiation }
+import ./offer { is_clamped }
 import ./packet { Encoding, Packet }
 import ./rounds { enough_rounds, is_on_pace, keeps_pace }
 import ./terms { Terms }
@@ -62,6 +63,10 @@ pub fn converse(initiator: Declaration, responder: Declaration, encoding: Encodi
     }
   }
 
+  claim if result.answerer.outcome is :agreed(terms) {
+    has_nearest_values(initiator, responder, terms)
+  }
+
   // They never need more than `enough_rounds`, so they only run out if one of them allows fewer.
   spec max_rounds = min(initiator.max_rounds, responder.max_rounds)
   claim result.proposer.round <= min(max_rounds, enough_rounds(initiator, responder))
@@ -87,6 +92,13 @@ pub fn converse(initiator: Declaration, responder: Declaration, encoding: Encodi
       }
     }
 
+    invariant speaker.proposed is some(terms)
+      and if speaker.round == 1 {
+        has_preferred_values(initiator, terms)
+      } else {
+        has_nearest_values(initiator, responder, terms)
+      }
+
     invariant min(speaker.max_rounds, listener.max_rounds) == max_rounds
     invariant speaker.proposed is some(terms)
       and is_on_pace(initiator, responder, speaker.round, terms)
@@ -103,9 +115,57 @@ pub fn converse(initiator: Declaration, responder: Declaration, encoding: Encodi
 
     take_turn(speaker, edit packet, edit listener)
     if listener.outcome is not :pending { break }
+    proof keeps_nearest_values(
+      initiator,
+      responder,
+      speaker.round,
+      offered,
+      listener.proposed else offered,
+    )
     swap(edit speaker, edit listener)
   }
 
+  prove if listener.outcome is :agreed(terms) { has_nearest_values(initiator, responder, terms) }
   hear_verdict(listener, packet, edit speaker)
   Ending { proposer: speaker, answerer: listener }
+}
+
+// No value that's in both sides' ranges is nearer to what the initiator prefers.
+spec fn has_nearest_values(initiator: Declaration, responder: Declaration, terms: Terms) -> Bool {
+  every name, value in terms.limits {
+    if initiator.limits.get(name) is some(ours) and responder.limits.get(name) is some(theirs) {
+      preferred = ours.preferred else ours.max
+      every other in max(ours.min, theirs.min)..=min(ours.max, theirs.max) {
+        distance(value, preferred) <= distance(other, preferred)
+      }
+    }
+  }
+}
+
+spec fn distance(a: Int, b: Int) -> Int { max(a - b, b - a) }
+
+spec fn has_preferred_values(own: Declaration, terms: Terms) -> Bool {
+  every name, value in terms.limits {
+    own.limits.get(name) is some(limit) and value == (limit.preferred else limit.max)
+  }
+}
+
+// The second round moves each value into the responder's range, and no later one has to move it.
+proof fn keeps_nearest_values(
+  initiator: Declaration,
+  responder: Declaration,
+  round: Int,
+  offered: Terms,
+  counter: Terms,
+) {
+  spec own = if round % 2 == 1 { responder } else { initiator }
+
+  require is_clamped(own, offered, counter)
+  require if round == 1 {
+    has_preferred_values(initiator, offered)
+  } else {
+    has_nearest_values(initiator, responder, offered) and own.is_in_range(offered.limits)
+  }
+
+  claim has_nearest_values(initiator, responder, counter)
 }

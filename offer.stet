@@ -37,6 +37,9 @@ pub fn counter_terms(own: Declaration, offer: Offer) -> Terms fails Reason {
   claim if succeeds { offer.terms.has_options_of(result) }
   claim if succeeds and offer.tolerates(offer.terms) { offer.tolerates(result) }
 
+  // It moves no value further than it has to.
+  claim if succeeds { is_clamped(own, offer.terms, result) }
+
   // It gives up nothing that both sides could have.
   claim every possible: Terms {
     if own.is_satisfied_by(possible) and offer.leaves_room_for(possible) {
@@ -230,6 +233,17 @@ pub spec fn Offer.is_from(self, sender: Declaration) -> Bool {
     and every name, limit in sender.limits {
       @ranges.get(name) is some(range) and range.min == limit.min and range.max == limit.max
     }
+}
+
+// Whether each of the counter's values is the offered one, or else the nearer end of this side's
+// range.
+pub spec fn is_clamped(own: Declaration, offered: Terms, counter: Terms) -> Bool {
+  every name, value in counter.limits {
+    own.limits.get(name) is some(limit)
+      and offered.limits.get(name) is some(asked)
+      and value
+        == if asked < limit.min { limit.min } else if asked > limit.max { limit.max } else { asked }
+  }
 }
 
 spec fn has_prerequisites(

@@ -3,7 +3,7 @@
 import ./declaration { Declaration }
 import ./message { Message }
 import ./negotiation { Failure, Negotiation, after_receiving }
-import ./offer { counter_terms }
+import ./offer { counter_terms, is_clamped }
 import ./packet { Packet }
 import ./terms { Terms }
 
@@ -86,6 +86,7 @@ pub spec fn has_answered(speaker: Negotiation, before: Negotiation, after: Negot
       and after.max_rounds == max_rounds
       and after.proposed is some(counter)
       and can_counter(own, offered, counter)
+      and is_clamped(own, offered, counter)
       and every possible: Terms {
         if is_still_open(own, peer, offered, possible) { counter.covers(possible) }
       }
