@@ -95,11 +95,12 @@ When both sides use this package:
 - If every message arrives, once and in order, neither side is left waiting. They end with the same terms, or with the same failure.
 - If every message arrives, and any terms would satisfy both sides, then they agree or run out of rounds. What they agree on has the highest version, and every feature and limit, that they could have had. Each limit has the value in both ranges that's nearest to the initiator's preference (dry_run.stet).
 - They only run out of rounds if one of them allows fewer than the number given under "How terms are chosen", and they never use more than that (rounds.stet).
+- Any other failure is one of the first four reasons, and is true. The versions or ranges that it gives are the declared ones, and don't meet. A limit or a feature that it names is required by the side that gave up, and the two couldn't have had it (conflict.stet).
 
 These hold whether the two sides pass `Message` values to `receive` or lines to `receive_json`. A message is also proved to read back from its JSON unchanged. `receive_json` does just what `receive` does with a line that it can read, and rejects any other as `malformed`.
 
 ## What's only tested
-- That a reason is true. This is compared with a search of all possible terms, for small declarations.
+- That what a `missing_feature` `lacks` is that feature or one of its prerequisites. The proof only says that the two sides couldn't have had it.
 - Which lines can't be read, and that fields which aren't known are skipped.
 - That the JSON stays the same from one release to the next. A line is pinned for a proposal, an acceptance and each of the nine reasons, and is both written and read.
 - Which declarations are refused, and the wording of reasons.

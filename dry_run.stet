@@ -1,4 +1,5 @@
 // A whole handshake in memory.
+import ./conflict { is_true_conflict }
 import ./declaration { Declaration }
 import ./negotiation { Failure, Negotiation }
 import ./offer { is_clamped }
@@ -74,6 +75,14 @@ pub fn converse(initiator: Declaration, responder: Declaration, encoding: Encodi
     max_rounds < enough_rounds(initiator, responder)
       and result.proposer.round == max_rounds
       and ended.max_rounds == max_rounds
+  }
+
+  // Any other failure names something that they really can't agree on.
+  claim if result.answerer.outcome is :failed(failure) and failure.reason is not :out_of_rounds(_) {
+    match failure.rejected_by {
+      :initiator => is_true_conflict(failure.reason, initiator, responder)
+      :responder => is_true_conflict(failure.reason, responder, initiator)
+    }
   }
 
   var (speaker, opening) = Negotiation.initiate(initiator)

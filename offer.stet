@@ -31,7 +31,7 @@ pub fn opening_terms(own: Declaration) -> Terms {
 // Returns the most of an offer that this side can take.
 pub fn counter_terms(own: Declaration, offer: Offer) -> Terms fails Reason {
   claim if succeeds { own.is_satisfied_by(result) }
-  claim if fails reason { reason is not :out_of_rounds(_) }
+  claim if fails reason { names_conflict(own, offer, reason) }
 
   // It adds no option, and asks for no version or value that the peer has ruled out.
   claim if succeeds { offer.terms.has_options_of(result) }
@@ -47,6 +47,17 @@ pub fn counter_terms(own: Declaration, offer: Offer) -> Terms fails Reason {
     }
   }
 
+  // That goes for each option, even if the handshake is bound to fail over another.
+  claim every possible: Terms {
+    if succeeds and could_enable(own, offer, possible) { result.has_options_of(possible) }
+  }
+
+  claim every name, limit in own.limits {
+    if succeeds and offer.terms.limits.has(name) and not offer.rules_out(name, limit) {
+      result.limits.has(name)
+    }
+  }
+
   version = counter_version(own, offer)
   limits = counter_limits(own, offer)
   features = counter_features(own, offer.terms.features, limits)
@@ -55,7 +66,10 @@ pub fn counter_terms(own: Declaration, offer: Offer) -> Terms fails Reason {
 
 // Keeps the offered version if this side speaks it, and otherwise picks the highest that both do.
 fn counter_version(own: Declaration, offer: Offer) -> Int fails Reason {
-  claim if fails reason { reason is :no_common_version(_) }
+  claim if fails reason {
+    reason is :no_common_version(_) and names_conflict(own, offer, reason)
+  }
+
   claim if succeeds { own.versions.has(result) }
   claim if succeeds { result == offer.terms.version or offer.versions.has(result) }
   claim every version in own.versions {
@@ -76,7 +90,7 @@ fn counter_version(own: Declaration, offer: Offer) -> Int fails Reason {
 // Moves each value into this side's range. It drops a limit that's unknown here, or that's optional
 // and has no value that suits both sides.
 fn counter_limits(own: Declaration, offer: Offer) -> Map<Text, Int> fails Reason {
-  claim if fails reason { reason is :missing_limit(_) | :no_common_value(_) }
+  claim if fails reason { names_conflict(own, offer, reason) }
   claim if succeeds { own.is_satisfied_by_limits(result) }
   claim if succeeds {
     every name, limit in own.limits { result.get(name) == counter_value(name, limit, offer) }
@@ -120,7 +134,24 @@ fn limit_refusal(name: Str, limit: Limit, offer: Offer) -> Reason {
 // Keeps the offered features that this side knows, and whose prerequisites are kept too.
 fn counter_features(own: Declaration, offered: Set<Text>, limits: Map<Text, Int>) -> Set<Text>
     fails Reason {
-  claim if fails reason { reason is :missing_feature(_) }
+  claim if fails reason {
+    reason is :missing_feature(missing)
+      and own.features.get(missing.name) is some(feature)
+      and feature.is_required
+  }
+
+  claim every possible: Terms {
+    if is_within_reach(own, possible, offered, limits) and fails :missing_feature(missing) {
+      not possible.features.has(missing.name) and not possible.includes(missing.lacks)
+    }
+  }
+
+  claim every possible: Terms {
+    if succeeds and is_within_reach(own, possible, offered, limits) {
+      every name in possible.features { result.has(name) }
+    }
+  }
+
   claim if succeeds {
     own.can_enable(result, limits) and own.has_requirements_in(result)
   }
@@ -167,6 +198,12 @@ fn dropped_features(
     }
   }
 
+  claim every possible: Terms {
+    if is_within_reach(own, possible, offered, limits) {
+      every _, cause in result { not possible.includes(cause) }
+    }
+  }
+
   var dropped = Map<Text, Topic>()
   for name, _ in own.features {
     invariant every seen, _ in own.features {
@@ -206,6 +243,10 @@ fn missing_prerequisite(
   limits: Map<Text, Int>,
 ) -> Topic? {
   claim (result is none) == has_prerequisites(feature, dropped, limits)
+  claim if result is some(cause) {
+    (any need in feature.needs { dropped.get(need) == cause })
+      or (cause is :limit(name) and not limits.has(name))
+  }
 
   for need in feature.needs {
     if dropped.get(need) is some(cause) { return cause }
@@ -221,7 +262,11 @@ pub spec fn Offer.leaves_room_for(self, possible: Terms) -> Bool {
 
 // Whether the sender would take the version and the values of these terms.
 pub spec fn Offer.tolerates(self, terms: Terms) -> Bool {
-  @versions.has(terms.version) and every name, value in terms.limits {
+  @versions.has(terms.version) and @tolerates_values(terms.limits)
+}
+
+spec fn Offer.tolerates_values(self, values: Map<Text, Int>) -> Bool {
+  every name, value in values {
     @ranges.get(name) is some(range) and range.min <= value <= range.max
   }
 }
@@ -244,6 +289,45 @@ pub spec fn is_clamped(own: Declaration, offered: Terms, counter: Terms) -> Bool
       and value
         == if asked < limit.min { limit.min } else if asked > limit.max { limit.max } else { asked }
   }
+}
+
+// Whether a reason is true of this side and this offer.
+spec fn names_conflict(own: Declaration, offer: Offer, reason: Reason) -> Bool {
+  match reason {
+    :no_common_version(conflict) => conflict.declared == own.versions
+      and conflict.offered == offer.versions
+      and every version in own.versions { not offer.versions.has(version) }
+    :no_common_value(conflict) => own.limits.get(conflict.name) is some(limit)
+      and limit.is_required
+      and conflict.declared == Range { min: limit.min, max: limit.max }
+      and offer.ranges.get(conflict.name) == conflict.offered
+      and offer.rules_out(conflict.name, limit)
+    :missing_limit(missing) => own.limits.get(missing.name) is some(limit)
+      and limit.is_required
+      and not offer.terms.limits.has(missing.name)
+      and not offer.rules_out(missing.name, limit)
+    :missing_feature(missing) => own.features.get(missing.name) is some(feature)
+      and feature.is_required
+      and every possible: Terms {
+        if could_enable(own, offer, possible) {
+          not possible.features.has(missing.name) and not possible.includes(missing.lacks)
+        }
+      }
+    else => false
+  }
+}
+
+// Whether the sender gives a range for this limit that has none of this side's values.
+spec fn Offer.rules_out(self, name: Text, limit: Limit) -> Bool {
+  @ranges.get(name) is some(range) and max(range.min, limit.min) > min(range.max, limit.max)
+}
+
+// Whether haggling could still lead to the options of these terms, if nothing else were required.
+pub spec fn could_enable(own: Declaration, offer: Offer, possible: Terms) -> Bool {
+  own.can_enable(possible.features, possible.limits)
+    and own.is_in_range(possible.limits)
+    and offer.terms.has_options_of(possible)
+    and offer.tolerates_values(possible.limits)
 }
 
 spec fn has_prerequisites(

@@ -28,6 +28,14 @@ pub spec fn Terms.has_options_of(self, other: Terms) -> Bool {
     and every name, _ in other.limits { @limits.has(name) }
 }
 
+pub spec fn Terms.includes(self, topic: Topic) -> Bool {
+  match topic {
+    :version => true
+    :feature(name) => @features.has(name)
+    :limit(name) => @limits.has(name)
+  }
+}
+
 // The values from min to max, including both.
 pub data Range { min: Int, max: Int }
 

@@ -1,5 +1,6 @@
 // One turn between two sides of this package. Its claims are about the sides and not the messages,
 // so the laws in dry_run.stet that rest on them hold for either encoding.
+import ./conflict { counters_fairly, is_true_conflict, keeps_what_works }
 import ./declaration { Declaration }
 import ./message { Message }
 import ./negotiation { Failure, Negotiation, after_receiving }
@@ -49,7 +50,8 @@ pub fn hear_verdict(answerer: Negotiation, packet: Packet, edit proposer: Negoti
 pub spec fn is_turn(speaker: Negotiation, listener: Negotiation) -> Bool {
   speaker.outcome is :pending
     and listener.outcome is :pending
-    and speaker.proposed is not none
+    and speaker.proposed is some(offered)
+    and keeps_what_works(listener.declaration, speaker.declaration, offered)
     and speaker.round == listener.round + 1
     and speaker.round <= listener.max_rounds
     and speaker.role != listener.role
@@ -93,7 +95,8 @@ pub spec fn has_answered(speaker: Negotiation, before: Negotiation, after: Negot
     :failed(Failure { reason: :out_of_rounds(ended), .. }) => ended.max_rounds == max_rounds
       and speaker.round == max_rounds
       and any counter: Terms { can_counter(own, offered, counter) }
-    :failed(_) => every possible: Terms { not is_still_open(own, peer, offered, possible) }
+    :failed(failure) => is_true_conflict(failure.reason, own, peer)
+      and every possible: Terms { not is_still_open(own, peer, offered, possible) }
   }
 }
 
@@ -157,6 +160,7 @@ proof fn answers_proposal(speaker: Negotiation, message: Message, listener: Nego
   if speaker.proposed is some(offered) and message is :propose(proposal) {
     offer = proposal.offer
     equal_terms_are_alike(offered, offer.terms)
+    counters_fairly(listener.declaration, speaker.declaration, offered, offer)
     prove offer.tolerates(offer.terms)
     prove every possible: Terms {
       if is_still_open(listener.declaration, speaker.declaration, offered, possible) {

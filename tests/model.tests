@@ -173,10 +173,25 @@ fn is_true(reason: handshake.Reason, own: Side, peer: Side) -> Bool {
       own.features.any(feature => feature.name == missing.name and feature.is_required)
         and not workable.any(terms => terms.features.has(missing.name))
         and not workable.any(terms => has_topic(terms, missing.lacks))
+        and own.all_needed_for(missing.name).has(missing.lacks)
     }
     // Two sides that both use this package have no cause for any other.
     else => false
   }
+}
+
+// A feature itself, and its prerequisites, however indirect.
+fn Side.all_needed_for(self, name: Str) -> List<handshake.Topic> {
+  var needed: List<handshake.Topic> = [:feature(name)]
+  for _ in @features {
+    for feature in @features {
+      if not needed.has(:feature(feature.name)) { continue }
+      for need in feature.needs { needed.push_unique(:feature(need)) }
+      for need in feature.needs_limits { needed.push_unique(:limit(need)) }
+    }
+  }
+
+  needed
 }
 
 fn has_topic(terms: Terms, topic: handshake.Topic) -> Bool {

@@ -1,0 +1,71 @@
+// What it means for a reason to be true of two declarations, and why it is. None of this is
+// compiled.
+import ./declaration { Declaration }
+import ./offer { Offer, could_enable, counter_terms }
+import ./reason { Reason }
+import ./terms { Range, Terms }
+
+// Whether a reason names something that rules out any agreement between the side that gave it and
+// its peer.
+pub spec fn is_true_conflict(reason: Reason, own: Declaration, peer: Declaration) -> Bool {
+  opaque
+  match reason {
+    :no_common_version(conflict) => conflict.declared == own.versions
+      and conflict.offered == peer.versions
+      and every version in own.versions { not peer.versions.has(version) }
+    :no_common_value(conflict) => own.limits.get(conflict.name) is some(ours)
+      and peer.limits.get(conflict.name) is some(theirs)
+      and ours.is_required
+      and (ours.max < theirs.min or theirs.max < ours.min)
+      and conflict.declared == Range { min: ours.min, max: ours.max }
+      and conflict.offered == Range { min: theirs.min, max: theirs.max }
+    :missing_limit(missing) => own.limits.get(missing.name) is some(limit)
+      and limit.is_required
+      and not peer.limits.has(missing.name)
+    :missing_feature(missing) => own.features.get(missing.name) is some(feature)
+      and feature.is_required
+      and every terms: Terms {
+        if is_workable(own, peer, terms) {
+          not terms.features.has(missing.name) and not terms.includes(missing.lacks)
+        }
+      }
+    else => false
+  }
+}
+
+// Whether both sides could use these features and limits, leaving aside what they require.
+spec fn is_workable(a: Declaration, b: Declaration, terms: Terms) -> Bool {
+  a.can_enable(terms.features, terms.limits)
+    and b.can_enable(terms.features, terms.limits)
+    and a.is_in_range(terms.limits)
+    and b.is_in_range(terms.limits)
+}
+
+// Whether a proposal still has each option that both sides could use.
+pub spec fn keeps_what_works(a: Declaration, b: Declaration, offered: Terms) -> Bool {
+  opaque
+  has_shared_limits(a, b, offered) and every terms: Terms {
+    if is_workable(a, b, terms) { offered.has_options_of(terms) }
+  }
+}
+
+spec fn has_shared_limits(a: Declaration, b: Declaration, offered: Terms) -> Bool {
+  every name, ours in a.limits {
+    if b.limits.get(name) is some(theirs) and ours.min <= theirs.max and theirs.min <= ours.max {
+      offered.limits.has(name)
+    }
+  }
+}
+
+// No proposal drops an option that would work. So if a side misses one, it couldn't have had it.
+pub proof fn counters_fairly(own: Declaration, peer: Declaration, offered: Terms, offer: Offer) {
+  require offer.is_from(peer) and offer.terms.has_options_of(offered)
+  require keeps_what_works(own, peer, offered)
+  claim if counter_terms(own, offer) returns counter { keeps_what_works(peer, own, counter) }
+  claim if counter_terms(own, offer) fails reason { is_true_conflict(reason, own, peer) }
+
+  prove has_shared_limits(own, peer, offer.terms)
+  prove every terms: Terms {
+    if is_workable(own, peer, terms) { could_enable(own, offer, terms) }
+  }
+}
