@@ -21,7 +21,7 @@
 - Features may need each other. They're then enabled or dropped together.
 - An optional limit is still agreed when the features that need it have been dropped.
 - A side accepts any proposal that satisfies it, even if better terms were possible.
-- If there are several conflicts, the reason names one: the version, then a limit, then a feature. A conflict comes before a circle, and a circle before running out of rounds.
+- If a side finds several conflicts in a proposal, its reason names one: the version, then a limit, then a feature. A conflict comes before a circle, and a circle before running out of rounds.
 - A side that requires a feature isn't told why its peer dropped it, only that it wasn't offered.
 - A repeated message, or an opening when both sides initiate, ends the handshake as `out_of_turn`.
 - A message or a reason of a kind that this release doesn't know is `malformed`. So a later release may add fields to the JSON, but not kinds.

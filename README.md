@@ -86,7 +86,8 @@ A `Failure` says which side gave up, and has one of these reasons.
 Whatever messages the peer sends:
 - The terms that a side agrees to satisfy its declaration. They have its required features and limits, each enabled feature has its prerequisites, each value is in range, and nothing is undeclared.
 - A side takes part in no more rounds than the smallest `max_rounds` that either side has stated, even if the peer later states a larger one. Each message either ends its handshake or uses up two rounds. An outcome never changes once it's settled.
-- A side never counters the same terms twice.
+- A side accepts any proposal that satisfies it, if it comes in turn and within the rounds.
+- A side never counters the same terms twice, and only reports a circle for terms that it has countered.
 - Nothing in the package panics, and `receive_json` returns for any bytes at all. That doesn't limit the time or memory that a huge line takes.
 
 When both sides use this package:
@@ -101,6 +102,7 @@ These hold whether the two sides pass `Message` values to `receive` or lines to 
 
 ## What's only tested
 - That what a `missing_feature` `lacks` is that feature or one of its prerequisites. The proof only says that the two sides couldn't have had it.
+- Which reason is given when several apply, and which two sets of terms a `disputed` list compares. The comparison itself is proved.
 - Which lines can't be read, and that fields which aren't known are skipped.
 - That the JSON stays the same from one release to the next. A line is pinned for a proposal, an acceptance and each of the nine reasons, and is both written and read.
 - Which declarations are refused, and the wording of reasons.

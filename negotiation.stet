@@ -90,7 +90,24 @@ pub fn Negotiation.receive(edit self, message: Message) -> Message? {
       and counter.round <= counter.max_rounds
   }
 
-  // It never haggles over the same terms twice.
+  // It accepts any proposal that satisfies it and comes in turn, and an acceptance of its own.
+  claim if old @outcome is :pending
+      and message is :propose(proposal)
+      and proposal.round == old @round + 1
+      and proposal.round <= min(old @max_rounds, proposal.max_rounds)
+      and @declaration.is_satisfied_by(proposal.offer.terms) {
+    result == :accept(proposal.offer.terms) and @outcome == :agreed(proposal.offer.terms)
+  }
+
+  claim if old @outcome is :pending and message is :accept(terms) {
+    if old @proposed == terms { @outcome == :agreed(terms) } else { @outcome is :failed(_) }
+  }
+
+  // It never haggles over the same terms twice, and doesn't call anything else a circle.
+  claim if result is some(:reject(:circular(_))) {
+    message is :propose(proposal) and (old @refused).has(proposal.offer.terms)
+  }
+
   claim if @outcome is :pending {
     message is :propose(proposal)
       and not (old @refused).has(proposal.offer.terms)

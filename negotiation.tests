@@ -153,6 +153,18 @@ test "a peer that never repeats itself runs out of rounds" {
   expect_rejection(edit side, proposing(5, sized(35)), :out_of_rounds(ended))
 }
 
+test "a conflict is named before a circle, and a circle before running out of rounds" {
+  terms = sized(15, version: 3)
+  var side = Negotiation.respond(own(3))
+  expect side.receive(proposing(1, terms)) is some(:propose(_))
+
+  var other = copy side
+  expect_rejection(edit other, proposing(3, terms), :circular(Dispute { disputed: [:version] }))
+
+  hardened = Proposal { round: 3, max_rounds: 3, offer: Offer { terms, versions: [3] } }
+  expect side.receive(:propose(hardened)) is some(:reject(:no_common_version(_)))
+}
+
 test "messages in JSON are answered as they would be otherwise" (messages: List<Message>) {
   var (plain, _) = Negotiation.initiate(own())
   var wired = copy plain

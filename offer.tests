@@ -104,3 +104,11 @@ test "a required feature isn't dropped, and the reason names the root cause" {
     lacks: :feature("a"),
   })
 }
+
+test "of several conflicts, the version is named first, then a limit, then a feature" {
+  size = Limit { name: "size", min: 1, max: 9 }
+  own = Declaration.new([1], [feature("tls", is_required: true)], [size])
+  expect counter_terms(own, opening_offer(Declaration.new([2]))) fails :no_common_version(_)
+  expect counter_terms(own, opening_offer(Declaration.new([1]))) fails :missing_limit(_)
+  expect counter_terms(own, opening_offer(with_size(1, 9))) fails :missing_feature(_)
+}

@@ -5,6 +5,15 @@ pub data Terms { version: Int, features: Set<Text> = Set(), limits: Map<Text, In
 
 // Lists what these terms and the others settle differently.
 pub fn Terms.differences(self, other: Terms) -> List<Topic> {
+  claim result.has(:version) == (@version != other.version)
+  claim every name: Text {
+    result.has(:feature(name)) == (@features.has(name) != other.features.has(name))
+  }
+
+  claim every name: Text {
+    result.has(:limit(name)) == (@limits.get(name) != other.limits.get(name))
+  }
+
   var topics = List<Topic>()
   if @version != other.version { topics.push(:version) }
   for name in @features.union(other.features) {
@@ -12,6 +21,10 @@ pub fn Terms.differences(self, other: Terms) -> List<Topic> {
   }
 
   for name in Set.of(@limits.keys() + other.limits.keys()) {
+    invariant every topic in topics {
+      if topic is :limit(seen) { @limits.get(seen) != other.limits.get(seen) }
+    }
+
     if @limits.get(name) != other.limits.get(name) { topics.push(:limit(name)) }
   }
 
