@@ -101,6 +101,7 @@ pub fn converse(initiator: Declaration, responder: Declaration, encoding: Encodi
       }
     }
 
+    // The values are settled by the second round.
     invariant speaker.proposed is some(terms)
       and if speaker.round == 1 {
         has_preferred_values(initiator, terms)
@@ -108,12 +109,15 @@ pub fn converse(initiator: Declaration, responder: Declaration, encoding: Encodi
         has_nearest_values(initiator, responder, terms)
       }
 
+    // The smaller max_rounds is in force, and what's left to drop fits in `enough_rounds`.
     invariant min(speaker.max_rounds, listener.max_rounds) == max_rounds
     invariant speaker.proposed is some(terms)
       and is_on_pace(initiator, responder, speaker.round, terms)
     decreases initiator.max_rounds + responder.max_rounds - speaker.round
 
     spec offered = speaker.proposed else Terms { version: 0 }
+
+    // This also covers a counterproposal that the listener has no round left to make.
     prove every counter: Terms {
       if can_counter(listener.declaration, offered, counter) {
         is_on_pace(initiator, responder, speaker.round + 1, counter)

@@ -67,7 +67,6 @@ pub fn rounds_played(own: Declaration, role: Role, messages: [Message]) -> List<
 
   for message in messages {
     invariant side.max_rounds <= own.max_rounds and played.size <= own.max_rounds
-    invariant every proposal in played { played.size <= proposal.max_rounds }
     invariant if side.outcome is :pending {
       played.size == side.round
         and every proposal in played { side.max_rounds <= proposal.max_rounds }
@@ -105,7 +104,8 @@ pub fn cross_any_network(
   var from_initiator: List<Packet> = [Packet.of(opening, encoding)], from_responder = List<Packet>()
   for delivery in deliveries {
     invariant identical(initiator.declaration, first) and identical(responder.declaration, second)
-    invariant initiator.role is :initiator and responder.role is :responder
+
+    // Whatever is still on the network is true of its sender, however old it is.
     invariant every packet in from_initiator { could_have_sent(initiator, packet) }
     invariant every packet in from_responder { could_have_sent(responder, packet) }
     invariant is_in_step(initiator, responder) and is_in_step(responder, initiator)
@@ -132,6 +132,7 @@ fn relay(peer: Negotiation, packet: Packet, edit side: Negotiation, edit sent: L
   claim every earlier in sent { could_have_sent(side, earlier) }
   claim is_in_step(side, peer) and is_in_step(peer, side)
 
+  // What the side reads from the packet equals what was sent, so the peer could have said that too.
   prove every message: Message {
     every read: Message {
       if could_have_said(peer, message) and read == message { could_have_said(peer, read) }
@@ -148,6 +149,7 @@ fn relay(peer: Negotiation, packet: Packet, edit side: Negotiation, edit sent: L
     }
   }
 
+  // A side never goes back on what it has said.
   spec before = side
   answer = packet.deliver(edit side)
   prove is_later(side, before)

@@ -90,39 +90,10 @@ pub proof fn keeps_pace(
 proof fn keeps_only_shared(a: Declaration, b: Declaration, terms: Terms) {
   require b.is_satisfied_by(terms)
   claim options_left(a, terms) <= shared_option_count(a, b)
-
-  count_narrows(
-    a.features.entry_list(),
-    entry => terms.features.has(entry.key),
-    entry => b.features.has(entry.key),
-  )
-  count_narrows(
-    a.limits.entry_list(),
-    entry => terms.limits.has(entry.key),
-    entry => b.limits.has(entry.key),
-  )
 }
 
 proof fn leaves_fewer(own: Declaration, more: Terms, fewer: Terms) {
   require own.is_in_range(more.limits) and every name in more.features { own.features.has(name) }
   require more.has_options_of(fewer) and not fewer.has_options_of(more)
   claim options_left(own, fewer) < options_left(own, more)
-
-  count_narrows(
-    own.features.entry_list(),
-    entry => fewer.features.has(entry.key),
-    entry => more.features.has(entry.key),
-  )
-  count_narrows(
-    own.limits.entry_list(),
-    entry => fewer.limits.has(entry.key),
-    entry => more.limits.has(entry.key),
-  )
-}
-
-proof fn count_narrows<T: Exact>(items: [T], narrow: fn(T) -> Bool, wide: fn(T) -> Bool) {
-  require every item in items { wide(item) or not narrow(item) }
-  claim items.count(narrow) <= items.count(wide)
-  claim items.count(narrow) < items.count(wide)
-    or every item in items { narrow(item) == wide(item) }
 }

@@ -83,7 +83,7 @@ pub spec fn has_answered(speaker: Negotiation, before: Negotiation, after: Negot
   (own, peer) = (before.declaration, speaker.declaration)
   max_rounds = min(before.max_rounds, speaker.max_rounds)
   identical(after.declaration, own) and after.role == before.role and match after.outcome {
-    :agreed(terms) => terms == offered
+    :agreed(terms) => terms == offered and peer.is_satisfied_by(terms)
     :pending => is_turn(after, speaker)
       and after.max_rounds == max_rounds
       and after.proposed is some(counter)
@@ -149,6 +149,7 @@ spec fn only_narrowed(side: Negotiation) -> Bool {
   }
 }
 
+// The claims of `take_turn`, for a message that has been read.
 proof fn answers_proposal(speaker: Negotiation, message: Message, listener: Negotiation) {
   require is_turn(speaker, listener) and is_latest_from(speaker, message)
 
@@ -194,7 +195,7 @@ proof fn reading_keeps_meaning(sender: Negotiation) {
   }
 }
 
-pub proof fn equal_terms_are_alike(a: Terms, b: Terms) {
+proof fn equal_terms_are_alike(a: Terms, b: Terms) {
   require a == b
   claim a.covers(b) and b.covers(a)
   claim every own: Declaration { own.is_satisfied_by(a) == own.is_satisfied_by(b) }
