@@ -24,9 +24,16 @@ test "a prerequisite has to be declared, as the right kind of thing" {
   ) fails :undeclared_prerequisite("zip", :limit("zip"))
 }
 
+fn said(problem: InvalidDeclaration) -> Text { "{problem}" }
+
 test "a refusal says what to mend" {
   problem = InvalidDeclaration.undeclared_prerequisite("zip", :limit("window"))
   expect "{problem}" == "the feature zip needs the limit window, which isn't declared"
+  expect said(:no_versions) == "no version is declared"
+  expect said(:no_rounds) == "max_rounds must be at least 1"
+  expect said(:declared_twice(:limit("size"))) == "the limit size is declared twice"
+  expect said(:empty_range("size")) == "the limit size has a min that's above its max"
+  expect said(:preferred_out_of_range("size")) == "the limit size prefers a value outside its range"
 }
 
 fn sample() -> Declaration {

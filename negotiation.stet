@@ -103,6 +103,15 @@ pub fn Negotiation.receive(edit self, message: Message) -> Message? {
     if old @proposed == terms { @outcome == :agreed(terms) } else { @outcome is :failed(_) }
   }
 
+  // A failure is just what the rejection says, whichever side sent that.
+  claim if old @outcome is :pending and message is :reject(reason) {
+    @outcome is :failed(failure) and failure.reason == reason and failure.rejected_by != @role
+  }
+
+  claim if old @outcome is :pending and message is not :reject(_) and @outcome is :failed(failure) {
+    result == :reject(failure.reason) and failure.rejected_by == @role
+  }
+
   // It never haggles over the same terms twice, and doesn't call anything else a circle.
   claim if result is some(:reject(:circular(_))) {
     message is :propose(proposal) and (old @refused).has(proposal.offer.terms)

@@ -30,3 +30,9 @@ test "haggling that fails names what was still in dispute" {
   expect said(:wrong_terms_accepted(Dispute { disputed: [:version] }))
     == "the peer accepted terms that differ from the proposal in the version"
 }
+
+test "a broken protocol is named" {
+  expect said(:out_of_turn) == "a message came out of turn"
+  expect said(:malformed(Malformed { problem: "not JSON" }))
+    == "a message couldn't be read: not JSON"
+}
