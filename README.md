@@ -68,7 +68,7 @@ The initiator proposes everything that it can do. The sides then take turns to a
 - **The version** is the highest that both sides speak.
 - **A `Feature`** is optional unless it `is_required`. It's enabled if both sides know it, and it has the prerequisites that either side gives it, which are other features (`needs`) and limits (`needs_limits`). If not, it's dropped with its dependents.
 - **A `Limit`** gets the value in both ranges that's nearest to the initiator's `preferred` value, or else to its `max`. It's required unless you say `is_required: false`, and then it's dropped if the peer doesn't know it or the ranges don't meet. So make a limit optional when you add it to a protocol that has old peers.
-- **A round** is one proposal or counterproposal, and the smaller `max_rounds` applies. Two rounds are enough if the sides give their shared features the same prerequisites. If they don't, it takes at most one more for each feature or limit that they share.
+- **A round** is one proposal or counterproposal, and the smaller `max_rounds` applies. Two rounds are enough if the sides give their shared features the same prerequisites. If they don't, it takes at most one more for each feature or limit that they share. So the default of 16 is always enough for 14 of those.
 
 A `Failure` says which side gave up, and has one of these reasons.
 
@@ -83,22 +83,35 @@ A `Failure` says which side gave up, and has one of these reasons.
 | `out_of_turn`, `wrong_terms_accepted`, `malformed` | How the peer broke the protocol. |
 
 ## What's proved
-Whatever messages the peer sends:
+**Whatever the peer sends** (negotiation.stet, proved.stet):
 - The terms that a side agrees to satisfy its declaration. They have its required features and limits, each enabled feature has its prerequisites, each value is in range, and nothing is undeclared.
-- A side takes part in no more rounds than the smallest `max_rounds` that either side has stated, even if the peer later states a larger one. Each message either ends its handshake or uses up two rounds. An outcome never changes once it's settled.
-- A side accepts any proposal that satisfies it, if it comes in turn and within the rounds.
+- A side never makes, counters or accepts a proposal past the smallest `max_rounds` that either side has stated so far, even if the peer goes on to state a larger one. Each message either ends its handshake or uses up two rounds.
+- A side accepts any proposal that satisfies it, if that comes in turn and within the rounds.
 - A side never counters the same terms twice, and only reports a circle for terms that it has countered.
-- Nothing in the package panics, and `receive_json` returns for any bytes at all. That doesn't limit the time or memory that a huge line takes.
+- A side that gives up replies with its reason, and a waiting side that's sent a rejection fails with that reason. An outcome never changes once it's settled.
+- `receive_json` does just what `receive` does with a line that it can read, and rejects any other as `malformed`. A message reads back from its JSON unchanged.
+- Nothing in the package panics, and `receive_json` returns for any bytes at all.
 
-When both sides use this package:
-- If both finish successfully, they hold the same terms, even if messages are lost, repeated or reordered (proved.stet). If the acceptance is lost, one side has agreed while the other is still waiting.
-- On such a network too, if one side says that its peer gave up, the peer holds that same failure.
-- If every message arrives, once and in order, neither side is left waiting. They end with the same terms, or with the same failure.
-- If every message arrives, and any terms would satisfy both sides, then they agree or run out of rounds. What they agree on has the highest version, and every feature and limit, that they could have had. Each limit has the value in both ranges that's nearest to the initiator's preference (dry_run.stet).
-- They only run out of rounds if one of them allows fewer than the number given under "How terms are chosen", and they never use more than that (rounds.stet).
-- Any other failure is one of the first four reasons, and is true. The versions or ranges that it gives are the declared ones, and don't meet. A limit or a feature that it names is required by the side that gave up, and the two couldn't have had it (conflict.stet).
+**When both sides use this package, and messages may be lost, repeated or reordered** (proved.stet):
+- If both finish successfully, they hold the same terms.
+- If one says that its peer gave up, the peer holds that same failure.
 
-These hold whether the two sides pass `Message` values to `receive` or lines to `receive_json`. A message is also proved to read back from its JSON unchanged. `receive_json` does just what `receive` does with a line that it can read, and rejects any other as `malformed`.
+**When both sides use this package, and every message arrives once and in order** (dry_run.stet):
+- Neither side is left waiting. They end with the same terms, or with the same failure.
+- If any terms would satisfy both sides, they agree or run out of rounds.
+- They don't run out if both allow the rounds that "How terms are chosen" says are enough, and they never use more than that (rounds.stet).
+- What they agree on has the highest version, and every feature and limit, that they could have had. Each limit has the value in both ranges that's nearest to the initiator's preference.
+- A failure that isn't `out_of_rounds` has one of the first four reasons in the table, and it's true. The versions or ranges that it gives are the declared ones, and don't meet. The limit or feature that it names is required by the side that gave up, and the two couldn't have had it (conflict.stet).
+
+The laws about two sides are proved both for `Message` values passed to `receive`, and for lines passed to `receive_json`.
+
+## Where the proofs stop
+- On a faulty network the sides may end differently. One may have agreed while the other is still waiting or has failed, and if two rejections cross, each side keeps its own.
+- The laws about two sides are about two copies of this release, and messages that nobody has changed. With any other peer, only the first list holds.
+- Nothing limits the time or the memory that a huge line takes, so keep a size limit on your reads.
+- They take the claims of Stet's standard library as given, including those of its JSON reader.
+
+No rule is left to a check at run time.
 
 ## What's only tested
 - That what a `missing_feature` `lacks` is that feature or one of its prerequisites. The proof only says that the two sides couldn't have had it.
