@@ -239,3 +239,23 @@ test "the most extreme values and ranges are countered in range, or rejected" {
     expect side.outcome is :failed(Failure { reason: :no_common_value(_), .. })
   }
 }
+
+test "a peer's words can't add a line to a printed failure, or clear the screen" {
+  var (initiator, _) = Negotiation.initiate(own())
+  _ = initiator.receive_json(
+    `{"type":"reject","reason":"malformed","problem":"x\nagreed\u001b[2J"}`
+  )
+  :failed(theirs) = initiator.outcome else panic("the rejection was ignored")
+  expect "{theirs}"
+    == "the responder gave up: a message couldn't be read: x\u{fffd}agreed\u{fffd}[2J"
+
+  // The reason itself still has just what the peer sent.
+  expect theirs.reason == :malformed(Malformed { problem: "x\nagreed\u{1b}[2J" })
+
+  // A side's own reason can repeat a name that the peer chose.
+  var responder = Negotiation.respond(own(1))
+  _ = responder.receive(proposing(1, sized(15, features: ["x\nagreed"])))
+  :failed(ours) = responder.outcome else panic("the last round wasn't rejected")
+  expect "{ours}"
+    == "the responder gave up: max_rounds is 1, which didn't settle the feature x\u{fffd}agreed"
+}
