@@ -4,7 +4,7 @@ import ./declaration { Declaration, Round }
 import ./message { Message, Proposal }
 import ./offer { Offer, counter_terms, opening_terms }
 import ./reason { Dispute, Malformed, OutOfRounds, Reason }
-import ./terms { Terms }
+import ./terms { Terms, is_safe_to_print }
 
 pub type Role = initiator | responder
 
@@ -18,7 +18,11 @@ pub type Outcome = pending | agreed(Terms) | failed(Failure)
 pub data Failure { rejected_by: Role, reason: Reason }
 
 pub Failure is Shown {
-  fn text(self) -> Text { "the {@rejected_by.name} gave up: {@reason}" }
+  fn text(self) -> Text {
+    claim is_safe_to_print(result)
+
+    "the {@rejected_by.name} gave up: {@reason}"
+  }
 }
 
 pub type Negotiation {

@@ -1,6 +1,6 @@
 // Why a handshake failed.
 import json { Json }
-import ./terms { Range, Topic }
+import ./terms { Range, Topic, is_safe_to_print }
 
 // A reason is worded from the side that gave up. What's `declared` is that side's, and what's
 // `offered` is its peer's.
@@ -41,6 +41,8 @@ pub data Malformed { problem: Text }
 
 pub Reason is Shown {
   fn text(self) -> Text {
+    claim is_safe_to_print(result)
+
     match self {
       :no_common_version(conflict) =>
         "it speaks the versions {conflict.declared}, but was offered {conflict.offered}"

@@ -69,10 +69,17 @@ pub Topic is Json
 
 pub Topic is Shown {
   fn text(self) -> Text {
+    claim is_safe_to_print(result)
+
     match self {
       :version => "the version"
       :feature(name) => "the feature {name}"
       :limit(name) => "the limit {name}"
     }
   }
+}
+
+// Whether a text has no line break, terminal escape or mark that changes its direction.
+pub spec fn is_safe_to_print(text: Str) -> Bool {
+  every char in text.chars.remaining() { not char.is_unsafe_to_print() }
 }
