@@ -23,6 +23,7 @@
 - A side accepts any proposal that satisfies it, even if better terms were possible.
 - If a side finds several conflicts in a proposal, its reason names one: the version, then a limit, then a feature. A conflict comes before a circle, and a circle before running out of rounds.
 - A side that requires a feature isn't told why its peer dropped it, only that it wasn't offered.
+- When a failure, a reason or a topic is printed, each control character or mark of direction in it is shown as U+FFFD. Its fields keep just what the peer sent.
 - A repeated message, or an opening when both sides initiate, ends the handshake as `out_of_turn`.
 - A message or a reason of a kind that this release doesn't know is `malformed`. So a later release may add fields to the JSON, but not kinds.
 - Dropping a chain of dependents can take time in proportion to the square of its length: about 10 ms for 1,000 features.

@@ -90,6 +90,7 @@ A `Failure` says which side gave up, and has one of these reasons.
 - A side never counters the same terms twice, and only reports a circle for terms that it has countered.
 - A side that gives up replies with its reason, and a waiting side that's sent a rejection fails with that reason. An outcome never changes once it's settled.
 - `receive_json` does just what `receive` does with a line that it can read, and rejects any other as `malformed`. A message reads back from its JSON unchanged.
+- A printed failure, reason or topic has no line breaks or terminal escapes.
 - Nothing in the package panics, and `receive_json` returns for any bytes at all.
 
 **When both sides use this package, and messages may be lost, repeated or reordered** (proved.stet):

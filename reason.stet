@@ -1,5 +1,6 @@
 // Why a handshake failed.
 import json { Json }
+import printf { replace_control_chars }
 import ./terms { Range, Topic, is_safe_to_print }
 
 // A reason is worded from the side that gave up. What's `declared` is that side's, and what's
@@ -43,7 +44,8 @@ pub Reason is Shown {
   fn text(self) -> Text {
     claim is_safe_to_print(result)
 
-    match self {
+    // The peer may have chosen any of these names and words.
+    replace_control_chars(match self {
       :no_common_version(conflict) =>
         "it speaks the versions {conflict.declared}, but was offered {conflict.offered}"
       :no_common_value(conflict) =>
@@ -62,7 +64,7 @@ pub Reason is Shown {
       :out_of_turn => "a message came out of turn"
       :wrong_terms_accepted(dispute) =>
         "the peer accepted terms that differ from the proposal in {listed(dispute.disputed)}"
-    }
+    })
   }
 }
 

@@ -1,5 +1,6 @@
 // What two peers agree on.
 import json { Json }
+import printf { replace_control_chars }
 
 pub data Terms { version: Int, features: Set<Text> = Set(), limits: Map<Text, Int> = Map() }
 
@@ -71,11 +72,12 @@ pub Topic is Shown {
   fn text(self) -> Text {
     claim is_safe_to_print(result)
 
-    match self {
+    // The peer may have chosen the name.
+    replace_control_chars(match self {
       :version => "the version"
       :feature(name) => "the feature {name}"
       :limit(name) => "the limit {name}"
-    }
+    })
   }
 }
 
