@@ -85,6 +85,7 @@ A `Failure` says which side gave up, and has one of these reasons.
 ## What's proved
 **Whatever the peer sends** (negotiation.stet, proved.stet):
 - The terms that a side agrees to satisfy its declaration. They have its required features and limits, each enabled feature has its prerequisites, each value is in range, and nothing is undeclared.
+- A side agrees only to terms that the peer has just proposed, and then it sends an acceptance, or to its own latest proposal once the peer has accepted that.
 - A side never makes, counters or accepts a proposal past the smallest `max_rounds` that either side has stated so far, even if the peer goes on to state a larger one. Each message either ends its handshake or uses up two rounds.
 - A side accepts any proposal that satisfies it, if that comes in turn and within the rounds.
 - A side never counters the same terms twice, and only reports a circle for terms that it has countered.

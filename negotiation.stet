@@ -48,6 +48,7 @@ pub fn Negotiation.initiate(take declaration: Declaration) -> (Negotiation, Mess
   claim result.1 is :propose(first)
     and first.round == 1
     and first.max_rounds == old declaration.max_rounds
+    and result.0.proposed == first.offer.terms
 
   terms = opening_terms(declaration)
   offer = Offer.of(declaration, terms)
@@ -105,6 +106,19 @@ pub fn Negotiation.receive(edit self, message: Message) -> Message? {
 
   claim if old @outcome is :pending and message is :accept(terms) {
     if old @proposed == terms { @outcome == :agreed(terms) } else { @outcome is :failed(_) }
+  }
+
+  // It agrees in no other way: only to the peer's terms, saying so, or to those that it last sent.
+  claim if old @outcome is :pending and @outcome is :agreed(terms) {
+    match message {
+      :propose(proposal) => terms == proposal.offer.terms and result == :accept(terms)
+      :accept(accepted) => terms == accepted and old @proposed == terms
+      :reject(_) => false
+    }
+  }
+
+  claim if @outcome is :pending {
+    result is some(:propose(counter)) and @proposed == counter.offer.terms
   }
 
   // A failure is just what the rejection says, whichever side sent that.
