@@ -88,7 +88,8 @@ A `Failure` says which side gave up, and has one of these reasons.
 - A side agrees only to terms that the peer has just proposed, and then it sends an acceptance, or to its own latest proposal once the peer has accepted that.
 - A side never makes, counters or accepts a proposal past the smallest `max_rounds` that either side has stated so far, even if the peer goes on to state a larger one. Each message either ends its handshake or uses up two rounds.
 - A side accepts any proposal that satisfies it, if that comes in turn and within the rounds.
-- A side never counters the same terms twice, and only reports a circle for terms that it has countered.
+- A side rejects a proposal only for the reason that it gives: it's out of turn, the rounds have run out, its terms were already countered, or it conflicts with the side's declaration, going by the versions and ranges that it gives.
+- A side never counters the same terms twice.
 - A side that gives up replies with its reason, and a waiting side that's sent a rejection fails with that reason. An outcome never changes once it's settled.
 - `receive_json` does just what `receive` does with a line that it can read, and rejects any other as `malformed`. A message reads back from its JSON unchanged.
 - A printed failure, reason or topic has no line breaks or terminal escapes.

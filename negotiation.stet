@@ -2,7 +2,7 @@
 import json
 import ./declaration { Declaration, Round }
 import ./message { Message, Proposal }
-import ./offer { Offer, counter_terms, opening_terms }
+import ./offer { Offer, counter_terms, names_conflict, opening_terms }
 import ./reason { Dispute, Malformed, OutOfRounds, Reason }
 import ./terms { Terms, is_safe_to_print }
 
@@ -128,6 +128,15 @@ pub fn Negotiation.receive(edit self, message: Message) -> Message? {
 
   claim if old @outcome is :pending and message is not :reject(_) and @outcome is :failed(failure) {
     result == :reject(failure.reason) and failure.rejected_by == @role
+  }
+
+  // It doesn't blame a peer falsely. A circle and the count of rounds have claims of their own.
+  claim if message is :propose(proposal) and result is some(:reject(reason)) {
+    match reason {
+      :out_of_turn => proposal.round != old @round + 1
+      :circular(_) | :out_of_rounds(_) => true
+      else => names_conflict(@declaration, proposal.offer, reason)
+    }
   }
 
   // It never haggles over the same terms twice, and doesn't call anything else a circle.

@@ -292,7 +292,7 @@ pub spec fn is_clamped(own: Declaration, offered: Terms, counter: Terms) -> Bool
 }
 
 // Whether a reason is true of this side and this offer.
-spec fn names_conflict(own: Declaration, offer: Offer, reason: Reason) -> Bool {
+pub spec fn names_conflict(own: Declaration, offer: Offer, reason: Reason) -> Bool {
   match reason {
     :no_common_version(conflict) => conflict.declared == own.versions
       and conflict.offered == offer.versions
