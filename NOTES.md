@@ -6,6 +6,7 @@
 - **What about a limit that only one side knows?** A limit is required unless it's declared optional, so the handshake fails. An optional one is dropped like any unknown option, along with the features that need it.
 - **Can a feature belong to some versions only?** The spec doesn't say so, and here it can't. The version is settled apart from the features and limits.
 - **What if a rejection reaches a side that has already finished?** An outcome never changes, so it's ignored, and the two sides' outcomes differ. That takes a faulty peer, or a connection that repeats, reorders or damages messages. It's the one case that rule 7 can't cover.
+- **Should a later release be able to add a field to a topic, such as `{"feature":"zip"}`?** Here it can't: the rejection is read as `malformed`, and its reason is lost. It can add one beside the topic. Reading topics through a stand-in type would allow it, but would change the encodings that callers derive from `Message`.
 
 ## Rules that must always hold
 1. If we both finish successfully, we hold the same terms.
@@ -25,5 +26,5 @@
 - A side that requires a feature isn't told why its peer dropped it, only that it wasn't offered.
 - When a failure, a reason or a topic is printed, each control character or mark of direction in it is shown as U+FFFD. Its fields keep just what the peer sent.
 - A repeated message, or an opening when both sides initiate, ends the handshake as `out_of_turn`.
-- A message or a reason of a kind that this release doesn't know is `malformed`. So a later release may add fields to the JSON, but not kinds.
+- A message or a reason of a kind that this release doesn't know is `malformed`. So a later release may add fields to the JSON, except inside a topic, but not kinds.
 - Dropping a chain of dependents can take time in proportion to the square of its length: about 10 ms for 1,000 features.

@@ -119,6 +119,6 @@ No rule is left to a check at run time.
 ## What's only tested
 - That what a `missing_feature` `lacks` is that feature or one of its prerequisites. The proof only says that the two sides couldn't have had it.
 - Which reason is given when several apply, and which two sets of terms a `disputed` list compares. The comparison itself is proved.
-- Which lines can't be read, and that fields which aren't known are skipped.
+- Which lines can't be read, and that fields which aren't known are skipped, except inside a topic.
 - That the JSON stays the same from one release to the next. A line is pinned for a proposal, an acceptance and each of the nine reasons, and is both written and read.
 - Which declarations are refused, and the wording of reasons.

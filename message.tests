@@ -80,6 +80,12 @@ test "the wire format of each rejection stays as it is" {
   }
 }
 
+test "a topic is the one object that a later release can't add a field to" {
+  start = `{"type":"reject","reason":"missing_feature","name":"zip","lacks":{"limit":"window"`
+  expect json.decode<Message>(start + `}}`) is :reject(:missing_feature(_))
+  expect json.decode<Message>(start + `,"hint":1}}`) fails json.Error { path: "lacks.limit", .. }
+}
+
 test "a message is one line, whatever its names hold" (message: Message) {
   expect not message.to_json().has('\n')
 }
