@@ -64,7 +64,8 @@ pub type Declaration {
       and every need in feature.needs_limits { @limits.has(need) }
   }
 
-// Checks that a declaration makes sense by itself. The order of each list doesn't matter.
+// Checks that a declaration makes sense by itself. The order of each list doesn't affect the terms,
+// but decides which of several conflicts is named.
 pub fn Declaration.new(
   versions: [Int],
   features: [Feature] = [],
