@@ -53,7 +53,7 @@ demo/main.stet is a longer program, which prints each message.
 | `Negotiation.initiate(declaration)` | Returns the side that speaks first, and its opening message. |
 | `Negotiation.respond(declaration)` | Returns the side that waits. |
 | `side.receive_json(line)` | Takes the peer's message, and returns the reply, if there is one. |
-| `side.receive(message)` | The same with `Message` values, for a protocol that has its own encoding. |
+| `side.receive(message)` | The same with `Message` values, for a protocol that has its own encoding. Make a peer's `round` and `max_rounds` with `Round.of(n)`, since building a `Proposal` from a number below 1 panics. |
 | `side.outcome` | `:pending`, `:agreed(terms)` or `:failed(failure)`. |
 | `declaration.allows(terms)` | Says whether terms satisfy a declaration. |
 | `handshake.negotiate(initiator, responder)` | Runs a whole handshake in memory, as in a test that two releases can talk. |
@@ -83,12 +83,12 @@ A `Failure` says which side gave up, and has one of these reasons.
 | `out_of_turn`, `wrong_terms_accepted`, `malformed` | How the peer broke the protocol. |
 
 ## What's proved
-**Whatever the peer sends** (negotiation.stet, proved.stet):
+**Whatever the peer sends** (negotiation.stet, proved.stet, reason.stet):
 - The terms that a side agrees to satisfy its declaration. They have its required features and limits, each enabled feature has its prerequisites, each value is in range, and nothing is undeclared.
-- A side agrees only to terms that the peer has just proposed, and then it sends an acceptance, or to its own latest proposal once the peer has accepted that.
+- A side agrees in only two ways: it accepts the peer's proposal and tells the peer so, or the peer accepts its latest one.
 - A side never makes, counters or accepts a proposal past the smallest `max_rounds` that either side has stated so far, even if the peer goes on to state a larger one. Each message either ends its handshake or uses up two rounds.
 - A side accepts any proposal that satisfies it, if that comes in turn and within the rounds.
-- A side rejects a proposal only for the reason that it gives: it's out of turn, the rounds have run out, its terms were already countered, or it conflicts with the side's declaration, going by the versions and ranges that it gives.
+- When a side rejects a proposal, its reason is true: the proposal is out of turn, the rounds have run out, the terms were already countered, or they conflict with the side's declaration. A conflict is judged by the versions and ranges that the peer sent.
 - A side never counters the same terms twice.
 - A side that gives up replies with its reason, and a waiting side that's sent a rejection fails with that reason. An outcome never changes once it's settled.
 - `receive_json` does just what `receive` does with a line that it can read, and rejects any other as `malformed`. A message reads back from its JSON unchanged.
@@ -110,15 +110,15 @@ The laws about two sides are proved both for `Message` values passed to `receive
 
 ## Where the proofs stop
 - On a faulty network the sides may end differently. One may have agreed while the other is still waiting or has failed, and if two rejections cross, each side keeps its own.
-- The laws about two sides are about two copies of this release, and messages that nobody has changed. With any other peer, only the first list holds.
-- Nothing limits the time or the memory that a huge line takes, so keep a size limit on your reads.
-- They take the claims of Stet's standard library as given, including those of its JSON reader.
-
-No rule is left to a check at run time.
+- The laws about two sides are about two copies of this release, and unchanged messages from this one handshake. With any other peer, only the first list holds, and a reason that the peer gives is taken on trust.
+- Nothing limits time or memory, and a side keeps each proposal that it counters. So keep a size limit on your reads, and keep `max_rounds` small.
+- The proofs take the claims of Stet's libraries as given, including those of the JSON reader.
 
 ## What's only tested
 - That what a `missing_feature` `lacks` is that feature or one of its prerequisites. The proof only says that the two sides couldn't have had it.
 - Which reason is given when several apply, and which two sets of terms a `disputed` list compares. The comparison itself is proved.
+- The reason that's given for a wrong acceptance. It's proved that the handshake fails.
+- That `handshake.negotiate` gives the same answer as two real sides.
 - Which lines can't be read, and that fields which aren't known are skipped, except inside a topic.
 - That the JSON stays the same from one release to the next. A line is pinned for a proposal, an acceptance and each of the nine reasons, and is both written and read.
 - Which declarations are refused, and the wording of reasons.
