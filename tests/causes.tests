@@ -1,0 +1,92 @@
+// What a `missing_feature` says is lacking, when the peer is the side that dropped the feature.
+import handshake { Declaration, Feature, Limit, Negotiation, Outcome, Terms }
+
+fn required(name: Str, needs: List<Text> = []) -> Feature {
+  Feature { name, needs, is_required: true }
+}
+
+fn optional(name: Str, needs: List<Text> = []) -> Feature { Feature { name, needs } }
+
+fn having(features: [Feature]) -> Declaration { Declaration.new([1], features) }
+
+// Runs a handshake over JSON. Returns the outcome that both sides hold, and the number of rounds.
+fn meet(initiator: Declaration, responder: Declaration) -> (Outcome, Int) {
+  var (speaker, opening) = Negotiation.initiate(initiator)
+  var listener = Negotiation.respond(responder), line = opening.to_json(), rounds = 0
+  while listener.receive_json(line) is some(reply) {
+    line = reply
+    rounds += 1
+    swap(edit speaker, edit listener)
+  }
+
+  expect speaker.outcome == listener.outcome
+  (speaker.outcome, rounds)
+}
+
+fn failure_of(initiator: Declaration, responder: Declaration) -> (Text, Int) {
+  (:failed(failure), rounds) = meet(initiator, responder) else panic("it didn't fail")
+  expect handshake.negotiate(initiator, responder) fails failure
+  ("{failure}", rounds)
+}
+
+fn streaming_server() -> Declaration {
+  having([optional("streams"), optional("resume", ["streams"])])
+}
+
+test "a prerequisite that only the peer knows of is named" {
+  client = having([required("resume")])
+  reason = "it requires the feature resume, which can't work without the feature streams"
+  expect failure_of(client, streaming_server()) == ("the initiator gave up: {reason}", 2)
+  expect failure_of(streaming_server(), client) == ("the responder gave up: {reason}", 3)
+}
+
+test "a limit whose ranges don't meet is named, whichever side initiates" {
+  zip = Feature { name: "zip", needs_limits: ["window"] }
+  window = Limit { name: "window", min: 1, max: 4, is_required: false }
+  a = Declaration.new([1], [Feature { ..zip, is_required: true }], [window])
+  b = Declaration.new([1], [zip], [Limit { ..window, min: 8, max: 15 }])
+  reason = "it requires the feature zip, which can't work without the limit window"
+  expect failure_of(a, b) == ("the initiator gave up: {reason}", 2)
+  expect failure_of(b, a) == ("the responder gave up: {reason}", 1)
+}
+
+test "a cause is followed through both sides' prerequisites, over several rounds" {
+  a = having([required("a"), optional("b", ["c"]), optional("c")])
+  b = having([optional("a", ["b"]), optional("b"), optional("c", ["d"]), optional("d")])
+  reason = "it requires the feature a, which can't work without the feature d"
+  expect failure_of(a, b) == ("the initiator gave up: {reason}", 4)
+  expect failure_of(b, a) == ("the responder gave up: {reason}", 5)
+}
+
+test "a prerequisite that both sides have isn't blamed for what it lacks" {
+  a = having([required("sync", ["resume"]), optional("resume")])
+  b = having([optional("sync"), optional("streams"), optional("resume", ["streams"])])
+  reason = "it requires the feature sync, which can't work without the feature streams"
+  expect failure_of(a, b) == ("the initiator gave up: {reason}", 2)
+}
+
+test "features that need each other aren't blamed on each other" {
+  a = having([required("p"), optional("q")])
+  b = having([optional("p", ["q"]), optional("q", ["p", "tls"]), optional("tls")])
+  reason = "it requires the feature p, which can't work without the feature tls"
+  expect failure_of(a, b) == ("the initiator gave up: {reason}", 2)
+}
+
+test "a feature that the peer doesn't declare is itself what's lacking" {
+  expect failure_of(having([required("resume")]), having([optional("streams")]))
+    == ("the initiator gave up: it requires the feature resume, which wasn't offered", 2)
+}
+
+test "if the peer doesn't say why it left a feature out, that feature is what's lacking" {
+  var (client, _) = Negotiation.initiate(having([required("resume")]))
+  line = `{"type":"propose","round":2,"max_rounds":16,"offer":{`
+    + `"terms":{"version":1,"features":[],"limits":{}},"versions":[1],"ranges":{}}}`
+
+  expect client.receive_json(line)
+    == `{"type":"reject","reason":"missing_feature","name":"resume","lacks":{"feature":"resume"}}`
+}
+
+test "an optional feature that lacks a prerequisite is just dropped" {
+  expect meet(having([optional("resume")]), streaming_server())
+    == (:agreed(Terms { version: 1 }), 2)
+}
