@@ -184,3 +184,13 @@ pub spec fn Declaration.can_enable(self, enabled: Set<Text>, values: Map<Text, I
       and every need in feature.needs_limits { values.has(need) }
   }
 }
+
+// These terms have what this side says their features need. They may have what it doesn't declare.
+pub spec fn Declaration.has_needs_met_by(self, terms: Terms) -> Bool {
+  every name, feature in @features {
+    if terms.features.has(name) {
+      (every need in feature.needs { terms.features.has(need) })
+        and every need in feature.needs_limits { terms.limits.has(need) }
+    }
+  }
+}

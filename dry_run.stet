@@ -1,4 +1,5 @@
 // A whole handshake in memory.
+import ./cause { is_root_cause }
 import ./conflict { is_true_conflict }
 import ./declaration { Declaration }
 import ./negotiation { Failure, Negotiation }
@@ -83,6 +84,11 @@ pub fn converse(initiator: Declaration, responder: Declaration, encoding: Encodi
       :initiator => is_true_conflict(failure.reason, initiator, responder)
       :responder => is_true_conflict(failure.reason, responder, initiator)
     }
+  }
+
+  // What a required feature lacks is something that a person could go and change.
+  claim if result.answerer.outcome is :failed(Failure { reason: :missing_feature(missing), .. }) {
+    is_root_cause(initiator, responder, missing.name, missing.lacks)
   }
 
   var (speaker, opening) = Negotiation.initiate(initiator)

@@ -173,18 +173,36 @@ fn is_true(reason: handshake.Reason, own: Side, peer: Side) -> Bool {
       own.features.any(feature => feature.name == missing.name and feature.is_required)
         and not workable.any(terms => terms.features.has(missing.name))
         and not workable.any(terms => has_topic(terms, missing.lacks))
-        and own.all_needed_for(missing.name).has(missing.lacks)
+        and could_be_changed(missing, own, peer)
     }
     // Two sides that both use this package have no cause for any other.
     else => false
   }
 }
 
+// Whether what a required feature lacks is something that a person could go and change.
+fn could_be_changed(missing: handshake.MissingFeature, own: Side, peer: Side) -> Bool {
+  if not peer.features.any(feature => feature.name == missing.name) {
+    return missing.lacks == :feature(missing.name)
+  }
+
+  features = own.features + peer.features
+  all_needed_for(missing.name, features).has(missing.lacks) and match missing.lacks {
+    :version => false
+    :feature(name) => features.count(feature => feature.name == name) == 1
+    :limit(name) => match (own.limits + peer.limits).filter(limit => limit.name == name) {
+      [_] => true
+      [ours, theirs] => ours.max < theirs.min or theirs.max < ours.min
+      else => false
+    }
+  }
+}
+
 // A feature itself, and its prerequisites, however indirect.
-fn Side.all_needed_for(self, name: Str) -> List<handshake.Topic> {
+fn all_needed_for(name: Str, features: [Feature]) -> List<handshake.Topic> {
   var needed: List<handshake.Topic> = [:feature(name)]
-  for _ in @features {
-    for feature in @features {
+  for _ in features {
+    for feature in features {
       if not needed.has(:feature(feature.name)) { continue }
       for need in feature.needs { needed.push_unique(:feature(need)) }
       for need in feature.needs_limits { needed.push_unique(:limit(need)) }
@@ -224,6 +242,26 @@ test "they do so when one of them requires nothing" (first: Plan, second: Plan) 
   expect_best(easy, side_of(second))
   expect_best(side_of(second), easy)
   expect_best(easy, side_of(second).relaxed())
+}
+
+// Each of a side's features in turn as the only thing that it requires, so that the handshake goes
+// on until that one is dropped.
+fn Side.with_one_requirement(self) -> List<Side> {
+  @features.map(chosen => Side {
+    ..@relaxed(),
+    features: @features.map(each => Feature { ..each, is_required: each.name == chosen.name }),
+  })
+}
+
+test "a required feature's failure names its root cause, whichever side drops it" (
+  first: Plan,
+  second: Plan,
+) {
+  peer = side_of(second).relaxed()
+  for own in side_of(first).with_one_requirement() {
+    expect_best(own, peer)
+    expect_best(peer, own)
+  }
 }
 
 test "fewer rounds change nothing but a handshake that needed more" (
