@@ -61,7 +61,7 @@ spec fn has_shared_limits(a: Declaration, b: Declaration, offered: Terms) -> Boo
 pub proof fn counters_fairly(own: Declaration, peer: Declaration, offered: Terms, offer: Offer) {
   require offer.is_from(peer) and offer.terms.has_options_of(offered)
   require keeps_what_works(own, peer, offered)
-  claim if counter_terms(own, offer) returns counter { keeps_what_works(peer, own, counter) }
+  claim if counter_terms(own, offer) returns counter { keeps_what_works(peer, own, counter.terms) }
   claim if counter_terms(own, offer) fails reason { is_true_conflict(reason, own, peer) }
 
   prove has_shared_limits(own, peer, offer.terms)

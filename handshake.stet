@@ -42,6 +42,7 @@ pub type Topic = terms.Topic
 pub type Message = message.Message
 pub type Proposal = message.Proposal
 pub type Offer = offer.Offer
+pub type DroppedFeature = offer.DroppedFeature
 pub type Range = terms.Range
 
 // Returns what peers with these declarations would agree on, or fails as they would. It suits a

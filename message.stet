@@ -1,16 +1,35 @@
 // What the peers send each other.
 import json { Json }
 import ./declaration { Round }
-import ./offer { Offer }
+import ./offer { DroppedFeature, Offer }
 import ./reason { Reason }
-import ./terms { Terms }
+import ./terms { Terms, Topic }
 
 // A counterproposal is a proposal in a round after the first. An acceptance repeats the terms, so
 // that the proposer can see that they're the same.
 pub type Message = propose(Proposal) | accept(Terms) | reject(Reason)
 
-// max_rounds is the smallest that the sender knows of.
-pub data Proposal { round: Round, max_rounds: Round, offer: Offer }
+pub data Proposal {
+  round: Round,
+  // The smallest that the sender knows of.
+  max_rounds: Round,
+  offer: Offer,
+  // What either side has dropped so far, oldest first. It's kept apart from the offer, since it's
+  // taken on trust and must have no say in the terms.
+  dropped: List<DroppedFeature> = [],
+}
+
+Proposal is Json { omits_defaults = true }
+
+// Follows something that this proposal leaves out back through the rounds, to what began it.
+pub fn Proposal.root_cause(self, missing: Topic) -> Topic {
+  var cause = missing
+  for feature in reverse @dropped {
+    if cause is :feature(name) and name == feature.name { cause = feature.lacks }
+  }
+
+  cause
+}
 
 // Fields that aren't known are skipped, so that a later release can add some.
 pub Message is Json { tag = :member("type") }

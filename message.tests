@@ -40,6 +40,21 @@ test "the wire format of proposals and acceptances stays as it is" {
   )
 }
 
+test "the wire format of what's been dropped stays as it is" {
+  dropped: List<DroppedFeature> = [
+    DroppedFeature { name: "zip", lacks: :limit("window") },
+    DroppedFeature { name: "sync", lacks: :feature("zip") },
+  ]
+
+  offer = Offer { terms: Terms { version: 1 }, versions: [1] }
+  expect_pinned(
+    :propose(Proposal { round: 3, max_rounds: 16, offer, dropped }),
+    `{"type":"propose","round":3,"max_rounds":16,"offer":{`
+      + `"terms":{"version":1,"features":[],"limits":{}},"versions":[1],"ranges":{}},"dropped":[`
+      + `{"name":"zip","lacks":{"limit":"window"}},{"name":"sync","lacks":{"feature":"zip"}}]}`,
+  )
+}
+
 const sample_reasons: List<Reason> = [
   :no_common_version(VersionConflict { declared: [1, 2], offered: [3] }),
   :no_common_value(LimitConflict {

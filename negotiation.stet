@@ -3,7 +3,7 @@ import json
 import ./declaration { Declaration, Round }
 import ./message { Message, Proposal }
 import ./offer { Offer, counter_terms, names_conflict, opening_terms }
-import ./reason { Dispute, Malformed, OutOfRounds, Reason }
+import ./reason { Dispute, Malformed, MissingFeature, OutOfRounds, Reason }
 import ./terms { Terms, is_safe_to_print }
 
 pub type Role = initiator | responder
@@ -230,17 +230,23 @@ fn Negotiation.answer(self, proposal: Proposal) -> Message fails Reason {
   if @declaration.allows(offered) { return :accept(offered) }
 
   // The most specific reason comes first: a conflict, then a circle, then the count of rounds.
-  counter = counter_terms(@declaration, proposal.offer)
+  counter = counter_terms(@declaration, proposal.offer) catch :missing_feature(missing) {
+    fail :missing_feature(MissingFeature { ..missing, lacks: proposal.root_cause(missing.lacks) })
+  }
+
   if @refused.has(offered) {
-    fail :circular(Dispute { disputed: offered.differences(counter) })
+    fail :circular(Dispute { disputed: offered.differences(counter.terms) })
   }
 
   if proposal.round == max_rounds {
-    fail :out_of_rounds(OutOfRounds { max_rounds, disputed: offered.differences(counter) })
+    fail :out_of_rounds(OutOfRounds { max_rounds, disputed: offered.differences(counter.terms) })
   }
 
-  offer = Offer.of(@declaration, counter)
-  :propose(Proposal { round: proposal.round + 1, max_rounds, offer })
+  // The peer's list is passed back as it is. Putting its root causes in this side's entries would
+  // copy a name that the peer chose once for each dependent.
+  dropped = proposal.dropped + counter.dropped
+  offer = Offer.of(@declaration, counter.terms)
+  :propose(Proposal { round: proposal.round + 1, max_rounds, offer, dropped })
 }
 
 // Holds this side to what a reply says, and returns the reply.

@@ -28,40 +28,47 @@ pub fn opening_terms(own: Declaration) -> Terms {
   Terms { version, features: Set.of(own.features.keys()), limits }
 }
 
+// A feature that both sides declare, and the prerequisite, however indirect, that was missing when
+// it was dropped. If that's a feature, it may have been dropped itself, in an earlier round.
+pub data DroppedFeature { name: Text, lacks: Topic }
+
+// Some terms, and why they leave out features that were offered and that this side declares.
+pub data Counter { terms: Terms, dropped: List<DroppedFeature> }
+
 // Returns the most of an offer that this side can take.
-pub fn counter_terms(own: Declaration, offer: Offer) -> Terms fails Reason {
-  claim if succeeds { own.is_satisfied_by(result) }
+pub fn counter_terms(own: Declaration, offer: Offer) -> Counter fails Reason {
+  claim if succeeds { own.is_satisfied_by(result.terms) }
   claim if fails reason { names_conflict(own, offer, reason) }
 
   // It adds no option, and asks for no version or value that the peer has ruled out.
-  claim if succeeds { offer.terms.has_options_of(result) }
-  claim if succeeds and offer.tolerates(offer.terms) { offer.tolerates(result) }
+  claim if succeeds { offer.terms.has_options_of(result.terms) }
+  claim if succeeds and offer.tolerates(offer.terms) { offer.tolerates(result.terms) }
 
   // It moves no value further than it has to.
-  claim if succeeds { is_clamped(own, offer.terms, result) }
+  claim if succeeds { is_clamped(own, offer.terms, result.terms) }
 
   // It gives up nothing that both sides could have.
   claim every possible: Terms {
     if own.is_satisfied_by(possible) and offer.leaves_room_for(possible) {
-      succeeds and result.covers(possible)
+      succeeds and result.terms.covers(possible)
     }
   }
 
   // That goes for each option, even if the handshake is bound to fail over another.
   claim every possible: Terms {
-    if succeeds and could_enable(own, offer, possible) { result.has_options_of(possible) }
+    if succeeds and could_enable(own, offer, possible) { result.terms.has_options_of(possible) }
   }
 
   claim every name, limit in own.limits {
     if succeeds and offer.terms.limits.has(name) and not offer.rules_out(name, limit) {
-      result.limits.has(name)
+      result.terms.limits.has(name)
     }
   }
 
   version = counter_version(own, offer)
   limits = counter_limits(own, offer)
-  features = counter_features(own, offer.terms.features, limits)
-  Terms { version, features, limits }
+  (features, dropped) = counter_features(own, offer.terms.features, limits)
+  Counter { terms: Terms { version, features, limits }, dropped }
 }
 
 // Keeps the offered version if this side speaks it, and otherwise picks the highest that both do.
@@ -131,9 +138,13 @@ fn limit_refusal(name: Str, limit: Limit, offer: Offer) -> Reason {
   :no_common_value(LimitConflict { name, declared: limit.range(), offered })
 }
 
-// Keeps the offered features that this side knows, and whose prerequisites are kept too.
-fn counter_features(own: Declaration, offered: Set<Text>, limits: Map<Text, Int>) -> Set<Text>
-    fails Reason {
+// Keeps the offered features that this side knows, and whose prerequisites are kept too. It also
+// lists the other offered features that it knows, with what each lacks.
+fn counter_features(
+  own: Declaration,
+  offered: Set<Text>,
+  limits: Map<Text, Int>,
+) -> (Set<Text>, List<DroppedFeature>) fails Reason {
   claim if fails reason {
     reason is :missing_feature(missing)
       and own.features.get(missing.name) is some(feature)
@@ -148,23 +159,23 @@ fn counter_features(own: Declaration, offered: Set<Text>, limits: Map<Text, Int>
 
   claim every possible: Terms {
     if succeeds and is_within_reach(own, possible, offered, limits) {
-      every name in possible.features { result.has(name) }
+      every name in possible.features { result.0.has(name) }
     }
   }
 
   claim if succeeds {
-    own.can_enable(result, limits) and own.has_requirements_in(result)
+    own.can_enable(result.0, limits) and own.has_requirements_in(result.0)
   }
 
   claim every possible: Terms {
     if is_within_reach(own, possible, offered, limits)
         and own.has_requirements_in(possible.features) {
-      succeeds and every name in possible.features { result.has(name) }
+      succeeds and every name in possible.features { result.0.has(name) }
     }
   }
 
   dropped = dropped_features(own, offered, limits)
-  var kept = Set<Text>()
+  var kept = Set<Text>(), newly_dropped = List<DroppedFeature>()
   for name, feature in own.features {
     invariant every seen in kept { own.features.has(seen) and not dropped.has(seen) }
     invariant every seen, declared in own.features {
@@ -173,12 +184,13 @@ fn counter_features(own: Declaration, offered: Set<Text>, limits: Map<Text, Int>
 
     if dropped.get(name) is some(lacks) {
       if feature.is_required { fail :missing_feature(MissingFeature { name, lacks }) }
+      if offered.has(name) { newly_dropped.push(DroppedFeature { name, lacks }) }
     } else {
       kept.add(name)
     }
   }
 
-  kept
+  (kept, newly_dropped)
 }
 
 // Finds each declared feature that can't be enabled, and the missing thing that's the cause.

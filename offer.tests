@@ -62,7 +62,7 @@ fn feature(name: Str, needs: List<Text> = [], is_required: Bool = false) -> Feat
 
 fn kept(features: [Feature], offered: List<Text>) -> List<Text> {
   offer = Offer { terms: Terms { version: 1, features: Set.of(offered) }, versions: [1] }
-  counter_terms(Declaration.new([1], features), offer).features.keys()
+  counter_terms(Declaration.new([1], features), offer).terms.features.keys()
 }
 
 test "an unknown feature is dropped, and one that wasn't offered isn't added" {
@@ -85,7 +85,11 @@ test "a feature is dropped with a limit that it needs" {
   zip = Feature { name: "zip", needs_limits: ["window"] }
   window = Limit { name: "window", min: 8, max: 15, is_required: false }
   offer = opening_offer(Declaration.new([1], [zip], [Limit { ..window, min: 16, max: 20 }]))
-  expect counter_terms(Declaration.new([1], [zip], [window]), offer) == Terms { version: 1 }
+  expect counter_terms(Declaration.new([1], [zip], [window]), offer) == Counter {
+    terms: Terms { version: 1 },
+    dropped: [DroppedFeature { name: "zip", lacks: :limit("window") }],
+  }
+
   expect counter_terms(
     Declaration.new([1], [Feature { ..zip, is_required: true }], [window]),
     offer,

@@ -28,7 +28,7 @@ pub data LimitConflict { name: Text, declared: Range, offered: Range }
 pub data MissingLimit { name: Text }
 
 // A required feature can't be enabled. What it `lacks` is the feature itself, if that wasn't
-// offered, or else the prerequisite, however indirect, that's missing.
+// offered and the peer didn't say why, or else the prerequisite, however indirect, that's missing.
 pub data MissingFeature { name: Text, lacks: Topic }
 
 // Nothing is disputed if the peer sent a proposal after the last round, since that isn't read.

@@ -178,7 +178,7 @@ proof fn answers_proposal(speaker: Negotiation, message: Message, listener: Nego
 
     prove if after.outcome is :failed(Failure { reason: :out_of_rounds(_), .. }) {
       counter_terms(listener.declaration, offer) returns counter
-        and can_counter(listener.declaration, offered, counter)
+        and can_counter(listener.declaration, offered, counter.terms)
     }
 
     prove if after.outcome is :pending { only_narrowed(after) }

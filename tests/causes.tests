@@ -90,3 +90,42 @@ test "an optional feature that lacks a prerequisite is just dropped" {
   expect meet(having([optional("resume")]), streaming_server())
     == (:agreed(Terms { version: 1 }), 2)
 }
+
+// Returns a client's reply to a counterproposal of "zip" alone, with this JSON as what was dropped.
+fn reply_to(features: [Feature], dropped: Str) -> Text {
+  var (client, _) = Negotiation.initiate(having(features))
+  line = `{"type":"propose","round":2,"max_rounds":16,"dropped":`
+    + dropped
+    + `,"offer":{"terms":{"version":1,"features":["zip"]},"versions":[1]}}`
+
+  client.receive_json(line) else panic("there's no reply")
+}
+
+fn resume_lacks(topic: Str) -> Text {
+  `{"type":"reject","reason":"missing_feature","name":"resume","lacks":` + topic + `}`
+}
+
+test "what a peer says that a feature lacked is taken on trust" {
+  topic = each(`{"feature":"unheard_of"}`, `{"feature":"zip"}`, `{"limit":"resume"}`, `"version"`)
+  dropped = `[{"name":"resume","lacks":` + topic + `}]`
+  expect reply_to([required("resume"), optional("zip")], dropped) == resume_lacks(topic)
+}
+
+test "a peer can't send a side round in a circle of causes" {
+  dropped = `[{"name":"a","lacks":{"feature":"resume"}},{"name":"resume","lacks":{"feature":"a"}}]`
+  expect reply_to([required("resume")], dropped) == resume_lacks(`{"feature":"resume"}`)
+}
+
+test "a feature that's offered is kept, even if the peer says that it was dropped" {
+  expect reply_to([required("zip")], `[{"name":"zip","lacks":{"feature":"a"}}]`)
+    == `{"type":"accept","version":1,"features":["zip"],"limits":{}}`
+}
+
+test "a cause that the peer names is passed back once, however many features it strands" {
+  features = [optional("resume"), optional("zip", ["resume"]), optional("sync", ["resume"])]
+  reply = reply_to(features, `[{"name":"resume","lacks":{"feature":"unheard_of"}}]`)
+  expect reply.ends_with(
+    `"dropped":[{"name":"resume","lacks":{"feature":"unheard_of"}},`
+      + `{"name":"zip","lacks":{"feature":"resume"}}]}`
+  )
+}
