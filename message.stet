@@ -41,3 +41,20 @@ pub fn Message.to_json(self) -> Text {
 
   json.encode(self)
 }
+
+// Reads a line of JSON. A proposal whose `dropped` can't be read is taken without it, since nothing
+// that a peer puts there may change whether the sides agree.
+pub fn read_message(line: [u8]) -> Message fails json.Error {
+  claim if json.decode<Message>(line) returns message { succeeds and identical(result, message) }
+
+  json.decode<Message>(line) catch e {
+    :propose(bare) = json.decode<BareMessage>(line) else fail e
+    :propose(Proposal { round: bare.round, max_rounds: bare.max_rounds, offer: bare.offer })
+  }
+}
+
+// A message as it's read by a release that skips `dropped`.
+type BareMessage = propose(BareProposal) | accept(Terms) | reject(Reason)
+data BareProposal { round: Round, max_rounds: Round, offer: Offer }
+
+BareMessage is Json { tag = :member("type") }

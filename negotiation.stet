@@ -1,7 +1,7 @@
 // One side of a handshake. It does no input or output, so its user carries the messages.
 import json
 import ./declaration { Declaration, Round }
-import ./message { Message, Proposal }
+import ./message { Message, Proposal, read_message }
 import ./offer { Offer, counter_terms, names_conflict, opening_terms }
 import ./reason { Dispute, Malformed, MissingFeature, OutOfRounds, Reason }
 import ./terms { Terms, is_safe_to_print }
@@ -185,7 +185,7 @@ pub fn Negotiation.receive_json(edit self, line: [u8]) -> Text? {
   claim if @outcome is :pending { @round == old @round + 2 and result is not none }
 
   // A line that can be read has just the effect of its message, and gets the same reply.
-  claim if json.decode<Message>(line) returns message {
+  claim if read_message(line) returns message {
     (side, reply) = after_receiving(old self, message)
     identical(self, side)
       and if reply is some(sent) {
@@ -196,7 +196,7 @@ pub fn Negotiation.receive_json(edit self, line: [u8]) -> Text? {
   }
 
   // Any other line fails the handshake, and the peer is sent the same reason.
-  claim if old @outcome is :pending and json.decode<Message>(line) fails _ {
+  claim if old @outcome is :pending and read_message(line) fails _ {
     @outcome is :failed(failure)
       and failure.rejected_by == @role
       and failure.reason is :malformed(_)
@@ -205,7 +205,7 @@ pub fn Negotiation.receive_json(edit self, line: [u8]) -> Text? {
   }
 
   if @outcome is not :pending { return none }
-  message = json.decode<Message>(line) catch e {
+  message = read_message(line) catch e {
     return @send(:reject(:malformed(Malformed { problem: "{e}" }))).to_json()
   }
 

@@ -1,5 +1,6 @@
 // What a `missing_feature` says is lacking, when the peer is the side that dropped the feature.
-import handshake { Declaration, Feature, Limit, Negotiation, Outcome, Terms }
+import handshake { Declaration, Failure, Feature, Limit, Negotiation, Outcome, Terms }
+import json
 
 fn required(name: Str, needs: List<Text> = []) -> Feature {
   Feature { name, needs, is_required: true }
@@ -128,4 +129,34 @@ test "a cause that the peer names is passed back once, however many features it 
     `"dropped":[{"name":"resume","lacks":{"feature":"unheard_of"}},`
       + `{"name":"zip","lacks":{"feature":"resume"}}]}`
   )
+}
+
+test "a list of what was dropped that can't be read is as good as none" {
+  dropped = each(
+    `7`,
+    `null`,
+    `{"resume":"streams"}`,
+    `[{"name":"resume"}]`,
+    `[{"name":"resume","lacks":{"codec":"a"}}]`,
+    `[{"name":"resume","lacks":{"feature":"a","hint":1}}]`,
+    `[{"name":"resume","lacks":{"feature":"a"}},7]`,
+    `[],"dropped":[{"name":"resume","lacks":{"feature":"a"}}]`,
+  )
+
+  // These sides accept, counter and reject.
+  for features in [[required("zip")], [optional("resume")], [required("resume")]] {
+    expect reply_to(features, dropped) == reply_to(features, `[]`)
+  }
+}
+
+test "no JSON in its place stops an agreement" (dropped: json.Sample) {
+  expect reply_to([required("zip")], json.encode(dropped.tree()))
+    == `{"type":"accept","version":1,"features":["zip"],"limits":{}}`
+}
+
+test "it doesn't hide what else is wrong with a line" {
+  var side = Negotiation.respond(having([]))
+  _ = side.receive_json(`{"type":"propose","dropped":7,"round":0}`)
+  expect side.outcome is :failed(Failure { reason: :malformed(malformed), .. })
+    and malformed.problem.starts_with(`"round"`)
 }
