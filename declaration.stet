@@ -194,3 +194,10 @@ pub spec fn Declaration.has_needs_met_by(self, terms: Terms) -> Bool {
     }
   }
 }
+
+// Whether a topic is this feature, or one of its prerequisites here, however indirect.
+pub spec fn Declaration.needs_for(self, name: Text, topic: Topic) -> Bool {
+  every terms: Terms {
+    if @has_needs_met_by(terms) and terms.features.has(name) { terms.includes(topic) }
+  }
+}

@@ -1,7 +1,7 @@
 // What the peers send each other.
 import json { Json }
 import ./declaration { Round }
-import ./offer { DroppedFeature, Offer }
+import ./offer { DroppedFeature, Offer, is_listed }
 import ./reason { Reason }
 import ./terms { Terms, Topic }
 
@@ -23,6 +23,9 @@ Proposal is Json { omits_defaults = true }
 
 // Follows something that this proposal leaves out back through the rounds, to what began it.
 pub fn Proposal.root_cause(self, missing: Topic) -> Topic {
+  claim if not is_listed(@dropped, missing) { result == missing }
+  claim result == missing or any feature in @dropped { feature.lacks == result }
+
   var cause = missing
   for feature in reverse @dropped {
     if cause is :feature(name) and name == feature.name { cause = feature.lacks }

@@ -4,7 +4,7 @@ import ./declaration { Declaration, Round }
 import ./message { Message, Proposal, read_message }
 import ./offer { Offer, counter_terms, names_conflict, opening_terms }
 import ./reason { Dispute, Malformed, MissingFeature, OutOfRounds, Reason }
-import ./terms { Terms, is_safe_to_print }
+import ./terms { Terms, Topic, is_safe_to_print }
 
 pub type Role = initiator | responder
 
@@ -135,6 +135,12 @@ pub fn Negotiation.receive(edit self, message: Message) -> Message? {
     match reason {
       :out_of_turn => proposal.round != old @round + 1
       :circular(_) | :out_of_rounds(_) => true
+      // What's lacking is true too, until it's followed through what the peer says was dropped.
+      :missing_feature(missing) => any lacks: Topic {
+        found = Reason.missing_feature(MissingFeature { ..missing, lacks })
+        names_conflict(@declaration, proposal.offer, found)
+          and missing.lacks == proposal.root_cause(lacks)
+      }
       else => names_conflict(@declaration, proposal.offer, reason)
     }
   }

@@ -65,6 +65,20 @@ pub fn counter_terms(own: Declaration, offer: Offer) -> Counter fails Reason {
     }
   }
 
+  // It says what each feature lacks that it gives up on, or that it knows and drops.
+  claim if fails :missing_feature(missing) { is_lacking(own, offer, missing.name, missing.lacks) }
+  claim if succeeds {
+    every feature in result.dropped {
+      offer.terms.features.has(feature.name) and is_lacking(own, offer, feature.name, feature.lacks)
+    }
+  }
+
+  claim every name, _ in own.features {
+    if succeeds and offer.terms.features.has(name) {
+      result.terms.features.has(name) or is_listed(result.dropped, :feature(name))
+    }
+  }
+
   version = counter_version(own, offer)
   limits = counter_limits(own, offer)
   (features, dropped) = counter_features(own, offer.terms.features, limits)
@@ -174,12 +188,37 @@ fn counter_features(
     }
   }
 
+  claim if fails :missing_feature(missing) {
+    is_cause(own, offered, limits, missing.name, missing.lacks)
+  }
+
+  claim if succeeds {
+    every feature in result.1 {
+      offered.has(feature.name) and is_cause(own, offered, limits, feature.name, feature.lacks)
+    }
+  }
+
+  claim every name, _ in own.features {
+    if succeeds and offered.has(name) { result.0.has(name) or is_listed(result.1, :feature(name)) }
+  }
+
   dropped = dropped_features(own, offered, limits)
   var kept = Set<Text>(), newly_dropped = List<DroppedFeature>()
   for name, feature in own.features {
     invariant every seen in kept { own.features.has(seen) and not dropped.has(seen) }
     invariant every seen, declared in own.features {
       _rest.has(seen) or kept.has(seen) or (dropped.has(seen) and not declared.is_required)
+    }
+
+    invariant every entry in newly_dropped {
+      offered.has(entry.name) and dropped.get(entry.name) == entry.lacks
+    }
+
+    invariant every seen, _ in own.features {
+      _rest.has(seen)
+        or kept.has(seen)
+        or not offered.has(seen)
+        or is_listed(newly_dropped, :feature(seen))
     }
 
     if dropped.get(name) is some(lacks) {
@@ -216,8 +255,11 @@ fn dropped_features(
     }
   }
 
+  claim every name, cause in result { is_cause(own, offered, limits, name, cause) }
+
   var dropped = Map<Text, Topic>()
   for name, _ in own.features {
+    invariant every seen, cause in dropped { is_cause(own, offered, limits, seen, cause) }
     invariant every seen, _ in own.features {
       _rest.has(seen) or dropped.has(seen) or offered.has(seen)
     }
@@ -229,11 +271,13 @@ fn dropped_features(
   loop {
     invariant every name, _ in own.features { dropped.has(name) or offered.has(name) }
     invariant every name, _ in dropped { own.features.has(name) }
+    invariant every name, cause in dropped { is_cause(own, offered, limits, name, cause) }
     decreases own.features.size - dropped.size
 
     dropped_before = dropped.size
     for name, feature in own.features {
       invariant every seen, _ in own.features { dropped.has(seen) or offered.has(seen) }
+      invariant every seen, cause in dropped { is_cause(own, offered, limits, seen, cause) }
       invariant dropped.size >= dropped_before
       invariant dropped.size > dropped_before or every seen, declared in own.features {
         _rest.has(seen) or dropped.has(seen) or has_prerequisites(declared, dropped, limits)
@@ -257,7 +301,7 @@ fn missing_prerequisite(
   claim (result is none) == has_prerequisites(feature, dropped, limits)
   claim if result is some(cause) {
     (any need in feature.needs { dropped.get(need) == cause })
-      or (cause is :limit(name) and not limits.has(name))
+      or (cause is :limit(name) and feature.needs_limits.has(name) and not limits.has(name))
   }
 
   for need in feature.needs {
@@ -340,6 +384,42 @@ pub spec fn could_enable(own: Declaration, offer: Offer, possible: Terms) -> Boo
     and own.is_in_range(possible.limits)
     and offer.terms.has_options_of(possible)
     and offer.tolerates_values(possible.limits)
+}
+
+pub spec fn is_listed(dropped: [DroppedFeature], topic: Topic) -> Bool {
+  topic is :feature(name) and any feature in dropped { feature.name == name }
+}
+
+// Whether `lacks` is something that this side's feature needs, and that the offer doesn't give it.
+// A feature that isn't offered lacks itself.
+pub spec fn is_lacking(own: Declaration, offer: Offer, name: Text, lacks: Topic) -> Bool {
+  own.features.has(name)
+    and own.needs_for(name, lacks)
+    and (offer.terms.features.has(name) or lacks == :feature(name))
+    and match lacks {
+      :version => false
+      :feature(need) => own.features.has(need) and not offer.terms.features.has(need)
+      :limit(need) => own.limits.get(need) is some(limit)
+        and (not offer.terms.limits.has(need) or offer.rules_out(need, limit))
+    }
+}
+
+// The same, once the limits have been countered.
+spec fn is_cause(
+  own: Declaration,
+  offered: Set<Text>,
+  limits: Map<Text, Int>,
+  name: Text,
+  lacks: Topic,
+) -> Bool {
+  own.features.has(name)
+    and own.needs_for(name, lacks)
+    and (offered.has(name) or lacks == :feature(name))
+    and match lacks {
+      :version => false
+      :feature(need) => own.features.has(need) and not offered.has(need)
+      :limit(need) => own.limits.has(need) and not limits.has(need)
+    }
 }
 
 spec fn has_prerequisites(
