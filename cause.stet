@@ -1,6 +1,10 @@
-// What it means for a `missing_feature` to name something that a person could go and change. None
-// of this is compiled.
+// What it means for a `missing_feature` to name something that a person could go and change, and
+// why it does. None of this is compiled.
+import ./conflict { has_shared_limits, is_true_conflict }
 import ./declaration { Declaration }
+import ./message { Proposal }
+import ./offer { DroppedFeature, Offer, counter_terms, is_lacking, is_listed }
+import ./reason { MissingFeature, Reason }
 import ./terms { Terms, Topic }
 
 // Whether `lacks` is at the root of why two sides can't have this feature.
@@ -11,6 +15,16 @@ pub spec fn is_root_cause(a: Declaration, b: Declaration, name: Text, lacks: Top
     } else {
       lacks == :feature(name)
     }
+}
+
+// The same of a reason, if it's a `missing_feature`.
+pub spec fn names_root_cause(reason: Reason, own: Declaration, peer: Declaration) -> Bool {
+  opaque
+  if reason is :missing_feature(missing) {
+    is_root_cause(own, peer, missing.name, missing.lacks)
+  } else {
+    true
+  }
 }
 
 // Whether only one side declares this, or it's a limit whose ranges don't meet.
@@ -34,4 +48,96 @@ spec fn is_needed_for(a: Declaration, b: Declaration, name: Text, topic: Topic) 
       terms.includes(topic)
     }
   }
+}
+
+// Whether a list has each shared feature that's been left out, and each entry leads to a mismatch,
+// either at once or through earlier entries.
+pub spec fn explains(
+  a: Declaration,
+  b: Declaration,
+  dropped: [DroppedFeature],
+  left: Terms,
+) -> Bool {
+  opaque
+  is_well_founded(a, b, dropped) and every name, _ in a.features {
+    if b.features.has(name) {
+      left.features.has(name) or is_listed(dropped, :feature(name))
+    }
+  }
+}
+
+spec fn is_well_founded(a: Declaration, b: Declaration, dropped: [DroppedFeature]) -> Bool {
+  every at, feature in dropped {
+    a.features.has(feature.name)
+      and b.features.has(feature.name)
+      and is_needed_for(a, b, feature.name, feature.lacks)
+      and (is_mismatch(a, b, feature.lacks) or is_listed(dropped[..at], feature.lacks))
+  }
+}
+
+// A side that counters a proposal explains what it drops, and one that gives up finds the root.
+pub proof fn traces_causes(own: Declaration, peer: Declaration, proposal: Proposal) {
+  spec offer = proposal.offer
+
+  require offer.is_from(peer) and peer.is_satisfied_by(offer.terms)
+  require has_shared_limits(own, peer, offer.terms)
+  require explains(peer, own, proposal.dropped, offer.terms)
+
+  claim if counter_terms(own, offer) returns counter {
+    explains(own, peer, proposal.dropped + counter.dropped, counter.terms)
+  }
+
+  claim if counter_terms(own, offer) fails :missing_feature(missing) {
+    reason = Reason.missing_feature(MissingFeature {
+      ..missing,
+      lacks: proposal.root_cause(missing.lacks),
+    })
+
+    names_root_cause(reason, own, peer)
+      and if is_true_conflict(:missing_feature(missing), own, peer) {
+        is_true_conflict(reason, own, peer)
+      }
+  }
+
+  prove is_well_founded(own, peer, proposal.dropped)
+  prove every name: Text {
+    every lacks: Topic {
+      if is_lacking(own, offer, name, lacks) {
+        is_needed_for(own, peer, name, lacks)
+          and (is_mismatch(own, peer, lacks) or is_listed(proposal.dropped, lacks))
+      }
+    }
+  }
+
+  if counter_terms(own, offer) returns counter {
+    stays_well_founded(own, peer, proposal.dropped, counter.dropped)
+  }
+
+  if counter_terms(own, offer) fails :missing_feature(missing) {
+    finds_root(own, peer, proposal, missing.name, missing.lacks)
+  }
+}
+
+proof fn stays_well_founded(
+  a: Declaration,
+  b: Declaration,
+  earlier: [DroppedFeature],
+  later: [DroppedFeature],
+) {
+  require is_well_founded(a, b, earlier)
+  require every feature in later {
+    a.features.has(feature.name)
+      and b.features.has(feature.name)
+      and is_needed_for(a, b, feature.name, feature.lacks)
+      and (is_mismatch(a, b, feature.lacks) or is_listed(earlier, feature.lacks))
+  }
+
+  claim is_well_founded(a, b, earlier + later)
+}
+
+proof fn finds_root(a: Declaration, b: Declaration, proposal: Proposal, name: Text, lacks: Topic) {
+  require is_well_founded(a, b, proposal.dropped) and is_needed_for(a, b, name, lacks)
+  require is_mismatch(a, b, lacks) or is_listed(proposal.dropped, lacks)
+  claim is_mismatch(a, b, proposal.root_cause(lacks))
+  claim is_needed_for(a, b, name, proposal.root_cause(lacks))
 }

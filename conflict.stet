@@ -49,7 +49,7 @@ pub spec fn keeps_what_works(a: Declaration, b: Declaration, offered: Terms) -> 
   }
 }
 
-spec fn has_shared_limits(a: Declaration, b: Declaration, offered: Terms) -> Bool {
+pub spec fn has_shared_limits(a: Declaration, b: Declaration, offered: Terms) -> Bool {
   every name, ours in a.limits {
     if b.limits.get(name) is some(theirs) and ours.min <= theirs.max and theirs.min <= ours.max {
       offered.limits.has(name)

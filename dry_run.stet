@@ -98,7 +98,8 @@ pub fn converse(initiator: Declaration, responder: Declaration, encoding: Encodi
     invariant are_sides_of(initiator, responder, speaker, listener)
 
     // The sides stay in step, and their proposals only get narrower.
-    invariant is_turn(speaker, listener) and carries_latest_from(speaker, packet)
+    invariant is_turn(speaker, listener)
+      and carries_latest_from(speaker, listener.declaration, packet)
 
     // Nothing that both could have has been given up.
     invariant every possible: Terms {

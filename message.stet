@@ -23,15 +23,42 @@ Proposal is Json { omits_defaults = true }
 
 // Follows something that this proposal leaves out back through the rounds, to what began it.
 pub fn Proposal.root_cause(self, missing: Topic) -> Topic {
-  claim if not is_listed(@dropped, missing) { result == missing }
-  claim result == missing or any feature in @dropped { feature.lacks == result }
+  // It goes as far back as the list does.
+  claim if is_listed(@dropped, missing) {
+    any at, feature in @dropped {
+      feature.lacks == result and not is_listed(@dropped[..at], result)
+    }
+  } else {
+    result == missing
+  }
+
+  // If the list is true, there's no having what's missing without the result.
+  claim every terms: Terms {
+    if has_causes(terms, @dropped) and terms.includes(missing) { terms.includes(result) }
+  }
 
   var cause = missing
-  for feature in reverse @dropped {
+  for at, feature in reverse @dropped {
+    invariant (cause == missing and not is_listed(@dropped[at..], missing))
+      or (is_listed(@dropped, missing) and any from in at..@dropped.size {
+        @dropped[from].lacks == cause and not is_listed(@dropped[at..from], cause)
+      })
+
+    invariant every terms: Terms {
+      if has_causes(terms, @dropped) and terms.includes(missing) { terms.includes(cause) }
+    }
+
     if cause is :feature(name) and name == feature.name { cause = feature.lacks }
   }
 
   cause
+}
+
+// Whether these terms have what each of their listed features is said to have lacked.
+spec fn has_causes(terms: Terms, dropped: [DroppedFeature]) -> Bool {
+  every feature in dropped {
+    if terms.features.has(feature.name) { terms.includes(feature.lacks) }
+  }
 }
 
 // Fields that aren't known are skipped, so that a later release can add some.

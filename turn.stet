@@ -1,5 +1,6 @@
 // One turn between two sides of this package. Its claims are about the sides and not the messages,
 // so the laws in dry_run.stet that rest on them hold for either encoding.
+import ./cause { explains, names_root_cause, traces_causes }
 import ./conflict { counters_fairly, is_true_conflict, keeps_what_works }
 import ./declaration { Declaration }
 import ./message { Message }
@@ -10,15 +11,18 @@ import ./terms { Terms }
 
 // Has the listener answer the speaker's proposal. Its answer becomes the packet.
 pub fn take_turn(speaker: Negotiation, edit packet: Packet, edit listener: Negotiation) {
-  proved require is_turn(speaker, listener) and carries_latest_from(speaker, packet)
+  proved require is_turn(speaker, listener)
+    and carries_latest_from(speaker, listener.declaration, packet)
   claim has_answered(speaker, old listener, listener)
-  claim carries_latest_from(listener, packet)
+  claim carries_latest_from(listener, speaker.declaration, packet)
 
-  proof reading_keeps_meaning(speaker)
+  proof reading_keeps_meaning(speaker, listener.declaration)
   prove every read: Message {
-    if is_latest_from(speaker, read) {
+    if is_latest_from(speaker, listener.declaration, read) {
       (after, reply) = after_receiving(listener, read)
-      has_answered(speaker, listener, after) and reply is some(sent) and is_latest_from(after, sent)
+      has_answered(speaker, listener, after)
+        and reply is some(sent)
+        and is_latest_from(after, speaker.declaration, sent)
     }
   } by {
     answers_proposal(speaker, read, listener)
@@ -29,16 +33,17 @@ pub fn take_turn(speaker: Negotiation, edit packet: Packet, edit listener: Negot
 
 // Hands the side that made the last proposal the acceptance or the rejection.
 pub fn hear_verdict(answerer: Negotiation, packet: Packet, edit proposer: Negotiation) {
-  proved require carries_latest_from(answerer, packet) and answerer.role != proposer.role
+  proved require carries_latest_from(answerer, proposer.declaration, packet)
+    and answerer.role != proposer.role
   proved require answerer.outcome is not :pending and proposer.outcome is :pending
   proved require if answerer.outcome is :agreed(terms) { proposer.proposed == terms }
   claim proposer.outcome == answerer.outcome
   claim identical(proposer.declaration, old proposer.declaration)
   claim proposer.round == old proposer.round
 
-  proof reading_keeps_meaning(answerer)
+  proof reading_keeps_meaning(answerer, proposer.declaration)
   prove every read: Message {
-    if is_latest_from(answerer, read) {
+    if is_latest_from(answerer, proposer.declaration, read) {
       after_receiving(proposer, read).0.outcome == answerer.outcome
     }
   }
@@ -96,6 +101,7 @@ pub spec fn has_answered(speaker: Negotiation, before: Negotiation, after: Negot
       and speaker.round == max_rounds
       and any counter: Terms { can_counter(own, offered, counter) }
     :failed(failure) => is_true_conflict(failure.reason, own, peer)
+      and names_root_cause(failure.reason, own, peer)
       and every possible: Terms { not is_still_open(own, peer, offered, possible) }
   }
 }
@@ -112,18 +118,21 @@ spec fn is_still_open(own: Declaration, peer: Declaration, offered: Terms, terms
   own.is_satisfied_by(terms) and peer.is_satisfied_by(terms) and offered.covers(terms)
 }
 
-pub spec fn carries_latest_from(sender: Negotiation, packet: Packet) -> Bool {
-  any message: Message { packet.holds(message) and is_latest_from(sender, message) }
+pub spec fn carries_latest_from(sender: Negotiation, peer: Declaration, packet: Packet) -> Bool {
+  any message: Message {
+    packet.holds(message) and is_latest_from(sender, peer, message)
+  }
 }
 
-// Whether the message says where its sender now stands.
-spec fn is_latest_from(sender: Negotiation, message: Message) -> Bool {
+// Whether the message says where its sender now stands, and why features were dropped.
+spec fn is_latest_from(sender: Negotiation, peer: Declaration, message: Message) -> Bool {
   match sender.outcome {
     :pending => message is :propose(proposal)
       and proposal.round == sender.round
       and proposal.max_rounds == sender.max_rounds
       and proposal.offer.is_from(sender.declaration)
       and sender.proposed == proposal.offer.terms
+      and explains(sender.declaration, peer, proposal.dropped, proposal.offer.terms)
     :agreed(terms) => message is :accept(accepted) and accepted == terms
     :failed(failure) => message == :reject(failure.reason) and failure.rejected_by == sender.role
   }
@@ -151,10 +160,11 @@ spec fn only_narrowed(side: Negotiation) -> Bool {
 
 // The claims of `take_turn`, for a message that has been read.
 proof fn answers_proposal(speaker: Negotiation, message: Message, listener: Negotiation) {
-  require is_turn(speaker, listener) and is_latest_from(speaker, message)
+  require is_turn(speaker, listener) and is_latest_from(speaker, listener.declaration, message)
 
   spec after = after_receiving(listener, message).0
-  claim after_receiving(listener, message).1 is some(reply) and is_latest_from(after, reply)
+  claim after_receiving(listener, message).1 is some(reply)
+    and is_latest_from(after, speaker.declaration, reply)
   claim has_answered(speaker, listener, after)
 
   never_circles(speaker, listener)
@@ -162,6 +172,7 @@ proof fn answers_proposal(speaker: Negotiation, message: Message, listener: Nego
     offer = proposal.offer
     equal_terms_are_alike(offered, offer.terms)
     counters_fairly(listener.declaration, speaker.declaration, offered, offer)
+    traces_causes(listener.declaration, speaker.declaration, proposal)
     prove offer.tolerates(offer.terms)
     prove every possible: Terms {
       if is_still_open(listener.declaration, speaker.declaration, offered, possible) {
@@ -187,10 +198,10 @@ proof fn answers_proposal(speaker: Negotiation, message: Message, listener: Nego
 }
 
 // A message that's read from JSON equals the one that was sent, but isn't identical to it.
-proof fn reading_keeps_meaning(sender: Negotiation) {
+proof fn reading_keeps_meaning(sender: Negotiation, peer: Declaration) {
   claim every sent: Message {
     every read: Message {
-      if is_latest_from(sender, sent) and read == sent { is_latest_from(sender, read) }
+      if is_latest_from(sender, peer, sent) and read == sent { is_latest_from(sender, peer, read) }
     }
   }
 }
