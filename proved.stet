@@ -3,6 +3,7 @@
 import ./declaration { Declaration, Feature, Limit }
 import ./message { Message, Proposal }
 import ./negotiation { Failure, Negotiation, Outcome, Role, after_receiving }
+import ./offer { DroppedFeature }
 import ./packet { Encoding, Packet }
 
 // One side, against a peer that may send anything at all.
@@ -78,6 +79,32 @@ pub fn rounds_played(own: Declaration, role: Role, messages: [Message]) -> List<
   }
 
   played
+}
+
+// Whatever a proposal says about what was dropped, a side is left just as it would be otherwise,
+// and sends the same reply. Only the list that it passes back, and what a failure lacks, can
+// differ.
+pub proof fn explanations_decide_nothing(
+  side: Negotiation,
+  proposal: Proposal,
+  dropped: List<DroppedFeature>,
+) {
+  spec one = after_receiving(side, :propose(proposal))
+  spec other = after_receiving(side, :propose(Proposal { ..proposal, dropped }))
+
+  claim identical(one.0, other.0) or fail_over_same_feature(one.0.outcome, other.0.outcome)
+  claim match (one.1, other.1) {
+    (some(:propose(a)), some(:propose(b))) => identical(Proposal { ..a, dropped: b.dropped }, b)
+    (some(:reject(:missing_feature(a))), some(:reject(:missing_feature(b)))) => a.name == b.name
+    else => identical(one.1, other.1)
+  }
+}
+
+spec fn fail_over_same_feature(one: Outcome, other: Outcome) -> Bool {
+  one is :failed(Failure { rejected_by, reason: :missing_feature(a) })
+    and other is :failed(Failure { rejected_by: by_other, reason: :missing_feature(b) })
+    and rejected_by == by_other
+    and a.name == b.name
 }
 
 // Hands a side one of the messages that its peer has sent so far.
