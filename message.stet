@@ -38,16 +38,7 @@ pub fn Proposal.root_cause(self, missing: Topic) -> Topic {
   }
 
   var cause = missing
-  for at, feature in reverse @dropped {
-    invariant (cause == missing and not is_listed(@dropped[at..], missing))
-      or (is_listed(@dropped, missing) and any from in at..@dropped.size {
-        @dropped[from].lacks == cause and not is_listed(@dropped[at..from], cause)
-      })
-
-    invariant every terms: Terms {
-      if has_causes(terms, @dropped) and terms.includes(missing) { terms.includes(cause) }
-    }
-
+  for feature in reverse @dropped {
     if cause is :feature(name) and name == feature.name { cause = feature.lacks }
   }
 

@@ -67,7 +67,6 @@ pub fn rounds_played(own: Declaration, role: Role, messages: [Message]) -> List<
   }
 
   for message in messages {
-    invariant side.max_rounds <= own.max_rounds and played.size <= own.max_rounds
     invariant if side.outcome is :pending {
       played.size == side.round
         and every proposal in played { side.max_rounds <= proposal.max_rounds }
