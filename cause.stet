@@ -56,12 +56,12 @@ pub spec fn explains(
   a: Declaration,
   b: Declaration,
   dropped: [DroppedFeature],
-  left: Terms,
+  offered: Terms,
 ) -> Bool {
   opaque
   is_well_founded(a, b, dropped) and every name, _ in a.features {
     if b.features.has(name) {
-      left.features.has(name) or is_listed(dropped, :feature(name))
+      offered.features.has(name) or is_listed(dropped, :feature(name))
     }
   }
 }
@@ -99,6 +99,7 @@ pub proof fn traces_causes(own: Declaration, peer: Declaration, proposal: Propos
       }
   }
 
+  // What this side misses is either a mismatch, or a shared feature that the peer has listed.
   prove is_well_founded(own, peer, proposal.dropped)
   prove every name: Text {
     every lacks: Topic {
@@ -118,6 +119,7 @@ pub proof fn traces_causes(own: Declaration, peer: Declaration, proposal: Propos
   }
 }
 
+// A side's own entries only point to those that it was sent.
 proof fn stays_well_founded(
   a: Declaration,
   b: Declaration,
@@ -135,6 +137,7 @@ proof fn stays_well_founded(
   claim is_well_founded(a, b, earlier + later)
 }
 
+// An entry that points to no earlier one is a mismatch, and that's where `root_cause` stops.
 proof fn finds_root(a: Declaration, b: Declaration, proposal: Proposal, name: Text, lacks: Topic) {
   require is_well_founded(a, b, proposal.dropped) and is_needed_for(a, b, name, lacks)
   require is_mismatch(a, b, lacks) or is_listed(proposal.dropped, lacks)
