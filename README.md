@@ -77,10 +77,14 @@ A `Failure` says which side gave up, and has one of these reasons.
 | `no_common_version` | Both sides' versions. |
 | `no_common_value` | A required limit, and both sides' ranges. |
 | `missing_limit` | A required limit that wasn't offered. |
-| `missing_feature` | A required feature that wasn't offered, or the prerequisite that it lacks. |
+| `missing_feature` | A required feature, and what it `lacks`. |
 | `circular` | What's in dispute, when the peer comes back with terms that were already countered. |
 | `out_of_rounds` | `max_rounds`, and what was still in dispute. |
 | `out_of_turn`, `wrong_terms_accepted`, `malformed` | How the peer broke the protocol. |
+
+What a `missing_feature` `lacks` is something that you can go and change. If the peer doesn't declare the feature, it's the feature itself. Otherwise it's a prerequisite, however indirect and by either side's needs, that only one side declares or that's a limit whose ranges don't meet: "it requires the feature resume, which can't work without the feature streams".
+
+A side learns that from a proposal's `dropped`, which says what each dropped feature lacked. It's taken on trust, and never affects the terms. An older release skips that field and doesn't send it, so with such a peer a reason may name a feature that both sides have. If you use your own encoding, carry `dropped` too.
 
 ## What's proved
 **Whatever the peer sends** (negotiation.stet, proved.stet, reason.stet):
@@ -88,7 +92,8 @@ A `Failure` says which side gave up, and has one of these reasons.
 - A side agrees in only two ways: it accepts the peer's proposal and tells the peer so, or the peer accepts its latest one.
 - A side never makes, counters or accepts a proposal past the smallest `max_rounds` that either side has stated so far, even if the peer goes on to state a larger one. Each message either ends its handshake or uses up two rounds.
 - A side accepts any proposal that satisfies it, if that comes in turn and within the rounds.
-- When a side rejects a proposal, its reason is true: the proposal is out of turn, the rounds have run out, the terms were already countered, or they conflict with the side's declaration. A conflict is judged by the versions and ranges that the peer sent.
+- When a side rejects a proposal, its reason is true: the proposal is out of turn, the rounds have run out, the terms were already countered, or they conflict with the side's declaration. A conflict is judged by the versions and ranges that the peer sent. What a feature `lacks` is true too, or else comes from the peer's `dropped`.
+- Whatever a proposal's `dropped` holds, a side accepts, counters or rejects it in the same way, with the same terms or reason. Only what a `missing_feature` `lacks`, and the list that's passed back, can differ.
 - A side never counters the same terms twice.
 - A side that gives up replies with its reason, and a waiting side that's sent a rejection fails with that reason. An outcome never changes once it's settled.
 - `receive_json` does just what `receive` does with a line that it can read, and rejects any other as `malformed`. A message reads back from its JSON unchanged.
@@ -105,20 +110,21 @@ A `Failure` says which side gave up, and has one of these reasons.
 - They don't run out if both allow the rounds that "How terms are chosen" says are enough, and they never use more than that (rounds.stet).
 - What they agree on has the highest version, and every feature and limit, that they could have had. Each limit has the value in both ranges that's nearest to the initiator's preference.
 - A failure that isn't `out_of_rounds` has one of the first four reasons in the table, and it's true. The versions or ranges that it gives are the declared ones, and don't meet. The limit or feature that it names is required by the side that gave up, and the two couldn't have had it (conflict.stet).
+- What a `missing_feature` `lacks` is the feature itself, if the peer doesn't declare it. Otherwise it's one of its prerequisites, by either side's needs, that only one side declares or that's a limit whose ranges don't meet (cause.stet).
 
 The laws about two sides are proved both for `Message` values passed to `receive`, and for lines passed to `receive_json`.
 
 ## Where the proofs stop
 - On a faulty network the sides may end differently. One may have agreed while the other is still waiting or has failed, and if two rejections cross, each side keeps its own.
-- The laws about two sides are about two copies of this release, and unchanged messages from this one handshake. With any other peer, only the first list holds, and a reason that the peer gives is taken on trust.
+- The laws about two sides are about two copies of this release, and unchanged messages from this one handshake. With any other peer, only the first list holds, and a reason that the peer gives is taken on trust, as is what it says a dropped feature lacked.
 - Nothing limits time or memory, and a side keeps each proposal that it counters. So keep a size limit on your reads, and keep `max_rounds` small.
 - The proofs take the claims of Stet's libraries as given, including those of the JSON reader.
 
 ## What's only tested
-- That what a `missing_feature` `lacks` is that feature or one of its prerequisites. The proof only says that the two sides couldn't have had it.
 - Which reason is given when several apply, and which two sets of terms a `disputed` list compares. The comparison itself is proved.
+- That the same two declarations name the same cause each time, when a feature has several.
 - The reason that's given for a wrong acceptance. It's proved that the handshake fails.
 - That `handshake.negotiate` gives the same answer as two real sides.
-- Which lines can't be read, and that fields which aren't known are skipped, except inside a topic.
-- That the JSON stays the same from one release to the next. A line is pinned for a proposal, an acceptance and each of the nine reasons, and is both written and read.
+- Which lines can't be read, and that fields which aren't known are skipped, except inside a topic. Also that a `dropped` which can't be read is skipped.
+- That the JSON stays the same from one release to the next. A line is pinned for a proposal with and without `dropped`, an acceptance and each of the nine reasons, and is both written and read.
 - Which declarations are refused, and the wording of reasons.
