@@ -10,9 +10,12 @@ None.
 4. No feature is enabled without its prerequisites.
 5. The handshake ends within the number of rounds that I stated, and within any smaller number that my peer has stated.
 6. We never give up anything that we could both have had, unless we run out of rounds. We don't run out if we both allow the number that README.md says is enough.
-7. When it fails and the rejection arrives, we both hold the same reason, and it names what we couldn't agree on. The one exception is a rejection that comes late, below.
-8. When we both use this package and every message arrives once and in order, what a failure says is lacking is the required feature or one of its prerequisites. It's something that one of us doesn't declare, or a limit with no common value.
+7. When it fails and the rejection arrives, we both hold the same reason, and it names what we couldn't agree on. The exceptions are a rejection that comes late, and a release from before choices, both below.
+8. When we both use this package and every message arrives once and in order, what a failure says is lacking is the required feature or one of its prerequisites, or a prerequisite of the value that it names. It's something that one of us doesn't declare, or a limit with no common value.
 9. Nothing that a peer says about why it left a feature out changes whether we agree, or on what.
+10. Whatever the peer sends, I finish with each choice that I require, and only with values that I declared and that have their prerequisites.
+11. When we both use this release and agree, we hold the same value for each choice, and no value that the initiator prefers would have worked for us both. The version, features and limits are what they'd be without choices.
+12. When every message arrives once and in order, the release from before choices and this one both agree on the same terms, or both fail. That takes it that the older side has no feature with a reserved name, below.
 
 ## Other rules that a user would notice
 - A round is one proposal or counterproposal, by either side. The acceptance or rejection that ends the handshake isn't one.
@@ -22,11 +25,16 @@ None.
 - A side accepts any proposal that satisfies it. So a peer that isn't this package can open with the lowest version and no optional features, and get them.
 - For now, features belong to every version. The version is settled apart from the features and limits.
 - A topic takes no added field. A rejection that has one there is `malformed`, and its reason is lost. A later release can add a field beside the topic.
-- Names are compared byte for byte. A feature and a limit may have the same name, and are unrelated.
+- Names are compared byte for byte. A feature, a limit and a choice may have the same name, and are unrelated.
 - Features may need each other. They're then enabled or dropped together.
 - An optional limit is still agreed when the features that need it have been dropped.
-- If a side finds several conflicts in a proposal, its reason names one: the version, then a limit, then a feature, and of those the first that it declared. A conflict comes before a circle, and a circle before running out of rounds.
+- If a side finds several conflicts in a proposal, its reason names one: the version, then a limit, then a feature, then a choice, and of those the first that it declared. A conflict comes before a circle, and a circle before running out of rounds.
 - If a required feature lacks several things, its reason names one. The same two declarations in the same roles always give the same one.
+- If no shared value of a required choice can be used, the reason names the first of them in the list of the side that gives up.
+- A side that can't accept a proposal settles its choices from the offer's lists of values. A choice that has no list there wasn't offered, whatever the offer's terms say.
+- An opening has each of the initiator's choices, so it takes a second round to leave one out, as it does a feature. With a `max_rounds` of 1, even an optional choice fails the handshake with a peer that doesn't declare it.
+- A feature's name can't begin with `$choice`. A limit's, a choice's or a value's can. An older release doesn't refuse such a name. If it responds with a feature `$choice:NAME` to a side that has the choice NAME, it may agree while that side fails.
+- A release from before choices sees the choice NAME as the feature `$choice:NAME`, and each reason about a choice as a `missing_feature` of that name.
 - A proposal's `dropped` is left out of its JSON when it's empty. One that can't be read counts as empty, and doesn't make the line `malformed`.
 - A counterproposal passes the peer's `dropped` back unchanged, and adds an entry for each shared feature that it drops. So it can be larger than the opening: about four times, if every feature is dropped and the names are short.
 - When a failure, a reason or a topic is printed, each control character or mark of direction in it is shown as U+FFFD. Its fields keep just what the peer sent.
