@@ -1,6 +1,7 @@
 // Compares whole handshakes with a search of all the terms that there are. The search is written
 // from the spec, and calls nothing of the package's.
 import handshake { Declaration, Failure, Feature, Limit, Negotiation, Outcome, Terms }
+import ./older_release as older
 
 // These are few, so that the two sides often name the same ones.
 type FeatureName = a | b | c | d
@@ -332,4 +333,41 @@ test "two rounds are enough if shared features have the same prerequisites" (
 
   expect converse(newer.declare(), older.declare()).rounds <= 2
   expect converse(older.declare(), newer.declare()).rounds <= 2
+}
+
+fn Side.declare_older(self, max_rounds: Int = 16) -> older.Declaration {
+  declared = @declare(max_rounds)
+  older.Declaration {
+    versions: declared.versions,
+    features: declared.features,
+    limits: declared.limits,
+    max_rounds: declared.max_rounds,
+  }
+}
+
+// Has both releases play both sides, and checks that they send the same lines.
+fn expect_older_lines(initiator: Side, responder: Side, max_rounds: Int) {
+  var (speaker, opening) = Negotiation.initiate(initiator.declare(max_rounds))
+  var (older_speaker, older_opening) =
+    older.Negotiation.initiate(initiator.declare_older(max_rounds))
+  var listener = Negotiation.respond(responder.declare())
+  var older_listener = older.Negotiation.respond(responder.declare_older())
+  var line = opening.to_json()
+  expect line == older_opening.to_json()
+  loop {
+    reply = listener.receive_json(line)
+    expect reply == older_listener.receive_json(line)
+    line = reply else break
+    swap(edit speaker, edit listener)
+    swap(edit older_speaker, edit older_listener)
+  }
+}
+
+test "sides without choices send just the lines that the older release does" (
+  first: Plan,
+  second: Plan,
+) {
+  max_rounds = each(1, 2, 16)
+  expect_older_lines(side_of(first), side_of(second), max_rounds)
+  expect_older_lines(side_of(first).relaxed(), side_of(second).relaxed(), max_rounds)
 }
