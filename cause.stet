@@ -30,7 +30,7 @@ pub spec fn names_root_cause(reason: Reason, own: Declaration, peer: Declaration
 // Whether only one side declares this, or it's a limit whose ranges don't meet.
 spec fn is_mismatch(a: Declaration, b: Declaration, topic: Topic) -> Bool {
   match topic {
-    :version => false
+    :version | :choice(_) => false
     :feature(name) => a.features.has(name) != b.features.has(name)
     :limit(name) => if a.limits.get(name) is some(ours) and b.limits.get(name) is some(theirs) {
       ours.max < theirs.min or theirs.max < ours.min

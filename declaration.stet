@@ -29,6 +29,22 @@ pub fn Limit.range(self) -> Range { Range { min: @min, max: @max } }
 
 pub fn Limit.opening_value(self) -> Int { @preferred else @max }
 
+// Something that both sides have to settle on one value of, such as a cipher.
+pub data Choice {
+  name: Text,
+  // The best comes first. It's the initiator's order that counts.
+  values: List<ChoiceValue>,
+  is_required: Bool = true,
+}
+
+pub data ChoiceValue {
+  name: Text,
+  // The features that have to be enabled for this value to be chosen.
+  needs: List<Text> = [],
+  // The limits that have to be agreed for this value to be chosen.
+  needs_limits: List<Text> = [],
+}
+
 pub type InvalidDeclaration =
   | no_versions
   | no_rounds
@@ -36,6 +52,9 @@ pub type InvalidDeclaration =
   | undeclared_prerequisite(feature: Text, needs: Topic)
   | empty_range(limit: Text)
   | preferred_out_of_range(limit: Text)
+  | no_values(choice: Text)
+  | value_declared_twice(choice: Text, value: Text)
+  | undeclared_value_prerequisite(choice: Text, value: Text, needs: Topic)
 
 pub InvalidDeclaration is Shown {
   fn text(self) -> Text {
@@ -47,6 +66,10 @@ pub InvalidDeclaration is Shown {
         "the feature {feature} needs {needs}, which isn't declared"
       :empty_range(limit) => "the limit {limit} has a min that's above its max"
       :preferred_out_of_range(limit) => "the limit {limit} prefers a value outside its range"
+      :no_values(choice) => "the choice {choice} has no values"
+      :value_declared_twice(choice, value) => "the choice {choice} has the value {value} twice"
+      :undeclared_value_prerequisite(choice, value, needs) =>
+        "the value {value} of the choice {choice} needs {needs}, which isn't declared"
     }
   }
 }
@@ -56,6 +79,7 @@ pub type Declaration {
   pub readonly features: Map<Text, Feature>,
   pub readonly limits: Map<Text, Limit>,
   pub readonly max_rounds: Round,
+  pub readonly choices: Map<Text, Choice>,
 }
   claim @versions.size > 0
   claim every _, limit in @limits { limit.min <= limit.opening_value() <= limit.max }
@@ -64,13 +88,21 @@ pub type Declaration {
       and every need in feature.needs_limits { @limits.has(need) }
   }
 
-// Checks that a declaration makes sense by itself. The order of each list doesn't affect the terms,
-// but decides which of several conflicts is named.
+  claim every _, choice in @choices {
+    choice.values.size > 0 and every value in choice.values {
+      (every need in value.needs { @features.has(need) })
+        and every need in value.needs_limits { @limits.has(need) }
+    }
+  }
+
+// Checks that a declaration makes sense by itself. The order of each of these lists doesn't affect
+// the terms, but decides which of several conflicts is named.
 pub fn Declaration.new(
   versions: [Int],
   features: [Feature] = [],
   limits: [Limit] = [],
   max_rounds: Int = default_max_rounds,
+  choices: [Choice] = [],
 ) -> Declaration fails InvalidDeclaration {
   // It holds all that was declared, and nothing else.
   claim if succeeds {
@@ -87,21 +119,48 @@ pub fn Declaration.new(
       and every name, limit in result.limits { limit.name == name and limits.has(limit) }
   }
 
+  claim if succeeds {
+    (every choice in choices { result.choices.get(choice.name) == choice })
+      and every name, choice in result.choices { choice.name == name and choices.has(choice) }
+  }
+
   if versions.is_empty() { fail :no_versions }
   rounds = Round.of(max_rounds) else fail :no_rounds
   known_limits = limits_by_name(limits)
   known_features = features_by_name(features)
   for name, feature in known_features {
-    if feature.needs.first_where(need => not known_features.has(need)) is some(need) {
-      fail :undeclared_prerequisite(name, :feature(need))
-    }
-
-    if feature.needs_limits.first_where(need => not known_limits.has(need)) is some(need) {
-      fail :undeclared_prerequisite(name, :limit(need))
+    if undeclared(feature.needs, feature.needs_limits, known_features, known_limits) is some(need) {
+      fail :undeclared_prerequisite(name, need)
     }
   }
 
-  Declaration { versions, features: known_features, limits: known_limits, max_rounds: rounds }
+  known_choices = choices_by_name(choices)
+  for name, choice in known_choices {
+    for value in choice.values {
+      if undeclared(value.needs, value.needs_limits, known_features, known_limits) is some(need) {
+        fail :undeclared_value_prerequisite(name, value.name, need)
+      }
+    }
+  }
+
+  Declaration {
+    versions,
+    features: known_features,
+    limits: known_limits,
+    max_rounds: rounds,
+    choices: known_choices,
+  }
+}
+
+// The first of these prerequisites that isn't declared.
+fn undeclared(
+  needs: [Text],
+  needs_limits: [Text],
+  features: Map<Text, Feature>,
+  limits: Map<Text, Limit>,
+) -> Topic? {
+  if needs.first_where(need => not features.has(need)) is some(need) { return :feature(need) }
+  :limit(try needs_limits.first_where(need => not limits.has(need)))
 }
 
 fn features_by_name(features: [Feature]) -> Map<Text, Feature> fails InvalidDeclaration {
@@ -121,6 +180,23 @@ fn limits_by_name(limits: [Limit]) -> Map<Text, Limit> fails InvalidDeclaration 
     if limit.min > limit.max { fail :empty_range(limit.name) }
     if not limit.range().has(limit.opening_value()) { fail :preferred_out_of_range(limit.name) }
     by_name[limit.name] = limit
+  }
+
+  by_name
+}
+
+fn choices_by_name(choices: [Choice]) -> Map<Text, Choice> fails InvalidDeclaration {
+  var by_name = Map<Text, Choice>()
+  for choice in choices {
+    if by_name.has(choice.name) { fail :declared_twice(:choice(choice.name)) }
+    if choice.values.is_empty() { fail :no_values(choice.name) }
+    var seen = Set<Text>()
+    for value in choice.values {
+      if seen.has(value.name) { fail :value_declared_twice(choice.name, value.name) }
+      seen.add(value.name)
+    }
+
+    by_name[choice.name] = choice
   }
 
   by_name

@@ -24,6 +24,49 @@ test "a prerequisite has to be declared, as the right kind of thing" {
   ) fails :undeclared_prerequisite("zip", :limit("zip"))
 }
 
+const aes = ChoiceValue { name: "aes" }
+
+fn cipher(values: List<ChoiceValue>) -> Choice { Choice { name: "cipher", values } }
+
+test "a choice that contradicts itself is refused" {
+  des = ChoiceValue { name: "des" }
+  expect Declaration.new([1], choices: [cipher([aes]), cipher([des])]) fails :declared_twice(
+    :choice("cipher")
+  )
+  expect Declaration.new([1], choices: [cipher([])]) fails :no_values("cipher")
+  expect Declaration.new([1], choices: [
+    cipher([aes, des, ChoiceValue { ..aes }]),
+  ]) fails :value_declared_twice("cipher", "aes")
+}
+
+test "what a value needs has to be declared, as the right kind of thing" {
+  need = each("aead", "size", "cipher")
+  choices = [cipher([ChoiceValue { name: "des" }, ChoiceValue { ..aes, needs: [need] }])]
+  expect Declaration.new(
+    [1],
+    limits: [size],
+    choices: choices,
+  ) fails :undeclared_value_prerequisite("cipher", "aes", :feature(need))
+
+  limited = [cipher([ChoiceValue { ..aes, needs_limits: ["zip"] }])]
+  expect Declaration.new(
+    [1],
+    [Feature { name: "zip" }],
+    choices: limited,
+  ) fails :undeclared_value_prerequisite("cipher", "aes", :limit("zip"))
+}
+
+test "a feature can't need a choice" {
+  expect Declaration.new([1], [Feature { name: "tls", needs: ["cipher"] }], choices: [
+    cipher([aes]),
+  ]) fails :undeclared_prerequisite("tls", :feature("cipher"))
+}
+
+test "two choices may have the same value" {
+  choices = [cipher([aes]), Choice { name: "wrapping", values: [aes] }]
+  expect Declaration.new([1], choices: choices).choices.values() == choices
+}
+
 fn said(problem: InvalidDeclaration) -> Text { "{problem}" }
 
 test "a refusal says what to mend" {
@@ -34,6 +77,11 @@ test "a refusal says what to mend" {
   expect said(:declared_twice(:limit("size"))) == "the limit size is declared twice"
   expect said(:empty_range("size")) == "the limit size has a min that's above its max"
   expect said(:preferred_out_of_range("size")) == "the limit size prefers a value outside its range"
+  expect said(:declared_twice(:choice("cipher"))) == "the choice cipher is declared twice"
+  expect said(:no_values("cipher")) == "the choice cipher has no values"
+  expect said(:value_declared_twice("cipher", "aes")) == "the choice cipher has the value aes twice"
+  expect said(:undeclared_value_prerequisite("cipher", "aes", :feature("aead")))
+    == "the value aes of the choice cipher needs the feature aead, which isn't declared"
 }
 
 fn sample() -> Declaration {

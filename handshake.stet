@@ -17,6 +17,8 @@ import ./terms
 pub type Declaration = declaration.Declaration
 pub type Feature = declaration.Feature
 pub type Limit = declaration.Limit
+pub type Choice = declaration.Choice
+pub type ChoiceValue = declaration.ChoiceValue
 pub type Round = declaration.Round
 pub type InvalidDeclaration = declaration.InvalidDeclaration
 

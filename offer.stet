@@ -397,7 +397,7 @@ pub spec fn is_lacking(own: Declaration, offer: Offer, name: Text, lacks: Topic)
     and own.needs_for(name, lacks)
     and (offer.terms.features.has(name) or lacks == :feature(name))
     and match lacks {
-      :version => false
+      :version | :choice(_) => false
       :feature(need) => own.features.has(need) and not offer.terms.features.has(need)
       :limit(need) => own.limits.get(need) is some(limit)
         and (not offer.terms.limits.has(need) or offer.rules_out(need, limit))
@@ -416,7 +416,7 @@ spec fn is_cause(
     and own.needs_for(name, lacks)
     and (offered.has(name) or lacks == :feature(name))
     and match lacks {
-      :version => false
+      :version | :choice(_) => false
       :feature(need) => own.features.has(need) and not offered.has(need)
       :limit(need) => own.limits.has(need) and not limits.has(need)
     }

@@ -47,6 +47,7 @@ pub spec fn Terms.includes(self, topic: Topic) -> Bool {
     :version => true
     :feature(name) => @features.has(name)
     :limit(name) => @limits.has(name)
+    :choice(_) => false
   }
 }
 
@@ -64,7 +65,7 @@ pub Range is Shown {
 }
 
 // One of the things that terms settle.
-pub type Topic = version | feature(Text) | limit(Text)
+pub type Topic = version | feature(Text) | limit(Text) | choice(Text)
 
 pub Topic is Json
 
@@ -77,6 +78,7 @@ pub Topic is Shown {
       :version => "the version"
       :feature(name) => "the feature {name}"
       :limit(name) => "the limit {name}"
+      :choice(name) => "the choice {name}"
     })
   }
 }

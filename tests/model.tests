@@ -189,7 +189,7 @@ fn could_be_changed(missing: handshake.MissingFeature, own: Side, peer: Side) ->
 
   features = own.features + peer.features
   all_needed_for(missing.name, features).has(missing.lacks) and match missing.lacks {
-    :version => false
+    :version | :choice(_) => false
     :feature(name) => features.count(feature => feature.name == name) == 1
     :limit(name) => match (own.limits + peer.limits).filter(limit => limit.name == name) {
       [_] => true
@@ -218,6 +218,7 @@ fn has_topic(terms: Terms, topic: handshake.Topic) -> Bool {
     :version => true
     :feature(name) => terms.features.has(name)
     :limit(name) => terms.limits.has(name)
+    :choice(_) => false
   }
 }
 
