@@ -1,5 +1,6 @@
 // What one side can do, and which terms satisfy it.
 import ./terms { Range, Terms, Topic }
+import ./wire { is_reserved }
 
 pub const default_max_rounds = 16
 
@@ -52,6 +53,7 @@ pub type InvalidDeclaration =
   | undeclared_prerequisite(feature: Text, needs: Topic)
   | empty_range(limit: Text)
   | preferred_out_of_range(limit: Text)
+  | reserved_name(feature: Text)
   | no_values(choice: Text)
   | value_declared_twice(choice: Text, value: Text)
   | undeclared_value_prerequisite(choice: Text, value: Text, needs: Topic)
@@ -66,6 +68,7 @@ pub InvalidDeclaration is Shown {
         "the feature {feature} needs {needs}, which isn't declared"
       :empty_range(limit) => "the limit {limit} has a min that's above its max"
       :preferred_out_of_range(limit) => "the limit {limit} prefers a value outside its range"
+      :reserved_name(feature) => "the feature {feature} begins with $choice, which is reserved"
       :no_values(choice) => "the choice {choice} has no values"
       :value_declared_twice(choice, value) => "the choice {choice} has the value {value} twice"
       :undeclared_value_prerequisite(choice, value, needs) =>
@@ -167,6 +170,7 @@ fn features_by_name(features: [Feature]) -> Map<Text, Feature> fails InvalidDecl
   var by_name = Map<Text, Feature>()
   for feature in features {
     if by_name.has(feature.name) { fail :declared_twice(:feature(feature.name)) }
+    if is_reserved(feature.name) { fail :reserved_name(feature.name) }
     by_name[feature.name] = feature
   }
 

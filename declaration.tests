@@ -67,6 +67,16 @@ test "two choices may have the same value" {
   expect Declaration.new([1], choices: choices).choices.values() == choices
 }
 
+test "a feature can't have a name that could stand for a choice, though anything else can" {
+  name = each("$choice", "$choice:cipher", "$choices")
+  expect Declaration.new([1], [Feature { name }]) fails :reserved_name(name)
+
+  features = [Feature { name: "choice:cipher" }, Feature { name: "a{name}" }]
+  choices = [Choice { name, values: [ChoiceValue { name }] }]
+  expect Declaration.new([1], features, [Limit { ..size, name }], choices: choices).choices
+    .has(name)
+}
+
 fn said(problem: InvalidDeclaration) -> Text { "{problem}" }
 
 test "a refusal says what to mend" {
@@ -78,6 +88,8 @@ test "a refusal says what to mend" {
   expect said(:empty_range("size")) == "the limit size has a min that's above its max"
   expect said(:preferred_out_of_range("size")) == "the limit size prefers a value outside its range"
   expect said(:declared_twice(:choice("cipher"))) == "the choice cipher is declared twice"
+  expect said(:reserved_name("$choice:a"))
+    == "the feature $choice:a begins with $choice, which is reserved"
   expect said(:no_values("cipher")) == "the choice cipher has no values"
   expect said(:value_declared_twice("cipher", "aes")) == "the choice cipher has the value aes twice"
   expect said(:undeclared_value_prerequisite("cipher", "aes", :feature("aead")))

@@ -4,6 +4,7 @@ import ./declaration { Round }
 import ./offer { DroppedFeature, Offer, is_listed }
 import ./reason { Reason }
 import ./terms { Terms, Topic }
+import ./wire { WireMessage, WireOffer, WireProposal, WireTerms }
 
 // A counterproposal is a proposal in a round after the first. An acceptance repeats the terms, so
 // that the proposer can see that they're the same.
@@ -18,8 +19,6 @@ pub data Proposal {
   // taken on trust and must have no say in the terms.
   dropped: List<DroppedFeature> = [],
 }
-
-Proposal is Json { omits_defaults = true }
 
 // Follows something that this proposal leaves out back through the rounds, to what began it.
 pub fn Proposal.root_cause(self, missing: Topic) -> Topic {
@@ -52,15 +51,19 @@ spec fn has_causes(terms: Terms, dropped: [DroppedFeature]) -> Bool {
   }
 }
 
-// Fields that aren't known are skipped, so that a later release can add some.
-pub Message is Json { tag = :member("type") }
+// A message that's part of a caller's own type is written as `to_json` writes it.
+pub Message is StandIn {
+  fn stand_in(self) -> WireMessage { WireMessage.of(self) }
+
+  fn from_stand_in(take wire: WireMessage) -> Message? { wire.into_message() }
+}
 
 // Writes a message as one line of JSON, without a line ending.
-pub fn Message.to_json(self) -> Text {
-  claim json.try_decode<Message>(result) == self
-  claim json.spells(result, self)
+pub fn Message.to_json(take self) -> Text {
+  claim json.try_decode<Message>(result) == old self
+  claim json.spells(result, old self)
 
-  json.encode(self)
+  json.encode(WireMessage.of(self))
 }
 
 // Reads a line of JSON. A proposal whose `dropped` can't be read is taken without it, since nothing
@@ -68,14 +71,16 @@ pub fn Message.to_json(self) -> Text {
 pub fn read_message(line: [u8]) -> Message fails json.Error {
   claim if json.decode<Message>(line) returns message { succeeds and identical(result, message) }
 
-  json.decode<Message>(line) catch e {
+  wire = json.decode<WireMessage>(line) catch e {
     :propose(bare) = json.decode<BareMessage>(line) else fail e
-    :propose(Proposal { round: bare.round, max_rounds: bare.max_rounds, offer: bare.offer })
+    :propose(WireProposal { round: bare.round, max_rounds: bare.max_rounds, offer: bare.offer })
   }
+
+  wire.into_message()
 }
 
 // A message as it's read by a release that skips `dropped`.
-type BareMessage = propose(BareProposal) | accept(Terms) | reject(Reason)
-data BareProposal { round: Round, max_rounds: Round, offer: Offer }
+type BareMessage = propose(BareProposal) | accept(WireTerms) | reject(Reason)
+data BareProposal { round: Round, max_rounds: Round, offer: WireOffer }
 
 BareMessage is Json { tag = :member("type") }

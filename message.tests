@@ -55,6 +55,39 @@ test "the wire format of what's been dropped stays as it is" {
   )
 }
 
+test "the wire format of chosen values stays as it is" {
+  terms = Terms {
+    version: 1,
+    features: Set.of(["zip"]),
+    choices: Map.of_pairs([("cipher", "aes")]),
+  }
+
+  expect_pinned(
+    :accept(terms),
+    `{"type":"accept","version":1,"features":["zip","$choice:cipher"],"limits":{},`
+      + `"choices":{"cipher":"aes"}}`,
+  )
+
+  expect_pinned(
+    :reject(:circular(Dispute { disputed: [:feature("cipher"), :choice("cipher")] })),
+    `{"type":"reject","reason":"circular",`
+      + `"disputed":[{"feature":"cipher"},{"feature":"$choice:cipher"}]}`,
+  )
+}
+
+test "a feature with a reserved name isn't mistaken for a choice" {
+  name = each("$choice:cipher", "$choice", "$choice$choice:cipher", "$choicezip")
+  terms = Terms { version: 1, features: Set.of([name]), choices: Map.of_pairs([("cipher", "aes")]) }
+  disputed: List<Topic> = [:feature(name), :choice(name), :limit(name)]
+  message: Message = each(:accept(terms), :reject(:wrong_terms_accepted(Dispute { disputed })))
+  expect read_message(message.to_json()) == message
+}
+
+test "a choice's feature is just an unknown one, if the terms give it no value" {
+  expect read_message(`{"type":"accept","version":1,"features":["$choice:cipher"]}`)
+    == :accept(Terms { version: 1, features: Set.of(["$choice:cipher"]) })
+}
+
 const sample_reasons: List<Reason> = [
   :no_common_version(VersionConflict { declared: [1, 2], offered: [3] }),
   :no_common_value(LimitConflict {
@@ -104,8 +137,8 @@ test "a topic is the one object that a later release can't add a field to" {
 test "a release that skips what's been dropped can read the rest of any message" (
   message: Message,
 ) {
-  expect json.decode<BareMessage>(message.to_json()) == match message {
-    :propose(Proposal { round, max_rounds, offer, .. }) =>
+  expect json.decode<BareMessage>(message.to_json()) == match WireMessage.of(message) {
+    :propose(WireProposal { round, max_rounds, offer, .. }) =>
       BareMessage.propose(BareProposal { round, max_rounds, offer })
     :accept(terms) => :accept(terms)
     :reject(reason) => :reject(reason)
@@ -114,4 +147,9 @@ test "a release that skips what's been dropped can read the rest of any message"
 
 test "a message is one line, whatever its names hold" (message: Message) {
   expect not message.to_json().has('\n')
+}
+
+test "a caller's own JSON has a message just as `to_json` writes it" (message: Message) {
+  expect json.encode([message]) == "[{message.to_json()}]"
+  expect json.decode<Message>(message.to_json()) == message
 }

@@ -2,7 +2,13 @@
 import json { Json }
 import printf { replace_control_chars }
 
-pub data Terms { version: Int, features: Set<Text> = Set(), limits: Map<Text, Int> = Map() }
+pub data Terms {
+  version: Int,
+  features: Set<Text> = Set(),
+  limits: Map<Text, Int> = Map(),
+  // The value of each agreed choice.
+  choices: Map<Text, Text> = Map(),
+}
 
 // Lists what these terms and the others settle differently.
 pub fn Terms.differences(self, other: Terms) -> List<Topic> {
@@ -13,6 +19,10 @@ pub fn Terms.differences(self, other: Terms) -> List<Topic> {
 
   claim every name: Text {
     result.has(:limit(name)) == (@limits.get(name) != other.limits.get(name))
+  }
+
+  claim every name: Text {
+    result.has(:choice(name)) == (@choices.get(name) != other.choices.get(name))
   }
 
   var topics = List<Topic>()
@@ -27,6 +37,10 @@ pub fn Terms.differences(self, other: Terms) -> List<Topic> {
     }
 
     if @limits.get(name) != other.limits.get(name) { topics.push(:limit(name)) }
+  }
+
+  for name in Set.of(@choices.keys() + other.choices.keys()) {
+    if @choices.get(name) != other.choices.get(name) { topics.push(:choice(name)) }
   }
 
   topics
@@ -47,7 +61,7 @@ pub spec fn Terms.includes(self, topic: Topic) -> Bool {
     :version => true
     :feature(name) => @features.has(name)
     :limit(name) => @limits.has(name)
-    :choice(_) => false
+    :choice(name) => @choices.has(name)
   }
 }
 

@@ -218,7 +218,7 @@ fn has_topic(terms: Terms, topic: handshake.Topic) -> Bool {
     :version => true
     :feature(name) => terms.features.has(name)
     :limit(name) => terms.limits.has(name)
-    :choice(_) => false
+    :choice(name) => terms.choices.has(name)
   }
 }
 
