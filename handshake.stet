@@ -35,6 +35,9 @@ pub type VersionConflict = reason.VersionConflict
 pub type LimitConflict = reason.LimitConflict
 pub type MissingLimit = reason.MissingLimit
 pub type MissingFeature = reason.MissingFeature
+pub type MissingChoice = reason.MissingChoice
+pub type ChoiceConflict = reason.ChoiceConflict
+pub type UnusableChoice = reason.UnusableChoice
 pub type OutOfRounds = reason.OutOfRounds
 pub type Dispute = reason.Dispute
 pub type Malformed = reason.Malformed

@@ -4,7 +4,7 @@ import ./declaration { Round }
 import ./offer { DroppedFeature, Offer, is_listed }
 import ./reason { Reason }
 import ./terms { Terms, Topic }
-import ./wire { WireMessage, WireOffer, WireProposal, WireTerms }
+import ./wire { WireMessage, WireOffer, WireProposal, WireReason, WireTerms }
 
 // A counterproposal is a proposal in a round after the first. An acceptance repeats the terms, so
 // that the proposer can see that they're the same.
@@ -80,7 +80,7 @@ pub fn read_message(line: [u8]) -> Message fails json.Error {
 }
 
 // A message as it's read by a release that skips `dropped`.
-type BareMessage = propose(BareProposal) | accept(WireTerms) | reject(Reason)
+type BareMessage = propose(BareProposal) | accept(WireTerms) | reject(WireReason)
 data BareProposal { round: Round, max_rounds: Round, offer: WireOffer }
 
 BareMessage is Json { tag = :member("type") }

@@ -1,5 +1,6 @@
 import ./reason {
-  Dispute, LimitConflict, Malformed, MissingFeature, MissingLimit, OutOfRounds, VersionConflict,
+  ChoiceConflict, Dispute, LimitConflict, Malformed, MissingChoice, MissingFeature, MissingLimit,
+  OutOfRounds, UnusableChoice, VersionConflict,
 }
 import ./terms { Range }
 
@@ -97,12 +98,18 @@ const sample_reasons: List<Reason> = [
   }),
   :missing_limit(MissingLimit { name: "size" }),
   :missing_feature(MissingFeature { name: "resume", lacks: :feature("streams") }),
+  :missing_choice(MissingChoice { name: "cipher" }),
+  :no_common_choice(ChoiceConflict { name: "cipher", declared: ["b", "a"], offered: ["c"] }),
+  :unusable_choice(UnusableChoice { name: "cipher", value: "aes", lacks: :feature("aead") }),
   :circular(Dispute { disputed: [:version, :limit("size")] }),
   :out_of_rounds(OutOfRounds { max_rounds: 2, disputed: [:feature("zip")] }),
   :out_of_turn,
   :wrong_terms_accepted(Dispute { disputed: [:version] }),
   :malformed(Malformed { problem: "not JSON" }),
 ]
+
+const missing_cipher =
+  `"reason":"missing_feature","name":"$choice:cipher","lacks":{"feature":"$choice:cipher"},`
 
 // The JSON of each sample. This has no `else`, so that a new kind of reason stops the tests here:
 // older releases couldn't read it.
@@ -114,6 +121,13 @@ fn pinned_fields(sample: Reason) -> Text {
     :missing_limit(_) => `"reason":"missing_limit","name":"size"`
     :missing_feature(_) =>
       `"reason":"missing_feature","name":"resume","lacks":{"feature":"streams"}`
+    :missing_choice(_) => missing_cipher + `"choice":{"reason":"missing_choice","name":"cipher"}`
+    :no_common_choice(_) => missing_cipher
+      + `"choice":{"reason":"no_common_choice","name":"cipher",`
+      + `"declared":["b","a"],"offered":["c"]}`
+    :unusable_choice(_) => missing_cipher
+      + `"choice":{"reason":"unusable_choice","name":"cipher",`
+      + `"value":"aes","lacks":{"feature":"aead"}}`
     :circular(_) => `"reason":"circular","disputed":["version",{"limit":"size"}]`
     :out_of_rounds(_) => `"reason":"out_of_rounds","max_rounds":2,"disputed":[{"feature":"zip"}]`
     :out_of_turn => `"reason":"out_of_turn"`

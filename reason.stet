@@ -10,6 +10,9 @@ pub type Reason =
   | no_common_value(LimitConflict)
   | missing_limit(MissingLimit)
   | missing_feature(MissingFeature)
+  | missing_choice(MissingChoice)
+  | no_common_choice(ChoiceConflict)
+  | unusable_choice(UnusableChoice)
   // The peer came back with terms that had already been countered.
   | circular(Dispute)
   | out_of_rounds(OutOfRounds)
@@ -30,6 +33,16 @@ pub data MissingLimit { name: Text }
 // A required feature can't be enabled. What it `lacks` is the feature itself, if that wasn't
 // offered and the peer didn't say why, or else the prerequisite, however indirect, that's missing.
 pub data MissingFeature { name: Text, lacks: Topic }
+
+// A required choice wasn't offered.
+pub data MissingChoice { name: Text }
+
+// A required choice has no value that's in both lists. Each is in its declared order.
+pub data ChoiceConflict { name: Text, declared: List<Text>, offered: List<Text> }
+
+// No shared value of a required choice can be used. This is one of them, and what it `lacks` is the
+// prerequisite, however indirect, that's missing.
+pub data UnusableChoice { name: Text, value: Text, lacks: Topic }
 
 // Nothing is disputed if the peer sent a proposal after the last round, since that isn't read.
 pub data OutOfRounds { max_rounds: Int, disputed: List<Topic> }
@@ -55,6 +68,12 @@ pub Reason is Shown {
         "it requires the feature {missing.name}, which wasn't offered"
       :missing_feature(missing) =>
         "it requires the feature {missing.name}, which can't work without {missing.lacks}"
+      :missing_choice(missing) => "it requires the choice {missing.name}, which wasn't offered"
+      :no_common_choice(conflict) =>
+        "it needs {conflict.name} to be one of {quoted(conflict.declared)}, "
+          + "but was offered {quoted(conflict.offered)}"
+      :unusable_choice(unusable) => "it requires the choice {unusable.name}, "
+        + "whose value {unusable.value} can't work without {unusable.lacks}"
       :circular(dispute) => "the haggling went in a circle over {listed(dispute.disputed)}"
       :out_of_rounds(ended) if ended.disputed.is_empty() =>
         "the peer went past max_rounds, which is {ended.max_rounds}"
@@ -69,3 +88,6 @@ pub Reason is Shown {
 }
 
 fn listed(topics: [Topic]) -> Text { topics.map(topic => "{topic}").join(", ") }
+
+// A list would print a line break as an escape, and not as the other reasons do.
+fn quoted(names: [Text]) -> Text { "{names.map(name => replace_control_chars(name))}" }

@@ -19,6 +19,30 @@ test "a conflict is named, with what each side wanted" {
     == "it requires the feature zip, which can't work without the limit window"
 }
 
+test "a choice that can't be had is named, with why" {
+  expect said(:missing_choice(MissingChoice { name: "cipher" }))
+    == "it requires the choice cipher, which wasn't offered"
+
+  ciphers = ChoiceConflict { name: "cipher", declared: ["aes", "chacha"], offered: ["des"] }
+  expect said(:no_common_choice(ciphers))
+    == `it needs cipher to be one of ["aes", "chacha"], but was offered ["des"]`
+
+  zstd = UnusableChoice { name: "compression", value: "zstd", lacks: :feature("streams") }
+  expect said(:unusable_choice(zstd))
+    == "it requires the choice compression, whose value zstd can't work without the feature streams"
+}
+
+test "a control character in a choice or a value is replaced" {
+  name = "a{each("\n", "\u{1b}", "\u{202e}")}"
+  expect said(:no_common_choice(ChoiceConflict { name, declared: [name], offered: [name] }))
+    == `it needs a? to be one of ["a?"], but was offered ["a?"]`.replace("?", "\u{fffd}")
+  expect said(:unusable_choice(UnusableChoice { name, value: name, lacks: :limit(name) }))
+    == "it requires the choice a?, whose value a? can't work without the limit a?".replace(
+      "?",
+      "\u{fffd}",
+    )
+}
+
 test "haggling that fails names what was still in dispute" {
   disputed: List<Topic> = [:version, :feature("zip")]
   expect said(:circular(Dispute { disputed }))

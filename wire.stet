@@ -1,13 +1,17 @@
 // A message as it's written in JSON. The release from before choices reads these lines too. It
-// skips a field that it doesn't know, but not a kind of topic, so a choice is named as a feature.
+// skips a field that it doesn't know, but not a kind of topic or reason, so a choice is named as a
+// feature.
 import json { Json }
 import ./declaration { Round }
 import ./message { Message, Proposal }
 import ./offer { DroppedFeature, Offer }
-import ./reason { Dispute, OutOfRounds, Reason }
+import ./reason {
+  ChoiceConflict, Dispute, LimitConflict, Malformed, MissingChoice, MissingFeature, MissingLimit,
+  OutOfRounds, Reason, UnusableChoice, VersionConflict,
+}
 import ./terms { Range, Terms, Topic }
 
-pub type WireMessage = propose(WireProposal) | accept(WireTerms) | reject(Reason)
+pub type WireMessage = propose(WireProposal) | accept(WireTerms) | reject(WireReason)
 
 // Fields that aren't known are skipped, so that a later release can add some.
 pub WireMessage is Json { tag = :member("type") }
@@ -33,12 +37,36 @@ pub data WireTerms {
   choices: Map<Text, Text>? = none,
 }
 
+// These are all the kinds that the older release can read.
+pub type WireReason =
+  | no_common_version(VersionConflict)
+  | no_common_value(LimitConflict)
+  | missing_limit(MissingLimit)
+  | missing_feature(WireMissingFeature)
+  | circular(Dispute)
+  | out_of_rounds(OutOfRounds)
+  | out_of_turn
+  | wrong_terms_accepted(Dispute)
+  | malformed(Malformed)
+
+pub WireReason is Json { tag = :member("reason") }
+
+// If there's a `choice`, that's the real reason, and the rest is for the older release.
+pub data WireMissingFeature { name: Text, lacks: Topic, choice: ChoiceReason? = none }
+
+pub type ChoiceReason =
+  | missing_choice(MissingChoice)
+  | no_common_choice(ChoiceConflict)
+  | unusable_choice(UnusableChoice)
+
+pub ChoiceReason is Json { tag = :member("reason") }
+
 pub fn WireMessage.of(take message: Message) -> WireMessage {
   match take message {
     :propose(Proposal { round, max_rounds, offer, dropped }) =>
       :propose(WireProposal { round, max_rounds, offer: WireOffer.of(offer), dropped })
     :accept(terms) => :accept(WireTerms.of(terms))
-    :reject(reason) => :reject(with_disputed(reason, wire_topic))
+    :reject(reason) => :reject(WireReason.of(reason))
   }
 }
 
@@ -47,7 +75,7 @@ pub fn WireMessage.into_message(take self) -> Message {
     :propose(WireProposal { round, max_rounds, offer, dropped }) =>
       :propose(Proposal { round, max_rounds, offer: offer.into_offer(), dropped })
     :accept(terms) => :accept(terms.into_terms())
-    :reject(reason) => :reject(with_disputed(reason, read_topic))
+    :reject(reason) => :reject(reason.into_reason())
   }
 }
 
@@ -90,16 +118,60 @@ fn feature_in(name: Str, choices: Map<Text, Text>) -> Text? {
   if choice_named(name) is some(choice) and choices.has(choice) { none } else { unescaped(name) }
 }
 
-fn with_disputed(take reason: Reason, convert: fn(Topic) -> Topic) -> Reason {
+fn WireReason.of(take reason: Reason) -> WireReason {
   match take reason {
-    :circular(dispute) => :circular(Dispute { disputed: dispute.disputed.map(convert) })
-    :out_of_rounds(ended) =>
-      :out_of_rounds(OutOfRounds { ..ended, disputed: ended.disputed.map(convert) })
+    :no_common_version(conflict) => :no_common_version(conflict)
+    :no_common_value(conflict) => :no_common_value(conflict)
+    :missing_limit(missing) => :missing_limit(missing)
+    :missing_feature(MissingFeature { name, lacks }) =>
+      :missing_feature(WireMissingFeature { name, lacks })
+    :missing_choice(missing) => as_missing_feature(:missing_choice(missing))
+    :no_common_choice(conflict) => as_missing_feature(:no_common_choice(conflict))
+    :unusable_choice(unusable) => as_missing_feature(:unusable_choice(unusable))
+    :circular(dispute) => :circular(Dispute { disputed: wire_topics(dispute.disputed) })
+    :out_of_rounds(OutOfRounds { max_rounds, disputed }) =>
+      :out_of_rounds(OutOfRounds { max_rounds, disputed: wire_topics(disputed) })
+    :out_of_turn => :out_of_turn
     :wrong_terms_accepted(dispute) =>
-      :wrong_terms_accepted(Dispute { disputed: dispute.disputed.map(convert) })
-    other => other
+      :wrong_terms_accepted(Dispute { disputed: wire_topics(dispute.disputed) })
+    :malformed(malformed) => :malformed(malformed)
   }
 }
+
+fn as_missing_feature(take choice: ChoiceReason) -> WireReason {
+  name = choice_feature(match choice {
+    :missing_choice(missing) => missing.name
+    :no_common_choice(conflict) => conflict.name
+    :unusable_choice(unusable) => unusable.name
+  })
+
+  :missing_feature(WireMissingFeature { name, lacks: :feature(name), choice })
+}
+
+fn WireReason.into_reason(take self) -> Reason {
+  match take self {
+    :no_common_version(conflict) => :no_common_version(conflict)
+    :no_common_value(conflict) => :no_common_value(conflict)
+    :missing_limit(missing) => :missing_limit(missing)
+    :missing_feature(WireMissingFeature { name, lacks, choice }) => match take choice {
+      none => :missing_feature(MissingFeature { name, lacks })
+      some(:missing_choice(missing)) => :missing_choice(missing)
+      some(:no_common_choice(conflict)) => :no_common_choice(conflict)
+      some(:unusable_choice(unusable)) => :unusable_choice(unusable)
+    }
+    :circular(dispute) => :circular(Dispute { disputed: read_topics(dispute.disputed) })
+    :out_of_rounds(OutOfRounds { max_rounds, disputed }) =>
+      :out_of_rounds(OutOfRounds { max_rounds, disputed: read_topics(disputed) })
+    :out_of_turn => :out_of_turn
+    :wrong_terms_accepted(dispute) =>
+      :wrong_terms_accepted(Dispute { disputed: read_topics(dispute.disputed) })
+    :malformed(malformed) => :malformed(malformed)
+  }
+}
+
+fn wire_topics(topics: [Topic]) -> List<Topic> { topics.map(topic => wire_topic(topic)) }
+
+fn read_topics(topics: [Topic]) -> List<Topic> { topics.map(topic => read_topic(topic)) }
 
 fn wire_topic(topic: Topic) -> Topic {
   match topic {
