@@ -2,7 +2,7 @@
 // why it does. None of this is compiled.
 import ./conflict { has_shared_limits, is_true_conflict }
 import ./declaration { Declaration }
-import ./message { Proposal }
+import ./message { Proposal, root_cause }
 import ./offer { DroppedFeature, Offer, counter_terms, is_lacking, is_listed }
 import ./reason { MissingFeature, Reason }
 import ./terms { Terms, Topic }
@@ -90,7 +90,7 @@ pub proof fn traces_causes(own: Declaration, peer: Declaration, proposal: Propos
   claim if counter_terms(own, offer) fails :missing_feature(missing) {
     reason = Reason.missing_feature(MissingFeature {
       ..missing,
-      lacks: proposal.root_cause(missing.lacks),
+      lacks: root_cause(proposal.dropped, missing.lacks),
     })
 
     names_root_cause(reason, own, peer)
@@ -141,6 +141,6 @@ proof fn stays_well_founded(
 proof fn finds_root(a: Declaration, b: Declaration, proposal: Proposal, name: Text, lacks: Topic) {
   require is_well_founded(a, b, proposal.dropped) and is_needed_for(a, b, name, lacks)
   require is_mismatch(a, b, lacks) or is_listed(proposal.dropped, lacks)
-  claim is_mismatch(a, b, proposal.root_cause(lacks))
-  claim is_needed_for(a, b, name, proposal.root_cause(lacks))
+  claim is_mismatch(a, b, root_cause(proposal.dropped, lacks))
+  claim is_needed_for(a, b, name, root_cause(proposal.dropped, lacks))
 }

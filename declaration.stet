@@ -1,4 +1,5 @@
 // What one side can do, and which terms satisfy it.
+import json { Json }
 import ./terms { Range, Terms, Topic }
 import ./wire { is_reserved }
 
@@ -44,6 +45,17 @@ pub data ChoiceValue {
   needs: List<Text> = [],
   // The limits that have to be agreed for this value to be chosen.
   needs_limits: List<Text> = [],
+}
+
+pub ChoiceValue is Json { omits_defaults = true }
+
+// The first of this value's prerequisites that these terms don't have.
+pub fn ChoiceValue.lacks(self, terms: Terms) -> Topic? {
+  if @needs.first_where(need => not terms.features.has(need)) is some(need) {
+    return :feature(need)
+  }
+
+  :limit(try @needs_limits.first_where(need => not terms.limits.has(need)))
 }
 
 pub type InvalidDeclaration =
@@ -213,8 +225,10 @@ pub fn Declaration.allows(self, terms: Terms) -> Bool {
   @versions.has(terms.version)
     and terms.features.all(name => @features.has(name))
     and terms.limits.all((name, _) => @limits.has(name))
+    and terms.choices.all((name, _) => @choices.has(name))
     and @features.all((name, feature) => feature.allows(name, terms))
     and @limits.all((name, limit) => limit.allows(terms.limits.get(name)))
+    and @choices.all((name, choice) => choice.allows(name, terms))
 }
 
 fn Feature.allows(self, name: Str, terms: Terms) -> Bool {
@@ -224,6 +238,11 @@ fn Feature.allows(self, name: Str, terms: Terms) -> Bool {
 
 fn Limit.allows(self, agreed: Int?) -> Bool {
   if agreed is some(value) { @range().has(value) } else { not @is_required }
+}
+
+fn Choice.allows(self, name: Str, terms: Terms) -> Bool {
+  chosen = terms.choices.get(name) else return not @is_required
+  @values.any(value => value.name == chosen and value.lacks(terms) is none)
 }
 
 // The package's claims are written in terms of these definitions, which are never compiled.

@@ -20,12 +20,12 @@ pub data Proposal {
   dropped: List<DroppedFeature> = [],
 }
 
-// Follows something that this proposal leaves out back through the rounds, to what began it.
-pub fn Proposal.root_cause(self, missing: Topic) -> Topic {
+// Follows something that's been left out back through the rounds, to what began it.
+pub fn root_cause(dropped: [DroppedFeature], missing: Topic) -> Topic {
   // It goes as far back as the list does.
-  claim if is_listed(@dropped, missing) {
-    any at, feature in @dropped {
-      feature.lacks == result and not is_listed(@dropped[..at], result)
+  claim if is_listed(dropped, missing) {
+    any at, feature in dropped {
+      feature.lacks == result and not is_listed(dropped[..at], result)
     }
   } else {
     result == missing
@@ -33,11 +33,11 @@ pub fn Proposal.root_cause(self, missing: Topic) -> Topic {
 
   // If the list is true, there's no having what's missing without the result.
   claim every terms: Terms {
-    if has_causes(terms, @dropped) and terms.includes(missing) { terms.includes(result) }
+    if has_causes(terms, dropped) and terms.includes(missing) { terms.includes(result) }
   }
 
   var cause = missing
-  for feature in reverse @dropped {
+  for feature in reverse dropped {
     if cause is :feature(name) and name == feature.name { cause = feature.lacks }
   }
 

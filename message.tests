@@ -1,3 +1,4 @@
+import ./declaration { ChoiceValue }
 import ./reason {
   ChoiceConflict, Dispute, LimitConflict, Malformed, MissingChoice, MissingFeature, MissingLimit,
   OutOfRounds, UnusableChoice, VersionConflict,
@@ -73,6 +74,23 @@ test "the wire format of chosen values stays as it is" {
     :reject(:circular(Dispute { disputed: [:feature("cipher"), :choice("cipher")] })),
     `{"type":"reject","reason":"circular",`
       + `"disputed":[{"feature":"cipher"},{"feature":"$choice:cipher"}]}`,
+  )
+}
+
+test "the wire format of offered values stays as it is" {
+  values: List<ChoiceValue> = [
+    ChoiceValue { name: "zstd", needs: ["dict"], needs_limits: ["window"] },
+    ChoiceValue { name: "gzip" },
+  ]
+
+  terms = Terms { version: 1, choices: Map.of_pairs([("codec", "gzip")]) }
+  offer = Offer { terms, versions: [1], choices: Map.of_pairs([("codec", values)]) }
+  expect_pinned(
+    :propose(Proposal { round: 2, max_rounds: 16, offer }),
+    `{"type":"propose","round":2,"max_rounds":16,"offer":{"terms":{"version":1,`
+      + `"features":["$choice:codec"],"limits":{},"choices":{"codec":"gzip"}},`
+      + `"versions":[1],"ranges":{},"choices":{"codec":[`
+      + `{"name":"zstd","needs":["dict"],"needs_limits":["window"]},{"name":"gzip"}]}}}`,
   )
 }
 

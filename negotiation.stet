@@ -1,9 +1,10 @@
 // One side of a handshake. It does no input or output, so its user carries the messages.
 import json
+import ./choice { choose }
 import ./declaration { Declaration, Round }
-import ./message { Message, Proposal, read_message }
+import ./message { Message, Proposal, read_message, root_cause }
 import ./offer { Offer, counter_terms, names_conflict, opening_terms }
-import ./reason { Dispute, Malformed, MissingFeature, OutOfRounds, Reason }
+import ./reason { Dispute, Malformed, MissingFeature, OutOfRounds, Reason, UnusableChoice }
 import ./terms { Terms, Topic, is_safe_to_print }
 
 pub type Role = initiator | responder
@@ -139,7 +140,7 @@ pub fn Negotiation.receive(edit self, message: Message) -> Message? {
       :missing_feature(missing) => any lacks: Topic {
         found = Reason.missing_feature(MissingFeature { ..missing, lacks })
         names_conflict(@declaration, proposal.offer, found)
-          and missing.lacks == proposal.root_cause(lacks)
+          and missing.lacks == root_cause(proposal.dropped, lacks)
       }
       else => names_conflict(@declaration, proposal.offer, reason)
     }
@@ -237,21 +238,31 @@ fn Negotiation.answer(self, proposal: Proposal) -> Message fails Reason {
 
   // The most specific reason comes first: a conflict, then a circle, then the count of rounds.
   counter = counter_terms(@declaration, proposal.offer) catch :missing_feature(missing) {
-    fail :missing_feature(MissingFeature { ..missing, lacks: proposal.root_cause(missing.lacks) })
-  }
-
-  if @refused.has(offered) {
-    fail :circular(Dispute { disputed: offered.differences(counter.terms) })
-  }
-
-  if proposal.round == max_rounds {
-    fail :out_of_rounds(OutOfRounds { max_rounds, disputed: offered.differences(counter.terms) })
+    fail :missing_feature(MissingFeature {
+      ..missing,
+      lacks: root_cause(proposal.dropped, missing.lacks),
+    })
   }
 
   // The peer's list is passed back as it is. Putting its root causes in this side's entries would
   // copy a name that the peer chose once for each dependent.
   dropped = proposal.dropped + counter.dropped
-  offer = Offer.of(@declaration, counter.terms)
+  choices = choose(
+    @declaration, @role, proposal.offer, counter.terms,
+  ) catch :unusable_choice(value) {
+    fail :unusable_choice(UnusableChoice { ..value, lacks: root_cause(dropped, value.lacks) })
+  }
+
+  terms = Terms { ..counter.terms, choices }
+  if @refused.has(offered) {
+    fail :circular(Dispute { disputed: offered.differences(terms) })
+  }
+
+  if proposal.round == max_rounds {
+    fail :out_of_rounds(OutOfRounds { max_rounds, disputed: offered.differences(terms) })
+  }
+
+  offer = Offer.of(@declaration, terms)
   :propose(Proposal { round: proposal.round + 1, max_rounds, offer, dropped })
 }
 

@@ -1,21 +1,30 @@
 // Which terms a side opens with, and how it counters terms that it can't accept.
-import ./declaration { Declaration, Feature, Limit }
+import ./declaration { ChoiceValue, Declaration, Feature, Limit }
 import ./reason { LimitConflict, MissingFeature, MissingLimit, Reason, VersionConflict }
 import ./terms { Range, Terms, Topic }
 
 // Some terms, and the other versions and values that their sender would take. Saying so lets the
 // peer settle all of those in one counteroffer, or name the conflict.
-pub data Offer { terms: Terms, versions: List<Int>, ranges: Map<Text, Range> = Map() }
+pub data Offer {
+  terms: Terms,
+  versions: List<Int>,
+  ranges: Map<Text, Range> = Map(),
+  // All the values of each of the sender's choices, best first.
+  choices: Map<Text, List<ChoiceValue>> = Map(),
+}
 
 pub fn Offer.of(own: Declaration, take terms: Terms) -> Offer {
   claim identical(result.terms, old terms) and result.is_from(own)
 
   var ranges = Map<Text, Range>()
   for name, limit in own.limits { ranges[name] = limit.range() }
-  Offer { terms, versions: own.versions, ranges }
+  var choices = Map<Text, List<ChoiceValue>>()
+  for name, choice in own.choices { choices[name] = choice.values }
+  Offer { terms, versions: own.versions, ranges, choices }
 }
 
-// Asks for everything: the highest version, every feature, and each limit's preferred value.
+// Asks for everything: the highest version, every feature, and the preferred value of each limit
+// and choice.
 pub fn opening_terms(own: Declaration) -> Terms {
   claim own.is_satisfied_by(result)
   claim every version in own.versions { version <= result.version }
@@ -25,7 +34,9 @@ pub fn opening_terms(own: Declaration) -> Terms {
   version = own.versions.max() else panic("a declaration has a version")
   var limits = Map<Text, Int>()
   for name, limit in own.limits { limits[name] = limit.opening_value() }
-  Terms { version, features: Set.of(own.features.keys()), limits }
+  var choices = Map<Text, Text>()
+  for name, choice in own.choices { choices[name] = choice.values[0].name }
+  Terms { version, features: Set.of(own.features.keys()), limits, choices }
 }
 
 // A feature that both sides declare, and the prerequisite, however indirect, that was missing when
@@ -35,7 +46,8 @@ pub data DroppedFeature { name: Text, lacks: Topic }
 // Some terms, and why they leave out features that were offered and that this side declares.
 pub data Counter { terms: Terms, dropped: List<DroppedFeature> }
 
-// Returns the most of an offer that this side can take.
+// Returns the most of an offer's version, features and limits that this side can take. Choices have
+// no say in those, and are settled afterward.
 pub fn counter_terms(own: Declaration, offer: Offer) -> Counter fails Reason {
   claim if succeeds { own.is_satisfied_by(result.terms) }
   claim if fails reason { names_conflict(own, offer, reason) }

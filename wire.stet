@@ -2,7 +2,7 @@
 // skips a field that it doesn't know, but not a kind of topic or reason, so a choice is named as a
 // feature.
 import json { Json }
-import ./declaration { Round }
+import ./declaration { ChoiceValue, Round }
 import ./message { Message, Proposal }
 import ./offer { DroppedFeature, Offer }
 import ./reason {
@@ -25,7 +25,13 @@ pub data WireProposal {
 
 WireProposal is Json { omits_defaults = true }
 
-pub data WireOffer { terms: WireTerms, versions: List<Int>, ranges: Map<Text, Range> = Map() }
+pub data WireOffer {
+  terms: WireTerms,
+  versions: List<Int>,
+  ranges: Map<Text, Range> = Map(),
+  // It's none in place of empty, so that it's left out.
+  choices: Map<Text, List<ChoiceValue>>? = none,
+}
 
 pub data WireTerms {
   version: Int,
@@ -33,7 +39,6 @@ pub data WireTerms {
   // rest, but a feature that it doesn't know makes it counter.
   features: Set<Text> = Set(),
   limits: Map<Text, Int> = Map(),
-  // It's none in place of empty, so that it's left out.
   choices: Map<Text, Text>? = none,
 }
 
@@ -80,13 +85,18 @@ pub fn WireMessage.into_message(take self) -> Message {
 }
 
 fn WireOffer.of(take offer: Offer) -> WireOffer {
-  Offer { terms, versions, ranges } = take offer
-  WireOffer { terms: WireTerms.of(terms), versions, ranges }
+  Offer { terms, versions, ranges, choices } = take offer
+  WireOffer {
+    terms: WireTerms.of(terms),
+    versions,
+    ranges,
+    choices: if choices.is_empty() { none } else { choices },
+  }
 }
 
 fn WireOffer.into_offer(take self) -> Offer {
-  WireOffer { terms, versions, ranges } = take self
-  Offer { terms: terms.into_terms(), versions, ranges }
+  WireOffer { terms, versions, ranges, choices } = take self
+  Offer { terms: terms.into_terms(), versions, ranges, choices: choices else Map() }
 }
 
 fn WireTerms.of(take terms: Terms) -> WireTerms {

@@ -11,7 +11,7 @@ fn optional(name: Str, needs: List<Text> = []) -> Feature { Feature { name, need
 fn having(features: [Feature]) -> Declaration { Declaration.new([1], features) }
 
 // Runs a handshake over JSON. Returns the outcome that both sides hold, and the number of rounds.
-fn meet(initiator: Declaration, responder: Declaration) -> (Outcome, Int) {
+pub fn meet(initiator: Declaration, responder: Declaration) -> (Outcome, Int) {
   var (speaker, opening) = Negotiation.initiate(initiator)
   var listener = Negotiation.respond(responder), line = opening.to_json(), rounds = 0
   while listener.receive_json(line) is some(reply) {
@@ -24,7 +24,7 @@ fn meet(initiator: Declaration, responder: Declaration) -> (Outcome, Int) {
   (speaker.outcome, rounds)
 }
 
-fn failure_of(initiator: Declaration, responder: Declaration) -> (Text, Int) {
+pub fn failure_of(initiator: Declaration, responder: Declaration) -> (Text, Int) {
   (:failed(failure), rounds) = meet(initiator, responder) else panic("it didn't fail")
   expect handshake.negotiate(initiator, responder) fails failure
   ("{failure}", rounds)
