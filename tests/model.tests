@@ -1,6 +1,9 @@
 // Compares whole handshakes with a search of all the terms that there are. The search is written
 // from the spec, and calls nothing of the package's.
-import handshake { Declaration, Failure, Feature, Limit, Negotiation, Outcome, Terms }
+import handshake {
+  Choice, ChoiceValue, Declaration, Failure, Feature, Limit, Negotiation, Outcome, Terms,
+  UnusableChoice,
+}
 import ./older_release as older
 
 // These are few, so that the two sides often name the same ones.
@@ -19,7 +22,15 @@ data Plan {
   limits: [LimitPlan; 2],
 }
 
-data Side { versions: List<Int>, features: List<Feature> = [], limits: List<Limit> = [] }
+data ValuePlan { rank: Small?, needs: FeatureName?, needs_limit: LimitName? }
+data ChoicePlan { stance: Stance, values: [ValuePlan; 3] }
+
+data Side {
+  versions: List<Int>,
+  features: List<Feature> = [],
+  limits: List<Limit> = [],
+  choices: List<Choice> = [],
+}
 
 // Every plan makes a valid declaration.
 fn side_of(plan: Plan) -> Side {
@@ -58,10 +69,53 @@ fn side_of(plan: Plan) -> Side {
   side
 }
 
-fn Side.declare(self, max_rounds: Int = 16) -> Declaration {
-  Declaration.new(@versions, @features, @limits, max_rounds)
+// The choices and their values are named as features are, since they should be unrelated.
+fn Side.with_choices(self, plans: [ChoicePlan; 2]) -> Side {
+  var side = copy self
+  for at, plan in plans {
+    var ranked = List<(Int, ChoiceValue)>()
+    for index, planned in plan.values {
+      rank = planned.rank else continue
+      var value = ChoiceValue { name: FeatureName.all[index].name }
+      if planned.needs is some(need) and @features.any(each => each.name == need.name) {
+        value.needs.push(need.name)
+      }
+
+      if planned.needs_limit is some(need) and @limits.any(each => each.name == need.name) {
+        value.needs_limits.push(need.name)
+      }
+
+      ranked.push((rank, value))
+    }
+
+    if plan.stance is :unknown or ranked.is_empty() { continue }
+    side.choices.push(Choice {
+      name: FeatureName.all[at].name,
+      values: ranked.sorted_by(pair => pair.0).map(pair => pair.1),
+      is_required: plan.stance is :required,
+    })
+  }
+
+  side
 }
 
+fn Side.values_of(self, choice: Str) -> List<ChoiceValue> {
+  @choices.filter(each => each.name == choice).flat_map(each => each.values)
+}
+
+fn Side.can_use(self, choice: Str, name: Str, terms: Terms) -> Bool {
+  @values_of(choice).any(
+    value => value.name == name
+      and value.needs.all(need => terms.features.has(need))
+      and value.needs_limits.all(need => terms.limits.has(need))
+  )
+}
+
+fn Side.declare(self, max_rounds: Int = 16) -> Declaration {
+  Declaration.new(@versions, @features, @limits, max_rounds, @choices)
+}
+
+// This leaves choices aside.
 fn Side.is_happy_with(self, terms: Terms) -> Bool {
   if not @versions.has(terms.version) { return false }
   for name in terms.features {
@@ -107,7 +161,7 @@ const candidates = all_terms()
 fn best_terms(initiator: Side, responder: Side) -> Terms? {
   possible =
     candidates.filter(terms => initiator.is_happy_with(terms) and responder.is_happy_with(terms))
-  possible.max_by(terms => {
+  var best = try possible.max_by(terms => {
     distance = initiator.limits.sum(limit => {
       value = terms.limits.get(limit.name) else return 0
       (value - (limit.preferred else limit.max)).abs()
@@ -115,6 +169,18 @@ fn best_terms(initiator: Side, responder: Side) -> Terms? {
 
     (terms.version, terms.features.size + terms.limits.size, -distance)
   })
+
+  // Each choice then gets the initiator's first value that both can use.
+  for choice in initiator.choices {
+    value = choice.values.first_where(
+      each => initiator.can_use(choice.name, each.name, best)
+        and responder.can_use(choice.name, each.name, best)
+    ) else continue
+    best.choices[choice.name] = value.name
+  }
+
+  required = (initiator.choices + responder.choices).filter(choice => choice.is_required)
+  if required.all(choice => best.choices.has(choice.name)) { best } else { none }
 }
 
 data Conversation { outcome: Outcome, rounds: Int }
@@ -168,17 +234,48 @@ fn is_true(reason: handshake.Reason, own: Side, peer: Side) -> Bool {
       limit => limit.name == missing.name and limit.is_required
     ) and not peer.limits.any(limit => limit.name == missing.name)
     :missing_feature(missing) => {
-      workable = candidates.filter(
-        terms => own.relaxed().is_happy_with(terms) and peer.relaxed().is_happy_with(terms)
-      )
+      workable = workable_terms(own, peer)
       own.features.any(feature => feature.name == missing.name and feature.is_required)
         and not workable.any(terms => terms.features.has(missing.name))
         and not workable.any(terms => has_topic(terms, missing.lacks))
         and could_be_changed(missing, own, peer)
     }
+    :missing_choice(missing) =>
+      own.requires_choice(missing.name) and peer.values_of(missing.name).is_empty()
+    :no_common_choice(conflict) => own.requires_choice(conflict.name)
+      and conflict.declared == own.values_of(conflict.name).map(value => value.name)
+      and conflict.offered == peer.values_of(conflict.name).map(value => value.name)
+      and not conflict.offered.is_empty()
+      and not conflict.declared.any(name => conflict.offered.has(name))
+    :unusable_choice(UnusableChoice { name, value, lacks }) => {
+      values = own.values_of(name) + peer.values_of(name)
+      named = values.filter(each => each.name == value)
+      features = own.features + peer.features
+      own.requires_choice(name)
+        and named.size == 2
+        and not workable_terms(own, peer).any(
+          terms => values.any(
+            each => own.can_use(name, each.name, terms) and peer.can_use(name, each.name, terms)
+          )
+        )
+        and is_mismatch(lacks, own, peer)
+        and named.any(
+          each => each.needs.any(need => all_needed_for(need, features).has(lacks))
+            or each.needs_limits.any(need => lacks == :limit(need))
+        )
+    }
     // Two sides that both use this package have no cause for any other.
     else => false
   }
+}
+
+fn workable_terms(own: Side, peer: Side) -> List<Terms> {
+  (ours, theirs) = (own.relaxed(), peer.relaxed())
+  candidates.filter(terms => ours.is_happy_with(terms) and theirs.is_happy_with(terms))
+}
+
+fn Side.requires_choice(self, name: Str) -> Bool {
+  @choices.any(choice => choice.name == name and choice.is_required)
 }
 
 // Whether what a required feature lacks is something that a person could go and change.
@@ -187,10 +284,14 @@ fn could_be_changed(missing: handshake.MissingFeature, own: Side, peer: Side) ->
     return missing.lacks == :feature(missing.name)
   }
 
-  features = own.features + peer.features
-  all_needed_for(missing.name, features).has(missing.lacks) and match missing.lacks {
+  all_needed_for(missing.name, own.features + peer.features).has(missing.lacks)
+    and is_mismatch(missing.lacks, own, peer)
+}
+
+fn is_mismatch(topic: handshake.Topic, own: Side, peer: Side) -> Bool {
+  match topic {
     :version | :choice(_) => false
-    :feature(name) => features.count(feature => feature.name == name) == 1
+    :feature(name) => (own.features + peer.features).count(feature => feature.name == name) == 1
     :limit(name) => match (own.limits + peer.limits).filter(limit => limit.name == name) {
       [_] => true
       [ours, theirs] => ours.max < theirs.min or theirs.max < ours.min
@@ -228,6 +329,7 @@ fn Side.relaxed(self) -> Side {
     versions: [0],
     features: @features.map(feature => Feature { ..feature, is_required: false }),
     limits: @limits.map(limit => Limit { ..limit, is_required: false }),
+    choices: @choices.map(choice => Choice { ..choice, is_required: false }),
   }
 }
 
@@ -334,6 +436,48 @@ test "two rounds are enough if shared features have the same prerequisites" (
 
   expect converse(newer.declare(), older.declare()).rounds <= 2
   expect converse(older.declare(), newer.declare()).rounds <= 2
+}
+
+data PlanWithChoices { plan: Plan, choices: [ChoicePlan; 2] }
+
+fn PlanWithChoices.side(self) -> Side { side_of(@plan).with_choices(@choices) }
+
+// The same side, requiring nothing but its choices.
+fn Side.choosy(self) -> Side { Side { ..@relaxed(), choices: @choices } }
+
+test "the sides find the best values too, or a true reason that there are none" (
+  first: PlanWithChoices,
+  second: PlanWithChoices,
+) {
+  (a, b) = (first.side(), second.side())
+  expect_best(a, b)
+  expect_best(a.choosy(), b.choosy())
+  expect_best(a.relaxed(), b.relaxed())
+}
+
+test "a required choice's failure names its root cause, whichever side drops that" (
+  first: Plan,
+  second: Plan,
+) {
+  (own, peer) = (side_of(first).relaxed(), side_of(second).relaxed())
+  is_required = each(true, false)
+  for feature in own.features {
+    needy = ChoiceValue { name: "v", needs: [feature.name] }
+    a = Side { ..own, choices: [Choice { name: "a", values: [needy], is_required }] }
+    plain = Choice { name: "a", values: [ChoiceValue { name: "v" }], is_required: not is_required }
+    b = Side { ..peer, choices: [plain] }
+    expect_best(a, b)
+    expect_best(b, a)
+  }
+}
+
+test "choices add no round, except to counter an opening" (
+  first: PlanWithChoices,
+  second: PlanWithChoices,
+) {
+  (a, b) = (first.side().choosy(), second.side().choosy())
+  plain = converse(Side { ..a, choices: [] }.declare(), Side { ..b, choices: [] }.declare())
+  expect converse(a.declare(), b.declare()).rounds <= max(plain.rounds, 2)
 }
 
 fn Side.declare_older(self, max_rounds: Int = 16) -> older.Declaration {
