@@ -4,6 +4,7 @@ import handshake {
   Choice, ChoiceValue, Declaration, Failure, Feature, Limit, Negotiation, Outcome, Terms,
   UnusableChoice,
 }
+import ./older_peers { meet_older, to_older }
 import ./older_release as older
 
 // These are few, so that the two sides often name the same ones.
@@ -480,23 +481,13 @@ test "choices add no round, except to counter an opening" (
   expect converse(a.declare(), b.declare()).rounds <= max(plain.rounds, 2)
 }
 
-fn Side.declare_older(self, max_rounds: Int = 16) -> older.Declaration {
-  declared = @declare(max_rounds)
-  older.Declaration {
-    versions: declared.versions,
-    features: declared.features,
-    limits: declared.limits,
-    max_rounds: declared.max_rounds,
-  }
-}
-
 // Has both releases play both sides, and checks that they send the same lines.
 fn expect_older_lines(initiator: Side, responder: Side, max_rounds: Int) {
   var (speaker, opening) = Negotiation.initiate(initiator.declare(max_rounds))
   var (older_speaker, older_opening) =
-    older.Negotiation.initiate(initiator.declare_older(max_rounds))
+    older.Negotiation.initiate(to_older(initiator.declare(max_rounds)))
   var listener = Negotiation.respond(responder.declare())
-  var older_listener = older.Negotiation.respond(responder.declare_older())
+  var older_listener = older.Negotiation.respond(to_older(responder.declare()))
   var line = opening.to_json()
   expect line == older_opening.to_json()
   loop {
@@ -515,4 +506,35 @@ test "sides without choices send just the lines that the older release does" (
   max_rounds = each(1, 2, 16)
   expect_older_lines(side_of(first), side_of(second), max_rounds)
   expect_older_lines(side_of(first).relaxed(), side_of(second).relaxed(), max_rounds)
+}
+
+// The older release lists a disputed choice among its features, and not after its limits.
+fn in_order(take outcome: Outcome) -> Outcome {
+  if edit outcome is :failed(Failure { reason: :out_of_rounds(ended), .. }) {
+    ended.disputed.sort_by(topic => topic is :choice(_))
+  }
+
+  outcome
+}
+
+fn expect_older_has_no_choices(own: Declaration, peer: Declaration) {
+  role = each(handshake.Role.all)
+  (ours, theirs) = meet_older(own, role, to_older(peer))
+  with_this_release = if role is :initiator { converse(own, peer) } else { converse(peer, own) }
+  expect in_order(ours) == in_order(with_this_release.outcome)
+  if ours is :agreed(Terms { version, features, limits, choices }) {
+    expect choices.is_empty() and theirs == :agreed(older.Terms { version, features, limits })
+  } else {
+    expect theirs is :failed(failure) and failure.reason is not :malformed(_)
+  }
+}
+
+test "the older release counts as a side without choices, and both agree or both fail" (
+  first: PlanWithChoices,
+  second: Plan,
+) {
+  (own, peer) = (first.side(), side_of(second))
+  (ours, theirs) =
+    each((own, peer), (own.choosy(), peer.relaxed()), (own.relaxed(), peer.relaxed()))
+  expect_older_has_no_choices(ours.declare(), theirs.declare(each(1, 2, 16)))
 }

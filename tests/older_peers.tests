@@ -1,0 +1,84 @@
+// Handshakes between this release and the one from before choices.
+import handshake {
+  Choice, ChoiceValue, Declaration, Feature, Message, Negotiation, Outcome, Reason, Role, Terms,
+}
+import ./older_release as older
+
+// What the older release would make of a declaration, without its choices.
+pub fn to_older(declared: Declaration) -> older.Declaration {
+  older.Declaration {
+    versions: declared.versions,
+    features: declared.features,
+    limits: declared.limits,
+    max_rounds: declared.max_rounds,
+  }
+}
+
+// Runs a handshake over JSON, with this release in the given role. Returns both outcomes.
+pub fn meet_older(
+  own: Declaration,
+  role: Role,
+  theirs: older.Declaration,
+) -> (Outcome, older.Outcome) {
+  var (side, opening) = Negotiation.initiate(own)
+  var (peer, older_opening) = older.Negotiation.initiate(theirs)
+  var line: Text? = older_opening.to_json()
+  if role is :initiator {
+    peer = older.Negotiation.respond(theirs)
+    line = peer.receive_json(opening.to_json())
+  } else {
+    side = Negotiation.respond(own)
+  }
+
+  while line is some(sent) { line = peer.receive_json(side.receive_json(sent) else break) }
+  (side.outcome, peer.outcome)
+}
+
+fn compressing(is_required: Bool, max_rounds: Int = 16) -> Declaration {
+  values: List<ChoiceValue> = [ChoiceValue { name: "zstd" }, ChoiceValue { name: "gzip" }]
+  choices = [Choice { name: "compression", values, is_required }]
+  Declaration.new([1], [Feature { name: "checksums" }], [], max_rounds, choices)
+}
+
+fn deployed() -> older.Declaration { to_older(compressing(false)) }
+
+test "an optional choice is left out, whichever side initiates" {
+  features: Set<Text> = Set.of(["checksums"])
+  expect meet_older(compressing(is_required: false), each(Role.all), deployed())
+    == (:agreed(Terms { version: 1, features }), :agreed(older.Terms { version: 1, features }))
+}
+
+test "a required choice fails both sides, and the older one is told its name" {
+  role = each(Role.all)
+  (ours, theirs) = meet_older(compressing(is_required: true), role, deployed())
+  expect ours is :failed(failure)
+    and "{failure}"
+      == "the {role.name} gave up: it requires the choice compression, which wasn't offered"
+
+  name = "$choice:compression"
+  expect theirs is :failed(failure)
+    and failure.rejected_by.name == role.name
+    and failure.reason == :missing_feature(older.MissingFeature { name, lacks: :feature(name) })
+}
+
+test "a choice that the older side has no round left to drop is disputed as a choice" {
+  (ours, theirs) = meet_older(compressing(each(true, false), max_rounds: 1), :initiator, deployed())
+  expect ours is :failed(failure)
+    and "{failure.reason}" == "max_rounds is 1, which didn't settle the choice compression"
+  expect theirs is :failed(older.Failure { reason: :out_of_rounds(ended), .. })
+    and ended.disputed == [:feature("$choice:compression")]
+}
+
+test "a reserved name that the older side opens with is dropped like any unknown feature" {
+  name = each("$choice:compression", "$choice", "$choicechecksums")
+  var theirs = deployed()
+  theirs.features = Map.of_pairs([(name, Feature { name })])
+  expect meet_older(compressing(is_required: false), :responder, theirs)
+    == (:agreed(Terms { version: 1 }), :agreed(older.Terms { version: 1 }))
+}
+
+test "the older release can read any rejection" (reason: Reason) {
+  // What's lacking is never a choice, since nothing can need one.
+  if reason is :missing_feature(missing) and missing.lacks is :choice(_) { return }
+  expect older.read_message(Message.reject(reason).to_json()) is :reject(_)
+}
