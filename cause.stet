@@ -1,10 +1,11 @@
-// What it means for a `missing_feature` to name something that a person could go and change, and
-// why it does. None of this is compiled.
+// What it means for a failure to say that it lacks something that a person could go and change,
+// and why it does. None of this is compiled.
+import ./choice { has_need, names_choice_conflict }
 import ./conflict { has_shared_limits, is_true_conflict }
 import ./declaration { Declaration }
 import ./message { Proposal, root_cause }
-import ./offer { DroppedFeature, Offer, counter_terms, is_lacking, is_listed }
-import ./reason { MissingFeature, Reason }
+import ./offer { Counter, DroppedFeature, Offer, counter_terms, is_lacking, is_listed }
+import ./reason { MissingFeature, Reason, UnusableChoice }
 import ./terms { Terms, Topic }
 
 // Whether `lacks` is at the root of why two sides can't have this feature.
@@ -17,13 +18,38 @@ pub spec fn is_root_cause(a: Declaration, b: Declaration, name: Text, lacks: Top
     }
 }
 
-// The same of a reason, if it's a `missing_feature`.
+// Whether what a value lacks is at the root of why two sides can't use it.
+pub spec fn is_root_cause_of_value(
+  a: Declaration,
+  b: Declaration,
+  unusable: UnusableChoice,
+) -> Bool {
+  is_mismatch(a, b, unusable.lacks) and any need: Topic {
+    (value_needs(a, unusable, need) or value_needs(b, unusable, need))
+      and leads_to(a, b, need, unusable.lacks)
+  }
+}
+
+spec fn value_needs(own: Declaration, unusable: UnusableChoice, need: Topic) -> Bool {
+  own.choices.get(unusable.name) is some(choice) and has_need(choice.values, unusable.value, need)
+}
+
+// Whether the second topic is the first, or one of its prerequisites by either side's needs.
+spec fn leads_to(a: Declaration, b: Declaration, need: Topic, root: Topic) -> Bool {
+  every terms: Terms {
+    if a.has_needs_met_by(terms) and b.has_needs_met_by(terms) and terms.includes(need) {
+      terms.includes(root)
+    }
+  }
+}
+
+// The same of a reason, if it says that something is lacking.
 pub spec fn names_root_cause(reason: Reason, own: Declaration, peer: Declaration) -> Bool {
   opaque
-  if reason is :missing_feature(missing) {
-    is_root_cause(own, peer, missing.name, missing.lacks)
-  } else {
-    true
+  match reason {
+    :missing_feature(missing) => is_root_cause(own, peer, missing.name, missing.lacks)
+    :unusable_choice(unusable) => is_root_cause_of_value(own, peer, unusable)
+    else => true
   }
 }
 
@@ -143,4 +169,54 @@ proof fn finds_root(a: Declaration, b: Declaration, proposal: Proposal, name: Te
   require is_mismatch(a, b, lacks) or is_listed(proposal.dropped, lacks)
   claim is_mismatch(a, b, root_cause(proposal.dropped, lacks))
   claim is_needed_for(a, b, name, root_cause(proposal.dropped, lacks))
+}
+
+// A side that gives up over a value finds the root too, through its own list and then the peer's.
+pub proof fn traces_value(
+  own: Declaration,
+  peer: Declaration,
+  proposal: Proposal,
+  counter: Counter,
+  found: UnusableChoice,
+) {
+  spec offer = proposal.offer
+  spec nearer = root_cause(counter.dropped, found.lacks)
+  spec root = root_cause(proposal.dropped, nearer)
+
+  require offer.is_from(peer) and offer.has_values_of(peer) and peer.is_satisfied_by(offer.terms)
+  require has_shared_limits(own, peer, offer.terms) and has_shared_limits(own, peer, counter.terms)
+  require explains(peer, own, proposal.dropped, offer.terms)
+  require counter_terms(own, offer) returns made and identical(made, counter)
+  require names_choice_conflict(own, offer, counter.terms, :unusable_choice(found))
+
+  claim names_root_cause(:unusable_choice(UnusableChoice { ..found, lacks: root }), own, peer)
+
+  prove is_well_founded(own, peer, proposal.dropped)
+  prove value_needs(own, found, found.lacks) or value_needs(peer, found, found.lacks)
+  prove not counter.terms.includes(found.lacks)
+  prove match found.lacks {
+    :version | :choice(_) => false
+    :feature(name) => own.features.has(name) or peer.features.has(name)
+    :limit(name) => own.limits.has(name) or peer.limits.has(name)
+  }
+
+  prove is_mismatch(own, peer, found.lacks)
+    or is_listed(counter.dropped, found.lacks)
+    or is_listed(proposal.dropped, found.lacks)
+  prove every feature in counter.dropped {
+    is_needed_for(own, peer, feature.name, feature.lacks)
+      and (is_mismatch(own, peer, feature.lacks) or is_listed(proposal.dropped, feature.lacks))
+  }
+
+  prove is_mismatch(own, peer, nearer) or is_listed(proposal.dropped, nearer)
+  prove is_mismatch(own, peer, root)
+  follows_needs(own, peer, counter.dropped, found.lacks)
+  follows_needs(own, peer, proposal.dropped, nearer)
+  prove leads_to(own, peer, found.lacks, root)
+  prove is_root_cause_of_value(own, peer, UnusableChoice { ..found, lacks: root })
+}
+
+proof fn follows_needs(a: Declaration, b: Declaration, dropped: [DroppedFeature], need: Topic) {
+  require every feature in dropped { is_needed_for(a, b, feature.name, feature.lacks) }
+  claim leads_to(a, b, need, root_cause(dropped, need))
 }

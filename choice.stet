@@ -1,16 +1,54 @@
 // Which value each choice gets, once the features and limits are known.
-import ./declaration { ChoiceValue, Declaration }
+import ./declaration { ChoiceValue, Declaration, can_use }
 import ./negotiation { Role }
 import ./offer { Offer }
 import ./reason { ChoiceConflict, MissingChoice, Reason, UnusableChoice }
-import ./terms { Terms }
+import ./terms { Terms, Topic }
 
 // Gives each choice the initiator's first value that both sides could use with these terms'
 // features and limits. An offer says what its sender's values need, so this takes no extra round.
 pub fn choose(own: Declaration, role: Role, offer: Offer, terms: Terms) -> Map<Text, Text>
     fails Reason {
+  claim if succeeds {
+    own.can_choose(result, terms.features, terms.limits) and own.has_required_choices_in(result)
+  }
+
+  claim if succeeds {
+    every name, value in result {
+      offer.choices.get(name) is some(theirs)
+        and can_use(theirs, value, terms.features, terms.limits)
+    }
+  }
+
+  claim if succeeds {
+    every name, choice in own.choices {
+      if offer.choices.get(name) is some(theirs) {
+        is_best_for(role, choice.values, theirs, result.get(name), terms)
+      }
+    }
+  }
+
+  claim if fails reason {
+    names_choice_conflict(own, offer, terms, reason)
+      and reason is :missing_choice(_) | :no_common_choice(_) | :unusable_choice(_)
+  }
+
   var chosen = Map<Text, Text>()
   for name, choice in own.choices {
+    invariant every seen, value in chosen {
+      not _rest.has(seen)
+        and own.choices.get(seen) is some(ours)
+        and offer.choices.get(seen) is some(theirs)
+        and can_use(ours.values, value, terms.features, terms.limits)
+        and can_use(theirs, value, terms.features, terms.limits)
+    }
+
+    invariant every seen, ours in own.choices {
+      if not _rest.has(seen) and offer.choices.get(seen) is some(theirs) {
+        is_best_for(role, ours.values, theirs, chosen.get(seen), terms)
+      }
+    }
+
     if chosen_value(name, choice.values, role, offer, terms) is some(value) {
       chosen[name] = value
     } else if choice.is_required {
@@ -22,6 +60,18 @@ pub fn choose(own: Declaration, role: Role, offer: Offer, terms: Terms) -> Map<T
 }
 
 fn chosen_value(name: Str, ours: [ChoiceValue], role: Role, offer: Offer, terms: Terms) -> Text? {
+  claim if offer.choices.get(name) is some(theirs) {
+    is_best_for(role, ours, theirs, result, terms)
+      and if result is some(value) {
+        can_use(ours, value, terms.features, terms.limits)
+          and can_use(theirs, value, terms.features, terms.limits)
+      } else {
+        have_none_usable(ours, theirs, terms)
+      }
+  } else {
+    result is none
+  }
+
   theirs = try offer.choices.get(name)
   match role {
     :initiator => first_usable(ours, theirs, terms)
@@ -30,8 +80,21 @@ fn chosen_value(name: Str, ours: [ChoiceValue], role: Role, offer: Offer, terms:
 }
 
 fn first_usable(preferred: [ChoiceValue], others: [ChoiceValue], terms: Terms) -> Text? {
+  claim is_best(preferred, others, result, terms)
+  claim if result is some(value) {
+    can_use(preferred, value, terms.features, terms.limits)
+      and can_use(others, value, terms.features, terms.limits)
+  } else {
+    have_none_usable(preferred, others, terms)
+  }
+
   var usable = Set<Text>()
-  for value in others {
+  for at, value in others {
+    invariant every name in usable { can_use(others, name, terms.features, terms.limits) }
+    invariant every seen in others[..at] {
+      if seen.works_with(terms.features, terms.limits) { usable.has(seen.name) }
+    }
+
     if value.lacks(terms) is none { usable.add(value.name) }
   }
 
@@ -40,6 +103,12 @@ fn first_usable(preferred: [ChoiceValue], others: [ChoiceValue], terms: Terms) -
 
 // Says why a choice has no value. What that lacks is a direct prerequisite, by either side.
 fn choice_refusal(name: Str, ours: [ChoiceValue], offer: Offer, terms: Terms) -> Reason {
+  proved require if offer.choices.get(name) is some(theirs) {
+    have_none_usable(ours, theirs, terms)
+  }
+
+  claim is_refusal_of(name, ours, offer, terms, result)
+
   theirs = offer.choices.get(name) else return :missing_choice(MissingChoice { name })
   offered = theirs.map(value => value.name)
   shared = Set.of(offered)
@@ -51,4 +120,103 @@ fn choice_refusal(name: Str, ours: [ChoiceValue], offer: Offer, terms: Terms) ->
   same = theirs.first_where(other => other.name == value.name) else panic("the value is shared")
   lacks = value.lacks(terms) else same.lacks(terms) else panic("it would have been chosen")
   :unusable_choice(UnusableChoice { name, value: value.name, lacks })
+}
+
+// Whether no value that comes before the chosen one would work for both sides. If none is chosen,
+// none would.
+pub spec fn is_best(
+  preferred: [ChoiceValue],
+  others: [ChoiceValue],
+  chosen: Text?,
+  terms: Terms,
+) -> Bool {
+  every at, value in preferred {
+    if value.works_with(terms.features, terms.limits)
+        and can_use(others, value.name, terms.features, terms.limits) {
+      any earlier in 0..=at { chosen == preferred[earlier].name }
+    }
+  }
+}
+
+pub spec fn is_best_for(
+  role: Role,
+  ours: [ChoiceValue],
+  theirs: [ChoiceValue],
+  chosen: Text?,
+  terms: Terms,
+) -> Bool {
+  opaque
+  if role is :initiator {
+    is_best(ours, theirs, chosen, terms)
+  } else {
+    is_best(theirs, ours, chosen, terms)
+  }
+}
+
+// Whether each value that's in both lists lacks something, by one list or the other.
+pub spec fn have_none_usable(a: [ChoiceValue], b: [ChoiceValue], terms: Terms) -> Bool {
+  every ours in a {
+    every theirs in b {
+      if ours.name == theirs.name {
+        not ours.works_with(terms.features, terms.limits)
+          or not theirs.works_with(terms.features, terms.limits)
+      }
+    }
+  }
+}
+
+// Whether a reason is true of one of this side's required choices, this offer and these terms.
+pub spec fn names_choice_conflict(
+  own: Declaration,
+  offer: Offer,
+  terms: Terms,
+  reason: Reason,
+) -> Bool {
+  opaque
+  any name, choice in own.choices {
+    choice.is_required and is_refusal_of(name, choice.values, offer, terms, reason)
+  }
+}
+
+pub spec fn is_refusal_of(
+  name: Str,
+  ours: [ChoiceValue],
+  offer: Offer,
+  terms: Terms,
+  reason: Reason,
+) -> Bool {
+  match reason {
+    :missing_choice(missing) => missing.name == name and not offer.choices.has(name)
+    :no_common_choice(conflict) => conflict.name == name
+      and offer.choices.get(name) is some(theirs)
+      and lists_disjoint(conflict, ours, theirs)
+    :unusable_choice(unusable) => unusable.name == name
+      and offer.choices.get(name) is some(theirs)
+      and has_value(ours, unusable.value)
+      and has_value(theirs, unusable.value)
+      and have_none_usable(ours, theirs, terms)
+      and (has_need(ours, unusable.value, unusable.lacks)
+        or has_need(theirs, unusable.value, unusable.lacks))
+      and not terms.includes(unusable.lacks)
+    else => false
+  }
+}
+
+// Whether this gives both lists whole and in order, and they have no name in common.
+pub spec fn lists_disjoint(
+  conflict: ChoiceConflict,
+  ours: [ChoiceValue],
+  theirs: [ChoiceValue],
+) -> Bool {
+  conflict.declared == ours.map(value => value.name)
+    and conflict.offered == theirs.map(value => value.name)
+    and every value in ours { not has_value(theirs, value.name) }
+}
+
+pub spec fn has_value(values: [ChoiceValue], name: Text) -> Bool {
+  any value in values { value.name == name }
+}
+
+pub spec fn has_need(values: [ChoiceValue], name: Text, need: Topic) -> Bool {
+  any value in values { value.name == name and value.needs_directly(need) }
 }

@@ -1,5 +1,6 @@
 // What it means for a reason to be true of two declarations, and why it is. None of this is
 // compiled.
+import ./choice { has_value, have_none_usable, lists_disjoint, names_choice_conflict }
 import ./declaration { Declaration }
 import ./offer { Offer, could_enable, counter_terms }
 import ./reason { Reason }
@@ -28,6 +29,21 @@ pub spec fn is_true_conflict(reason: Reason, own: Declaration, peer: Declaration
         if is_workable(own, peer, terms) {
           not terms.features.has(missing.name) and not terms.includes(missing.lacks)
         }
+      }
+    :missing_choice(missing) => own.choices.get(missing.name) is some(choice)
+      and choice.is_required
+      and not peer.choices.has(missing.name)
+    :no_common_choice(conflict) => own.choices.get(conflict.name) is some(ours)
+      and peer.choices.get(conflict.name) is some(theirs)
+      and ours.is_required
+      and lists_disjoint(conflict, ours.values, theirs.values)
+    :unusable_choice(unusable) => own.choices.get(unusable.name) is some(ours)
+      and peer.choices.get(unusable.name) is some(theirs)
+      and ours.is_required
+      and has_value(ours.values, unusable.value)
+      and has_value(theirs.values, unusable.value)
+      and every terms: Terms {
+        if is_workable(own, peer, terms) { have_none_usable(ours.values, theirs.values, terms) }
       }
     else => false
   }
@@ -67,5 +83,42 @@ pub proof fn counters_fairly(own: Declaration, peer: Declaration, offered: Terms
   prove has_shared_limits(own, peer, offer.terms)
   prove every terms: Terms {
     if is_workable(own, peer, terms) { could_enable(own, offer, terms) }
+  }
+}
+
+// A value that can't be used with all that would work can't be used with any less.
+pub proof fn refuses_choice_fairly(
+  own: Declaration,
+  peer: Declaration,
+  offer: Offer,
+  kept: Terms,
+  reason: Reason,
+) {
+  require offer.has_values_of(peer) and keeps_what_works(peer, own, kept)
+  require names_choice_conflict(own, offer, kept, reason)
+  claim is_true_conflict(reason, own, peer)
+  claim every terms: Terms {
+    not (own.is_satisfied_by(terms) and peer.is_satisfied_by(terms))
+  }
+
+  prove every terms: Terms {
+    if is_workable(own, peer, terms) { kept.has_options_of(terms) }
+  }
+
+  prove is_true_conflict(reason, own, peer)
+  prove every terms: Terms {
+    not (own.is_satisfied_by(terms) and peer.is_satisfied_by(terms))
+  } by {
+    rules_out_choice(own, peer, reason, terms)
+  }
+}
+
+proof fn rules_out_choice(own: Declaration, peer: Declaration, reason: Reason, terms: Terms) {
+  require reason is :missing_choice(_) | :no_common_choice(_) | :unusable_choice(_)
+  require is_true_conflict(reason, own, peer)
+  claim not (own.is_satisfied_by(terms) and peer.is_satisfied_by(terms))
+
+  prove if own.is_satisfied_by(terms) and peer.is_satisfied_by(terms) {
+    is_workable(own, peer, terms)
   }
 }

@@ -51,6 +51,9 @@ pub ChoiceValue is Json { omits_defaults = true }
 
 // The first of this value's prerequisites that these terms don't have.
 pub fn ChoiceValue.lacks(self, terms: Terms) -> Topic? {
+  claim (result is none) == @works_with(terms.features, terms.limits)
+  claim if result is some(topic) { @needs_directly(topic) and not terms.includes(topic) }
+
   if @needs.first_where(need => not terms.features.has(need)) is some(need) {
     return :feature(need)
   }
@@ -103,12 +106,8 @@ pub type Declaration {
       and every need in feature.needs_limits { @limits.has(need) }
   }
 
-  claim every _, choice in @choices {
-    choice.values.size > 0 and every value in choice.values {
-      (every need in value.needs { @features.has(need) })
-        and every need in value.needs_limits { @limits.has(need) }
-    }
-  }
+  claim every _, choice in @choices { choice.values.size > 0 }
+  claim every _, choice in @choices { choice.has_needs_among(@features, @limits) }
 
 // Checks that a declaration makes sense by itself. The order of each of these lists doesn't affect
 // the terms, but decides which of several conflicts is named.
@@ -150,20 +149,24 @@ pub fn Declaration.new(
   }
 
   known_choices = choices_by_name(choices)
-  for name, choice in known_choices {
-    for value in choice.values {
-      if undeclared(value.needs, value.needs_limits, known_features, known_limits) is some(need) {
-        fail :undeclared_value_prerequisite(name, value.name, need)
-      }
-    }
-  }
-
+  for _, choice in known_choices { choice.check_needs(known_features, known_limits) }
   Declaration {
     versions,
     features: known_features,
     limits: known_limits,
     max_rounds: rounds,
     choices: known_choices,
+  }
+}
+
+fn Choice.check_needs(self, features: Map<Text, Feature>, limits: Map<Text, Limit>)
+    fails InvalidDeclaration {
+  claim if succeeds { @has_needs_among(features, limits) }
+
+  for value in @values {
+    if undeclared(value.needs, value.needs_limits, features, limits) is some(need) {
+      fail :undeclared_value_prerequisite(@name, value.name, need)
+    }
   }
 }
 
@@ -174,6 +177,10 @@ fn undeclared(
   features: Map<Text, Feature>,
   limits: Map<Text, Limit>,
 ) -> Topic? {
+  claim if result is none {
+    (every need in needs { features.has(need) }) and every need in needs_limits { limits.has(need) }
+  }
+
   if needs.first_where(need => not features.has(need)) is some(need) { return :feature(need) }
   :limit(try needs_limits.first_where(need => not limits.has(need)))
 }
@@ -241,6 +248,13 @@ fn Limit.allows(self, agreed: Int?) -> Bool {
 }
 
 fn Choice.allows(self, name: Str, terms: Terms) -> Bool {
+  claim result
+    == if terms.choices.get(name) is some(value) {
+      can_use(@values, value, terms.features, terms.limits)
+    } else {
+      not @is_required
+    }
+
   chosen = terms.choices.get(name) else return not @is_required
   @values.any(value => value.name == chosen and value.lacks(terms) is none)
 }
@@ -248,6 +262,12 @@ fn Choice.allows(self, name: Str, terms: Terms) -> Bool {
 // The package's claims are written in terms of these definitions, which are never compiled.
 
 pub spec fn Declaration.is_satisfied_by(self, terms: Terms) -> Bool {
+  @is_satisfied_apart_from_choices(terms)
+    and @can_choose(terms.choices, terms.features, terms.limits)
+    and @has_required_choices_in(terms.choices)
+}
+
+pub spec fn Declaration.is_satisfied_apart_from_choices(self, terms: Terms) -> Bool {
   @versions.has(terms.version)
     and @is_satisfied_by_limits(terms.limits)
     and @can_enable(terms.features, terms.limits)
@@ -281,6 +301,61 @@ pub spec fn Declaration.can_enable(self, enabled: Set<Text>, values: Map<Text, I
     @features.get(name) is some(feature)
       and (every need in feature.needs { enabled.has(need) })
       and every need in feature.needs_limits { values.has(need) }
+  }
+}
+
+// All that this choice's values need is among these features and limits.
+spec fn Choice.has_needs_among(
+  self,
+  features: Map<Text, Feature>,
+  limits: Map<Text, Limit>,
+) -> Bool {
+  opaque
+  every value in @values {
+    (every need in value.needs { features.has(need) })
+      and every need in value.needs_limits { limits.has(need) }
+  }
+}
+
+// No required choice is left out of these.
+pub spec fn Declaration.has_required_choices_in(self, chosen: Map<Text, Text>) -> Bool {
+  every name, choice in @choices {
+    if choice.is_required { chosen.has(name) }
+  }
+}
+
+// Each of these choices is declared, and so is its value, which has all of its prerequisites.
+pub spec fn Declaration.can_choose(
+  self,
+  chosen: Map<Text, Text>,
+  enabled: Set<Text>,
+  limits: Map<Text, Int>,
+) -> Bool {
+  opaque
+  every name, value in chosen {
+    @choices.get(name) is some(choice) and can_use(choice.values, value, enabled, limits)
+  }
+}
+
+// One of these values has this name, and all of its prerequisites.
+pub spec fn can_use(
+  values: [ChoiceValue],
+  name: Text,
+  enabled: Set<Text>,
+  limits: Map<Text, Int>,
+) -> Bool {
+  any value in values { value.name == name and value.works_with(enabled, limits) }
+}
+
+pub spec fn ChoiceValue.works_with(self, enabled: Set<Text>, limits: Map<Text, Int>) -> Bool {
+  (every need in @needs { enabled.has(need) }) and every need in @needs_limits { limits.has(need) }
+}
+
+pub spec fn ChoiceValue.needs_directly(self, topic: Topic) -> Bool {
+  match topic {
+    :version | :choice(_) => false
+    :feature(name) => @needs.has(name)
+    :limit(name) => @needs_limits.has(name)
   }
 }
 

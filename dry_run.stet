@@ -1,10 +1,11 @@
 // A whole handshake in memory.
-import ./cause { is_root_cause }
+import ./cause { is_root_cause, is_root_cause_of_value }
 import ./conflict { is_true_conflict }
 import ./declaration { Declaration }
 import ./negotiation { Failure, Negotiation }
 import ./offer { is_clamped }
 import ./packet { Encoding, Packet }
+import ./preference { has_best_values, opens_with_best }
 import ./rounds { enough_rounds, is_on_pace, keeps_pace }
 import ./terms { Terms }
 import ./turn { are_sides_of, can_counter, carries_latest_from, hear_verdict, is_turn, take_turn }
@@ -69,6 +70,19 @@ pub fn converse(initiator: Declaration, responder: Declaration, encoding: Encodi
     has_nearest_values(initiator, responder, terms)
   }
 
+  // Choices cost them no version, feature or limit, and each has the best value that those allow.
+  claim every possible: Terms {
+    if result.answerer.outcome is :agreed(terms)
+        and initiator.is_satisfied_apart_from_choices(possible)
+        and responder.is_satisfied_apart_from_choices(possible) {
+      terms.covers(possible)
+    }
+  }
+
+  claim if result.answerer.outcome is :agreed(terms) {
+    has_best_values(initiator, responder, terms)
+  }
+
   // They never need more than `enough_rounds`, so they only run out if one of them allows fewer.
   spec max_rounds = min(initiator.max_rounds, responder.max_rounds)
   claim result.proposer.round <= min(max_rounds, enough_rounds(initiator, responder))
@@ -91,9 +105,14 @@ pub fn converse(initiator: Declaration, responder: Declaration, encoding: Encodi
     is_root_cause(initiator, responder, missing.name, missing.lacks)
   }
 
+  claim if result.answerer.outcome is :failed(Failure { reason: :unusable_choice(unusable), .. }) {
+    is_root_cause_of_value(initiator, responder, unusable)
+  }
+
   var (speaker, opening) = Negotiation.initiate(initiator)
   var packet = Packet.of(opening, encoding)
   var listener = Negotiation.respond(responder)
+  proof opens_with_best(initiator, responder, speaker.proposed else Terms { version: 0 })
   loop {
     invariant are_sides_of(initiator, responder, speaker, listener)
 
@@ -103,7 +122,8 @@ pub fn converse(initiator: Declaration, responder: Declaration, encoding: Encodi
 
     // Nothing that both could have has been given up.
     invariant every possible: Terms {
-      if initiator.is_satisfied_by(possible) and responder.is_satisfied_by(possible) {
+      if initiator.is_satisfied_apart_from_choices(possible)
+          and responder.is_satisfied_apart_from_choices(possible) {
         speaker.proposed is some(terms) and terms.covers(possible)
       }
     }
@@ -126,7 +146,7 @@ pub fn converse(initiator: Declaration, responder: Declaration, encoding: Encodi
 
     // This also covers a counterproposal that the listener has no round left to make.
     prove every counter: Terms {
-      if can_counter(listener.declaration, offered, counter) {
+      if can_counter(listener.declaration, speaker.round, offered, counter) {
         is_on_pace(initiator, responder, speaker.round + 1, counter)
       }
     } by {

@@ -4,7 +4,7 @@ import ./declaration { Round }
 import ./offer { DroppedFeature, Offer, is_listed }
 import ./reason { Reason }
 import ./terms { Terms, Topic }
-import ./wire { WireMessage, WireOffer, WireProposal, WireReason, WireTerms }
+import ./wire { WireMessage, WireOffer, WireProposal, WireReason, WireTerms, equal_wires_are_alike }
 
 // A counterproposal is a proposal in a round after the first. An acceptance repeats the terms, so
 // that the proposer can see that they're the same.
@@ -60,8 +60,8 @@ pub Message is StandIn {
 
 // Writes a message as one line of JSON, without a line ending.
 pub fn Message.to_json(take self) -> Text {
-  claim json.try_decode<Message>(result) == old self
-  claim json.spells(result, old self)
+  claim read_message(result) == old self
+  claim is_line_of(result, old self)
 
   json.encode(WireMessage.of(self))
 }
@@ -69,14 +69,34 @@ pub fn Message.to_json(take self) -> Text {
 // Reads a line of JSON. A proposal whose `dropped` can't be read is taken without it, since nothing
 // that a peer puts there may change whether the sides agree.
 pub fn read_message(line: [u8]) -> Message fails json.Error {
-  claim if json.decode<Message>(line) returns message { succeeds and identical(result, message) }
+  claim if json.decode<WireMessage>(line) returns wire {
+    succeeds and identical(result, wire.into_message())
+  }
+
+  claim every message: Message {
+    if is_line_of(line, message) { succeeds and result == message }
+  }
 
   wire = json.decode<WireMessage>(line) catch e {
     :propose(bare) = json.decode<BareMessage>(line) else fail e
     :propose(WireProposal { round: bare.round, max_rounds: bare.max_rounds, offer: bare.offer })
   }
 
+  prove every message: Message {
+    every written: WireMessage {
+      if json.spells(line, written) and written.stands_for(message) { wire.stands_for(message) }
+    }
+  } by {
+    equal_wires_are_alike(written, wire, message)
+  }
+
   wire.into_message()
+}
+
+// Whether this is one line of JSON that means the message to every reader.
+pub spec fn is_line_of(line: [u8], message: Message) -> Bool {
+  opaque
+  any wire: WireMessage { json.spells(line, wire) and wire.stands_for(message) }
 }
 
 // A message as it's read by a release that skips `dropped`.

@@ -1,9 +1,8 @@
 // One side of a handshake. It does no input or output, so its user carries the messages.
-import json
-import ./choice { choose }
+import ./choice { choose, names_choice_conflict }
 import ./declaration { Declaration, Round }
-import ./message { Message, Proposal, read_message, root_cause }
-import ./offer { Offer, counter_terms, names_conflict, opening_terms }
+import ./message { Message, Proposal, is_line_of, read_message, root_cause }
+import ./offer { Counter, Offer, counter_terms, names_conflict, opening_terms }
 import ./reason { Dispute, Malformed, MissingFeature, OutOfRounds, Reason, UnusableChoice }
 import ./terms { Terms, Topic, is_safe_to_print }
 
@@ -136,13 +135,7 @@ pub fn Negotiation.receive(edit self, message: Message) -> Message? {
     match reason {
       :out_of_turn => proposal.round != old @round + 1
       :circular(_) | :out_of_rounds(_) => true
-      // What's lacking is true too, until it's followed through what the peer says was dropped.
-      :missing_feature(missing) => any lacks: Topic {
-        found = Reason.missing_feature(MissingFeature { ..missing, lacks })
-        names_conflict(@declaration, proposal.offer, found)
-          and missing.lacks == root_cause(proposal.dropped, lacks)
-      }
-      else => names_conflict(@declaration, proposal.offer, reason)
+      else => is_conflict_with(@declaration, proposal, reason)
     }
   }
 
@@ -196,7 +189,7 @@ pub fn Negotiation.receive_json(edit self, line: [u8]) -> Text? {
     (side, reply) = after_receiving(old self, message)
     identical(self, side)
       and if reply is some(sent) {
-        result is some(text) and json.spells(text, sent)
+        result is some(text) and is_line_of(text, sent)
       } else {
         result is none
       }
@@ -208,7 +201,7 @@ pub fn Negotiation.receive_json(edit self, line: [u8]) -> Text? {
       and failure.rejected_by == @role
       and failure.reason is :malformed(_)
       and result is some(text)
-      and json.spells(text, Message.reject(failure.reason))
+      and is_line_of(text, Message.reject(failure.reason))
   }
 
   if @outcome is not :pending { return none }
@@ -237,33 +230,65 @@ fn Negotiation.answer(self, proposal: Proposal) -> Message fails Reason {
   if @declaration.allows(offered) { return :accept(offered) }
 
   // The most specific reason comes first: a conflict, then a circle, then the count of rounds.
-  counter = counter_terms(@declaration, proposal.offer) catch :missing_feature(missing) {
-    fail :missing_feature(MissingFeature {
-      ..missing,
-      lacks: root_cause(proposal.dropped, missing.lacks),
-    })
+  counter = counter_proposal(@declaration, @role, proposal)
+  if @refused.has(offered) {
+    fail :circular(Dispute { disputed: offered.differences(counter.terms) })
+  }
+
+  if proposal.round == max_rounds {
+    fail :out_of_rounds(OutOfRounds { max_rounds, disputed: offered.differences(counter.terms) })
   }
 
   // The peer's list is passed back as it is. Putting its root causes in this side's entries would
   // copy a name that the peer chose once for each dependent.
   dropped = proposal.dropped + counter.dropped
-  choices = choose(
-    @declaration, @role, proposal.offer, counter.terms,
-  ) catch :unusable_choice(value) {
-    fail :unusable_choice(UnusableChoice { ..value, lacks: root_cause(dropped, value.lacks) })
-  }
-
-  terms = Terms { ..counter.terms, choices }
-  if @refused.has(offered) {
-    fail :circular(Dispute { disputed: offered.differences(terms) })
-  }
-
-  if proposal.round == max_rounds {
-    fail :out_of_rounds(OutOfRounds { max_rounds, disputed: offered.differences(terms) })
-  }
-
-  offer = Offer.of(@declaration, terms)
+  offer = Offer.of(@declaration, counter.terms)
   :propose(Proposal { round: proposal.round + 1, max_rounds, offer, dropped })
+}
+
+// Returns the most of a proposal that this side can take, or fails with a conflict and its cause.
+pub fn counter_proposal(own: Declaration, role: Role, proposal: Proposal) -> Counter fails Reason {
+  claim if succeeds { own.is_satisfied_by(result.terms) }
+  claim if fails reason { is_conflict_with(own, proposal, reason) }
+  claim if fails reason {
+    reason is not :circular(_) | :out_of_rounds(_) | :out_of_turn
+  }
+
+  var counter = counter_terms(own, proposal.offer) catch :missing_feature(missing) {
+    lacks = root_cause(proposal.dropped, missing.lacks)
+    fail :missing_feature(MissingFeature { ..missing, lacks })
+  }
+
+  // What a value needs may have been dropped just now, for want of something dropped earlier.
+  choices = choose(own, role, proposal.offer, counter.terms) catch :unusable_choice(unusable) {
+    lacks = root_cause(proposal.dropped, root_cause(counter.dropped, unusable.lacks))
+    fail :unusable_choice(UnusableChoice { ..unusable, lacks })
+  }
+
+  counter.terms.choices = choices
+  counter
+}
+
+// Whether a reason is true of this side and this proposal. What's lacking is true too, until it's
+// followed through what the peer says was dropped.
+spec fn is_conflict_with(own: Declaration, proposal: Proposal, reason: Reason) -> Bool {
+  opaque
+  match reason {
+    :missing_feature(missing) => any lacks: Topic {
+      found = Reason.missing_feature(MissingFeature { ..missing, lacks })
+      names_conflict(own, proposal.offer, found)
+        and missing.lacks == root_cause(proposal.dropped, lacks)
+    }
+    :missing_choice(_) | :no_common_choice(_) => counter_terms(own, proposal.offer) returns counter
+      and names_choice_conflict(own, proposal.offer, counter.terms, reason)
+    :unusable_choice(unusable) => counter_terms(own, proposal.offer) returns counter
+      and any lacks: Topic {
+        found = Reason.unusable_choice(UnusableChoice { ..unusable, lacks })
+        names_choice_conflict(own, proposal.offer, counter.terms, found)
+          and unusable.lacks == root_cause(proposal.dropped, root_cause(counter.dropped, lacks))
+      }
+    else => names_conflict(own, proposal.offer, reason)
+  }
 }
 
 // Holds this side to what a reply says, and returns the reply.

@@ -15,6 +15,7 @@ pub data Offer {
 
 pub fn Offer.of(own: Declaration, take terms: Terms) -> Offer {
   claim identical(result.terms, old terms) and result.is_from(own)
+  claim result.has_values_of(own)
 
   var ranges = Map<Text, Range>()
   for name, limit in own.limits { ranges[name] = limit.range() }
@@ -30,13 +31,24 @@ pub fn opening_terms(own: Declaration) -> Terms {
   claim every version in own.versions { version <= result.version }
   claim every name, _ in own.features { result.features.has(name) }
   claim every name, limit in own.limits { result.limits.get(name) == limit.opening_value() }
+  claim every name, choice in own.choices { result.choices.get(name) == choice.values[0].name }
 
   version = own.versions.max() else panic("a declaration has a version")
   var limits = Map<Text, Int>()
-  for name, limit in own.limits { limits[name] = limit.opening_value() }
+  for name, limit in own.limits {
+    invariant every seen, value in limits {
+      own.limits.get(seen) is some(declared) and value == declared.opening_value()
+    }
+
+    limits[name] = limit.opening_value()
+  }
+
   var choices = Map<Text, Text>()
   for name, choice in own.choices { choices[name] = choice.values[0].name }
-  Terms { version, features: Set.of(own.features.keys()), limits, choices }
+  features = Set.of(own.features.keys())
+  prove every _, choice in own.choices { choice.values[0].works_with(features, limits) }
+  prove own.can_choose(choices, features, limits)
+  Terms { version, features, limits, choices }
 }
 
 // A feature that both sides declare, and the prerequisite, however indirect, that was missing when
@@ -49,7 +61,7 @@ pub data Counter { terms: Terms, dropped: List<DroppedFeature> }
 // Returns the most of an offer's version, features and limits that this side can take. Choices have
 // no say in those, and are settled afterward.
 pub fn counter_terms(own: Declaration, offer: Offer) -> Counter fails Reason {
-  claim if succeeds { own.is_satisfied_by(result.terms) }
+  claim if succeeds { own.is_satisfied_apart_from_choices(result.terms) }
   claim if fails reason { names_conflict(own, offer, reason) }
 
   // It adds no option, and asks for no version or value that the peer has ruled out.
@@ -61,7 +73,7 @@ pub fn counter_terms(own: Declaration, offer: Offer) -> Counter fails Reason {
 
   // It gives up nothing that both sides could have.
   claim every possible: Terms {
-    if own.is_satisfied_by(possible) and offer.leaves_room_for(possible) {
+    if own.is_satisfied_apart_from_choices(possible) and offer.leaves_room_for(possible) {
       succeeds and result.terms.covers(possible)
     }
   }
@@ -346,6 +358,13 @@ pub spec fn Offer.is_from(self, sender: Declaration) -> Bool {
     and every name, limit in sender.limits {
       @ranges.get(name) is some(range) and range.min == limit.min and range.max == limit.max
     }
+}
+
+// Whether an offer gives the true values of a declaration's choices.
+pub spec fn Offer.has_values_of(self, sender: Declaration) -> Bool {
+  opaque
+  (every name, _ in @choices { sender.choices.has(name) })
+    and every name, choice in sender.choices { @choices.get(name) == choice.values }
 }
 
 // Whether each of the counter's values is the offered one, or else the nearer end of this side's

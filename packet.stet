@@ -1,7 +1,6 @@
 // A message on its way to a side, in either of the forms that a side takes. The laws about two
 // sides pass these, so that one proof covers both `receive` and `receive_json`.
-import json
-import ./message { Message }
+import ./message { Message, is_line_of }
 import ./negotiation { Negotiation, after_receiving }
 
 pub type Encoding = values | json_lines
@@ -43,6 +42,6 @@ pub fn Packet.deliver(self, edit side: Negotiation) -> Packet? {
 pub spec fn Packet.holds(self, message: Message) -> Bool {
   match self {
     :value(value) => identical(value, message)
-    :line(line) => json.spells(line, message)
+    :line(line) => is_line_of(line, message)
   }
 }

@@ -1,6 +1,6 @@
 // Laws about whole handshakes. Each is a function that makes the real calls. This file is only here
 // for its proofs, and the package's users can't import it.
-import ./declaration { Declaration, Feature, Limit }
+import ./declaration { Choice, Declaration, Feature, Limit }
 import ./message { Message, Proposal }
 import ./negotiation { Failure, Negotiation, Outcome, Role, after_receiving }
 import ./offer { DroppedFeature }
@@ -12,6 +12,7 @@ pub fn face_any_peer(
   features: [Feature],
   limits: [Limit],
   max_rounds: Int,
+  choices: [Choice],
   role: Role,
   messages: [Message],
 ) -> Outcome {
@@ -38,10 +39,30 @@ pub fn face_any_peer(
     }
   }
 
+  // It has each choice that it requires, and only values that it declared, with their
+  // prerequisites.
+  claim if succeeds and result is :agreed(terms) {
+    every choice in choices {
+      if choice.is_required { terms.choices.has(choice.name) }
+    }
+  }
+
+  claim if succeeds and result is :agreed(terms) {
+    every name, chosen in terms.choices {
+      any choice in choices {
+        choice.name == name and any value in choice.values {
+          value.name == chosen
+            and (every need in value.needs { terms.features.has(need) })
+            and every need in value.needs_limits { terms.limits.has(need) }
+        }
+      }
+    }
+  }
+
   // The peer can't keep it waiting. Each message that doesn't end the handshake uses up two rounds.
   claim if succeeds and result is :pending { 2 * messages.size <= max_rounds }
 
-  own = Declaration.new(versions, features, limits, max_rounds)
+  own = Declaration.new(versions, features, limits, max_rounds, choices)
   var side = if role is :initiator { Negotiation.initiate(own).0 } else { Negotiation.respond(own) }
   for received, message in messages {
     invariant if side.outcome is :pending { side.round >= 2 * received }
@@ -91,19 +112,25 @@ pub proof fn explanations_decide_nothing(
   spec one = after_receiving(side, :propose(proposal))
   spec other = after_receiving(side, :propose(Proposal { ..proposal, dropped }))
 
-  claim identical(one.0, other.0) or fail_over_same_feature(one.0.outcome, other.0.outcome)
+  claim identical(one.0, other.0) or fail_over_same_thing(one.0.outcome, other.0.outcome)
   claim match (one.1, other.1) {
     (some(:propose(a)), some(:propose(b))) => identical(Proposal { ..a, dropped: b.dropped }, b)
     (some(:reject(:missing_feature(a))), some(:reject(:missing_feature(b)))) => a.name == b.name
+    (some(:reject(:unusable_choice(a))), some(:reject(:unusable_choice(b)))) =>
+      a.name == b.name and a.value == b.value
     else => identical(one.1, other.1)
   }
 }
 
-spec fn fail_over_same_feature(one: Outcome, other: Outcome) -> Bool {
-  one is :failed(Failure { rejected_by, reason: :missing_feature(a) })
-    and other is :failed(Failure { rejected_by: by_other, reason: :missing_feature(b) })
-    and rejected_by == by_other
-    and a.name == b.name
+spec fn fail_over_same_thing(one: Outcome, other: Outcome) -> Bool {
+  one is :failed(ours)
+    and other is :failed(theirs)
+    and ours.rejected_by == theirs.rejected_by
+    and match (ours.reason, theirs.reason) {
+      (:missing_feature(a), :missing_feature(b)) => a.name == b.name
+      (:unusable_choice(a), :unusable_choice(b)) => a.name == b.name and a.value == b.value
+      else => false
+    }
 }
 
 // Hands a side one of the messages that its peer has sent so far.

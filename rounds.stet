@@ -70,7 +70,7 @@ pub proof fn keeps_pace(
   require are_sides_of(initiator, responder, speaker, listener) and is_turn(speaker, listener)
   require identical(speaker.proposed, some(offered))
   require is_on_pace(initiator, responder, speaker.round, offered)
-  require can_counter(listener.declaration, offered, counter)
+  require can_counter(listener.declaration, speaker.round, offered, counter)
   claim is_on_pace(initiator, responder, speaker.round + 1, counter)
 
   if speaker.round == 1 {

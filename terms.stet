@@ -40,6 +40,10 @@ pub fn Terms.differences(self, other: Terms) -> List<Topic> {
   }
 
   for name in Set.of(@choices.keys() + other.choices.keys()) {
+    invariant every topic in topics {
+      if topic is :choice(seen) { @choices.get(seen) != other.choices.get(seen) }
+    }
+
     if @choices.get(name) != other.choices.get(name) { topics.push(:choice(name)) }
   }
 

@@ -1,12 +1,16 @@
 // One turn between two sides of this package. Its claims are about the sides and not the messages,
 // so the laws in dry_run.stet that rest on them hold for either encoding.
-import ./cause { explains, names_root_cause, traces_causes }
-import ./conflict { counters_fairly, is_true_conflict, keeps_what_works }
-import ./declaration { Declaration }
-import ./message { Message }
-import ./negotiation { Failure, Negotiation, after_receiving }
+import ./cause { explains, names_root_cause, traces_causes, traces_value }
+import ./choice { choose }
+import ./conflict {
+  counters_fairly, has_shared_limits, is_true_conflict, keeps_what_works, refuses_choice_fairly,
+}
+import ./declaration { ChoiceValue, Declaration, can_use }
+import ./message { Message, Proposal }
+import ./negotiation { Failure, Negotiation, Role, after_receiving, counter_proposal }
 import ./offer { counter_terms, is_clamped }
 import ./packet { Packet }
+import ./preference { chooses_best, has_best_values, has_best_values_for, keeps_usable_choices }
 import ./terms { Terms }
 
 // Has the listener answer the speaker's proposal. Its answer becomes the packet.
@@ -57,6 +61,7 @@ pub spec fn is_turn(speaker: Negotiation, listener: Negotiation) -> Bool {
     and listener.outcome is :pending
     and speaker.proposed is some(offered)
     and keeps_what_works(listener.declaration, speaker.declaration, offered)
+    and has_best_values_for(speaker.role, speaker.declaration, listener.declaration, offered)
     and speaker.round == listener.round + 1
     and speaker.round <= listener.max_rounds
     and speaker.role != listener.role
@@ -88,34 +93,47 @@ pub spec fn has_answered(speaker: Negotiation, before: Negotiation, after: Negot
   (own, peer) = (before.declaration, speaker.declaration)
   max_rounds = min(before.max_rounds, speaker.max_rounds)
   identical(after.declaration, own) and after.role == before.role and match after.outcome {
-    :agreed(terms) => terms == offered and peer.is_satisfied_by(terms)
+    :agreed(terms) => terms == offered
+      and peer.is_satisfied_by(terms)
+      and has_best_values_for(speaker.role, peer, own, terms)
     :pending => is_turn(after, speaker)
       and after.max_rounds == max_rounds
       and after.proposed is some(counter)
-      and can_counter(own, offered, counter)
+      and can_counter(own, speaker.round, offered, counter)
       and is_clamped(own, offered, counter)
       and every possible: Terms {
         if is_still_open(own, peer, offered, possible) { counter.covers(possible) }
       }
     :failed(Failure { reason: :out_of_rounds(ended), .. }) => ended.max_rounds == max_rounds
       and speaker.round == max_rounds
-      and any counter: Terms { can_counter(own, offered, counter) }
+      and any counter: Terms { can_counter(own, speaker.round, offered, counter) }
     :failed(failure) => is_true_conflict(failure.reason, own, peer)
       and names_root_cause(failure.reason, own, peer)
-      and every possible: Terms { not is_still_open(own, peer, offered, possible) }
+      and leaves_nothing(own, peer, offered)
   }
 }
 
 // Whether a side can't take what's offered, but can take these terms, which add nothing to it.
-pub spec fn can_counter(own: Declaration, offered: Terms, counter: Terms) -> Bool {
-  not own.is_satisfied_by(offered)
+// Only an opening is ever countered for its choices alone.
+pub spec fn can_counter(own: Declaration, round: Int, offered: Terms, counter: Terms) -> Bool {
+  (round == 1 or not own.is_satisfied_apart_from_choices(offered))
     and own.is_satisfied_by(counter)
     and offered.has_options_of(counter)
 }
 
-// Whether these terms satisfy both sides, and haven't been given up by what's now offered.
+// Whether these terms satisfy both sides, choices aside, and haven't been given up by what's now
+// offered.
 spec fn is_still_open(own: Declaration, peer: Declaration, offered: Terms, terms: Terms) -> Bool {
-  own.is_satisfied_by(terms) and peer.is_satisfied_by(terms) and offered.covers(terms)
+  own.is_satisfied_apart_from_choices(terms)
+    and peer.is_satisfied_apart_from_choices(terms)
+    and offered.covers(terms)
+}
+
+// Whether none of the terms that are still open would satisfy both sides.
+spec fn leaves_nothing(own: Declaration, peer: Declaration, offered: Terms) -> Bool {
+  every terms: Terms {
+    not (own.is_satisfied_by(terms) and peer.is_satisfied_by(terms) and offered.covers(terms))
+  }
 }
 
 pub spec fn carries_latest_from(sender: Negotiation, peer: Declaration, packet: Packet) -> Bool {
@@ -131,6 +149,7 @@ spec fn is_latest_from(sender: Negotiation, peer: Declaration, message: Message)
       and proposal.round == sender.round
       and proposal.max_rounds == sender.max_rounds
       and proposal.offer.is_from(sender.declaration)
+      and proposal.offer.has_values_of(sender.declaration)
       and sender.proposed == proposal.offer.terms
       and explains(sender.declaration, peer, proposal.dropped, proposal.offer.terms)
     :agreed(terms) => message is :accept(accepted) and accepted == terms
@@ -147,6 +166,7 @@ spec fn is_narrowing(speaker: Negotiation, listener: Negotiation) -> Bool {
         and earlier.has_options_of(latest)
         and listener.declaration.versions.has(latest.version)
         and listener.declaration.is_in_range(latest.limits)
+        and listener.declaration.can_choose(latest.choices, latest.features, latest.limits)
     } else {
       true
     }
@@ -169,31 +189,140 @@ proof fn answers_proposal(speaker: Negotiation, message: Message, listener: Nego
 
   never_circles(speaker, listener)
   if speaker.proposed is some(offered) and message is :propose(proposal) {
-    offer = proposal.offer
-    equal_terms_are_alike(offered, offer.terms)
-    counters_fairly(listener.declaration, speaker.declaration, offered, offer)
-    traces_causes(listener.declaration, speaker.declaration, proposal)
-    prove offer.tolerates(offer.terms)
-    prove every possible: Terms {
-      if is_still_open(listener.declaration, speaker.declaration, offered, possible) {
-        offer.leaves_room_for(possible)
+    (own, peer, role) = (listener.declaration, speaker.declaration, listener.role)
+    equal_terms_are_alike(offered, proposal.offer.terms)
+    prove listener.refused.has(proposal.offer.terms) == listener.refused.has(offered)
+    gives_up_fairly(own, peer, role, offered, proposal)
+    counters_narrowly(own, peer, role, offered, proposal)
+    if counter_proposal(own, role, proposal) returns counter and not own.is_satisfied_by(offered) {
+      if speaker.round > 1 {
+        has_required_choices(own, peer, speaker.role, offered, counter.terms)
       }
+
+      prove can_counter(own, speaker.round, offered, counter.terms)
+      prove not listener.refused.has(offered)
     }
 
-    prove listener.refused.has(offer.terms) == listener.refused.has(offered)
     prove if after.outcome is :pending {
-      after.proposed is some(counter)
-        and offer.terms.has_options_of(counter)
-        and offer.tolerates(counter)
+      counter_proposal(own, role, proposal) returns counter
+        and identical(after.proposed, some(counter.terms))
     }
 
     prove if after.outcome is :failed(Failure { reason: :out_of_rounds(_), .. }) {
-      counter_terms(listener.declaration, offer) returns counter
-        and can_counter(listener.declaration, offered, counter.terms)
+      counter_proposal(own, role, proposal) returns counter
+        and can_counter(own, speaker.round, offered, counter.terms)
+    }
+
+    prove if after.outcome is :failed(failure) and failure.reason is not :out_of_rounds(_) {
+      counter_proposal(own, role, proposal) fails reason and reason == failure.reason
     }
 
     prove if after.outcome is :pending { only_narrowed(after) }
     prove if after.outcome is :pending { is_narrowing(after, speaker) }
+    prove if after.outcome is :pending { is_turn(after, speaker) }
+  }
+}
+
+// What a side knows of a proposal of these terms, if its peer uses this package.
+spec fn is_honest(own: Declaration, peer: Declaration, offered: Terms, proposal: Proposal) -> Bool {
+  proposal.offer.is_from(peer)
+    and proposal.offer.has_values_of(peer)
+    and offered == proposal.offer.terms
+    and peer.is_satisfied_by(proposal.offer.terms)
+    and keeps_what_works(own, peer, offered)
+    and explains(peer, own, proposal.dropped, proposal.offer.terms)
+}
+
+proof fn gives_up_fairly(
+  own: Declaration,
+  peer: Declaration,
+  role: Role,
+  offered: Terms,
+  proposal: Proposal,
+) {
+  require is_honest(own, peer, offered, proposal)
+  claim if counter_proposal(own, role, proposal) fails reason {
+    is_true_conflict(reason, own, peer)
+      and names_root_cause(reason, own, peer)
+      and leaves_nothing(own, peer, offered)
+  }
+
+  offer = proposal.offer
+  equal_terms_are_alike(offered, offer.terms)
+  counters_fairly(own, peer, offered, offer)
+  prove has_shared_limits(own, peer, offer.terms)
+  traces_causes(own, peer, proposal)
+  prove every possible: Terms {
+    if is_still_open(own, peer, offered, possible) { offer.leaves_room_for(possible) }
+  }
+
+  prove if counter_terms(own, offer) fails _ { leaves_nothing(own, peer, offered) }
+  if counter_terms(own, offer) returns counter
+      and choose(own, role, offer, counter.terms) fails reason {
+    refuses_choice_fairly(own, peer, offer, counter.terms, reason)
+    prove leaves_nothing(own, peer, offered)
+    prove has_shared_limits(own, peer, counter.terms)
+    if reason is :unusable_choice(found) { traces_value(own, peer, proposal, counter, found) }
+  }
+}
+
+proof fn counters_narrowly(
+  own: Declaration,
+  peer: Declaration,
+  role: Role,
+  offered: Terms,
+  proposal: Proposal,
+) {
+  require is_honest(own, peer, offered, proposal)
+  claim if counter_proposal(own, role, proposal) returns counter {
+    terms = counter.terms
+    offered.has_options_of(terms)
+      and is_clamped(own, offered, terms)
+      and peer.versions.has(terms.version)
+      and peer.is_in_range(terms.limits)
+      and peer.can_choose(terms.choices, terms.features, terms.limits)
+      and has_best_values_for(role, own, peer, terms)
+      and keeps_what_works(peer, own, terms)
+      and explains(own, peer, proposal.dropped + counter.dropped, terms)
+      and every possible: Terms {
+        if is_still_open(own, peer, offered, possible) { terms.covers(possible) }
+      }
+  }
+
+  offer = proposal.offer
+  equal_terms_are_alike(offered, offer.terms)
+  counters_fairly(own, peer, offered, offer)
+  prove has_shared_limits(own, peer, offer.terms)
+  traces_causes(own, peer, proposal)
+  prove offer.tolerates(offer.terms)
+  prove every possible: Terms {
+    if is_still_open(own, peer, offered, possible) { offer.leaves_room_for(possible) }
+  }
+
+  if counter_proposal(own, role, proposal) returns counter
+      and counter_terms(own, offer) returns kept {
+    chooses_best(own, peer, role, offer, kept.terms, counter.terms)
+    prove offer.tolerates(counter.terms)
+  }
+}
+
+// If a side could counter with its required choices, the best values have those already.
+proof fn has_required_choices(
+  own: Declaration,
+  peer: Declaration,
+  peer_role: Role,
+  offered: Terms,
+  counter: Terms,
+) {
+  require has_best_values_for(peer_role, peer, own, offered) and offered.has_options_of(counter)
+  require own.is_satisfied_by(counter)
+  require peer.can_choose(counter.choices, counter.features, counter.limits)
+  claim own.has_required_choices_in(offered.choices)
+
+  if peer_role is :initiator {
+    keeps_usable_choices(peer, own, offered, counter)
+  } else {
+    keeps_usable_choices(own, peer, offered, counter)
   }
 }
 
@@ -210,6 +339,31 @@ proof fn equal_terms_are_alike(a: Terms, b: Terms) {
   require a == b
   claim a.covers(b) and b.covers(a)
   claim every own: Declaration { own.is_satisfied_by(a) == own.is_satisfied_by(b) }
+  claim every initiator: Declaration {
+    every responder: Declaration {
+      if has_best_values(initiator, responder, a) { has_best_values(initiator, responder, b) }
+    }
+  }
+
+  prove every value: ChoiceValue {
+    value.works_with(a.features, a.limits) == value.works_with(b.features, b.limits)
+  }
+
+  prove every values: List<ChoiceValue> {
+    every name: Text {
+      can_use(values, name, a.features, a.limits) == can_use(values, name, b.features, b.limits)
+    }
+  }
+
+  prove every name: Text { a.choices.get(name) == b.choices.get(name) }
+  prove every own: Declaration {
+    own.is_satisfied_apart_from_choices(a) == own.is_satisfied_apart_from_choices(b)
+  }
+
+  prove every own: Declaration {
+    own.can_choose(a.choices, a.features, a.limits)
+      == own.can_choose(b.choices, b.features, b.limits)
+  }
 }
 
 // Two sides of this package never haggle in a circle. Terms that came round again would have just
@@ -217,7 +371,7 @@ proof fn equal_terms_are_alike(a: Terms, b: Terms) {
 proof fn never_circles(speaker: Negotiation, listener: Negotiation) {
   require is_narrowing(speaker, listener)
   claim if speaker.proposed is some(offered) and listener.refused.has(offered) {
-    listener.declaration.is_satisfied_by(offered)
+    listener.round > 0 and listener.declaration.is_satisfied_apart_from_choices(offered)
   }
 
   if speaker.proposed is some(offered) and listener.proposed is some(earlier) {

@@ -67,6 +67,8 @@ pub type ChoiceReason =
 pub ChoiceReason is Json { tag = :member("reason") }
 
 pub fn WireMessage.of(take message: Message) -> WireMessage {
+  claim result.stands_for(old message)
+
   match take message {
     :propose(Proposal { round, max_rounds, offer, dropped }) =>
       :propose(WireProposal { round, max_rounds, offer: WireOffer.of(offer), dropped })
@@ -76,6 +78,10 @@ pub fn WireMessage.of(take message: Message) -> WireMessage {
 }
 
 pub fn WireMessage.into_message(take self) -> Message {
+  claim every message: Message {
+    if (old self).stands_for(message) { result == message }
+  }
+
   match take self {
     :propose(WireProposal { round, max_rounds, offer, dropped }) =>
       :propose(Proposal { round, max_rounds, offer: offer.into_offer(), dropped })
@@ -85,6 +91,8 @@ pub fn WireMessage.into_message(take self) -> Message {
 }
 
 fn WireOffer.of(take offer: Offer) -> WireOffer {
+  claim result.stands_for(old offer)
+
   Offer { terms, versions, ranges, choices } = take offer
   WireOffer {
     terms: WireTerms.of(terms),
@@ -95,11 +103,17 @@ fn WireOffer.of(take offer: Offer) -> WireOffer {
 }
 
 fn WireOffer.into_offer(take self) -> Offer {
+  claim every offer: Offer {
+    if (old self).stands_for(offer) { result == offer }
+  }
+
   WireOffer { terms, versions, ranges, choices } = take self
   Offer { terms: terms.into_terms(), versions, ranges, choices: choices else Map() }
 }
 
 fn WireTerms.of(take terms: Terms) -> WireTerms {
+  claim result.stands_for(old terms)
+
   Terms { version, features, limits, choices } = take terms
   var names = features
   if names.any(name => is_reserved(name)) { names = Set.of(names.map(name => escaped(name))) }
@@ -113,22 +127,45 @@ fn WireTerms.of(take terms: Terms) -> WireTerms {
 }
 
 fn WireTerms.into_terms(take self) -> Terms {
-  WireTerms { version, features, limits, choices } = take self
-  var terms = Terms { version, features, limits, choices: choices else Map() }
-  if terms.features.any(name => is_reserved(name)) {
-    terms.features = Set.of(terms.features.filter_map(name => feature_in(name, terms.choices)))
+  claim every sent: Terms {
+    if (old self).stands_for(sent) { result == sent }
   }
 
-  terms
+  WireTerms { version, features, limits, choices } = take self
+  chosen = choices else Map()
+  Terms { version, features: features_in(features, chosen), limits, choices: chosen }
 }
 
-// The feature that a name in some terms stands for, or none if it stands for one of their choices.
-// One for a choice that they don't have is kept, so that it's dropped as any unknown feature is.
-fn feature_in(name: Str, choices: Map<Text, Text>) -> Text? {
-  if choice_named(name) is some(choice) and choices.has(choice) { none } else { unescaped(name) }
+// Leaves out the names that stand for these choices. One for a choice that has no value is kept, so
+// that it's dropped as any unknown feature is.
+fn features_in(take names: Set<Text>, choices: Map<Text, Text>) -> Set<Text> {
+  claim every sent: Set<Text> {
+    if stand_for_features(old names, sent, choices) { result == sent }
+  }
+
+  if not names.any(name => is_reserved(name)) { return names }
+  var features = Set<Text>()
+  for name in names {
+    invariant every sent: Set<Text> {
+      if stand_for_features(names, sent, choices) {
+        every feature in features { sent.has(feature) }
+      }
+    }
+
+    invariant every seen in names {
+      _rest.has(seen) or choice_named(seen) is not none or features.has(unescaped(seen))
+    }
+
+    if choice_named(name) is some(choice) and choices.has(choice) { continue }
+    features.add(unescaped(name))
+  }
+
+  features
 }
 
 fn WireReason.of(take reason: Reason) -> WireReason {
+  claim result.stands_for(old reason)
+
   match take reason {
     :no_common_version(conflict) => :no_common_version(conflict)
     :no_common_value(conflict) => :no_common_value(conflict)
@@ -159,6 +196,10 @@ fn as_missing_feature(take choice: ChoiceReason) -> WireReason {
 }
 
 fn WireReason.into_reason(take self) -> Reason {
+  claim every reason: Reason {
+    if (old self).stands_for(reason) { result == reason }
+  }
+
   match take self {
     :no_common_version(conflict) => :no_common_version(conflict)
     :no_common_value(conflict) => :no_common_value(conflict)
@@ -179,11 +220,23 @@ fn WireReason.into_reason(take self) -> Reason {
   }
 }
 
-fn wire_topics(topics: [Topic]) -> List<Topic> { topics.map(topic => wire_topic(topic)) }
+fn wire_topics(topics: [Topic]) -> List<Topic> {
+  claim stand_for_topics(result, topics)
 
-fn read_topics(topics: [Topic]) -> List<Topic> { topics.map(topic => read_topic(topic)) }
+  topics.map(topic => wire_topic(topic))
+}
+
+fn read_topics(topics: [Topic]) -> List<Topic> {
+  claim every sent: List<Topic> {
+    if stand_for_topics(topics, sent) { result == sent }
+  }
+
+  topics.map(topic => read_topic(topic))
+}
 
 fn wire_topic(topic: Topic) -> Topic {
+  claim stands_for_topic(result, topic)
+
   match topic {
     :version | :limit(_) => topic
     :feature(name) => :feature(escaped(name))
@@ -199,16 +252,115 @@ fn read_topic(topic: Topic) -> Topic {
 // Whether a name is one that no feature may be declared with, since it could stand for a choice.
 pub fn is_reserved(name: Str) -> Bool { name.starts_with("$choice") }
 
-fn choice_feature(choice: Str) -> Text { "$choice:{choice}" }
+fn choice_feature(choice: Str) -> Text {
+  claim choice_named(result) == choice
+
+  "$choice:{choice}"
+}
 
 fn choice_named(feature: Str) -> Str? { feature.strip_prefix("$choice:") }
 
 // A peer can still send a reserved name. It gets the prefix again, so that it isn't read back as a
 // choice.
 fn escaped(feature: Str) -> Text {
+  claim stands_for_feature(result, feature)
+
   if is_reserved(feature) { "$choice{feature}" } else { feature }
 }
 
 fn unescaped(feature: Str) -> Str {
   if feature.strip_prefix("$choice") is some(rest) and is_reserved(rest) { rest } else { feature }
+}
+
+// What's written stands for just one message, which is why that reads back unchanged.
+pub spec fn WireMessage.stands_for(self, message: Message) -> Bool {
+  match (self, message) {
+    (:propose(wire), :propose(proposal)) => wire.round == proposal.round
+      and wire.max_rounds == proposal.max_rounds
+      and wire.offer.stands_for(proposal.offer)
+      and wire.dropped == proposal.dropped
+    (:accept(wire), :accept(terms)) => wire.stands_for(terms)
+    (:reject(wire), :reject(reason)) => wire.stands_for(reason)
+    else => false
+  }
+}
+
+spec fn WireOffer.stands_for(self, offer: Offer) -> Bool {
+  opaque
+  @terms.stands_for(offer.terms)
+    and @versions == offer.versions
+    and @ranges == offer.ranges
+    and if @choices is some(choices) { choices == offer.choices } else { offer.choices.is_empty() }
+}
+
+spec fn WireTerms.stands_for(self, terms: Terms) -> Bool {
+  opaque
+  @version == terms.version
+    and @limits == terms.limits
+    and (if @choices is some(choices) {
+      choices == terms.choices
+    } else {
+      terms.choices.is_empty()
+    })
+    and stand_for_features(@features, terms.features, terms.choices)
+}
+
+spec fn stand_for_features(
+  names: Set<Text>,
+  features: Set<Text>,
+  choices: Map<Text, Text>,
+) -> Bool {
+  (every feature in features {
+    any name in names { stands_for_feature(name, feature) }
+  })
+    and every name in names {
+      if choice_named(name) is some(choice) {
+        choices.has(choice)
+      } else {
+        features.has(unescaped(name))
+      }
+    }
+}
+
+spec fn stands_for_feature(name: Str, feature: Str) -> Bool {
+  choice_named(name) is none and unescaped(name) == feature
+}
+
+spec fn WireReason.stands_for(self, reason: Reason) -> Bool {
+  opaque
+  match (self, reason) {
+    (:no_common_version(a), :no_common_version(b)) => a == b
+    (:no_common_value(a), :no_common_value(b)) => a == b
+    (:missing_limit(a), :missing_limit(b)) => a == b
+    (:missing_feature(a), :missing_feature(b)) =>
+      a.choice is none and a.name == b.name and a.lacks == b.lacks
+    (:missing_feature(a), :missing_choice(b)) => a.choice == :missing_choice(b)
+    (:missing_feature(a), :no_common_choice(b)) => a.choice == :no_common_choice(b)
+    (:missing_feature(a), :unusable_choice(b)) => a.choice == :unusable_choice(b)
+    (:circular(a), :circular(b)) => stand_for_topics(a.disputed, b.disputed)
+    (:out_of_rounds(a), :out_of_rounds(b)) =>
+      a.max_rounds == b.max_rounds and stand_for_topics(a.disputed, b.disputed)
+    (:out_of_turn, :out_of_turn) => true
+    (:wrong_terms_accepted(a), :wrong_terms_accepted(b)) => stand_for_topics(a.disputed, b.disputed)
+    (:malformed(a), :malformed(b)) => a == b
+    else => false
+  }
+}
+
+spec fn stand_for_topics(written: [Topic], topics: [Topic]) -> Bool {
+  written.size == topics.size and every at, topic in topics { stands_for_topic(written[at], topic) }
+}
+
+spec fn stands_for_topic(written: Topic, topic: Topic) -> Bool {
+  match topic {
+    :version | :limit(_) => written == topic
+    :feature(feature) => written is :feature(name) and stands_for_feature(name, feature)
+    :choice(choice) => written is :feature(name) and choice_named(name) == choice
+  }
+}
+
+// What's read from JSON equals what was written, but isn't identical to it.
+pub proof fn equal_wires_are_alike(written: WireMessage, read: WireMessage, message: Message) {
+  require read == written and written.stands_for(message)
+  claim read.stands_for(message)
 }
