@@ -34,9 +34,10 @@ None.
 - A side that can't accept a proposal settles its choices from the offer's lists of values. A choice that has no list there wasn't offered, whatever the offer's terms say.
 - An opening has each of the initiator's choices, so it takes a second round to leave one out, as it does a feature. With a `max_rounds` of 1, even an optional choice fails the handshake with a peer that doesn't declare it.
 - A feature's name can't begin with `$choice`. A limit's, a choice's or a value's can. An older release doesn't refuse such a name. If it responds with a feature `$choice:NAME` to a side that has the choice NAME, it may agree while that side fails.
-- A release from before choices sees the choice NAME as the feature `$choice:NAME`, and each reason about a choice as a `missing_feature` of that name.
+- A release from before choices sees the choice NAME as the feature `$choice:NAME`, and each reason about a choice as a `missing_feature` of that name. A list of what's disputed has choices last, but that release lists them among its features.
 - A proposal's `dropped` is left out of its JSON when it's empty. One that can't be read counts as empty, and doesn't make the line `malformed`.
 - A counterproposal passes the peer's `dropped` back unchanged, and adds an entry for each shared feature that it drops. So it can be larger than the opening: about four times, if every feature is dropped and the names are short.
+- Each proposal lists all of its sender's values, with what they need, even if the peer has no such choice.
 - When a failure, a reason or a topic is printed, each control character or mark of direction in it is shown as U+FFFD. Its fields keep just what the peer sent.
 - A repeated proposal, or an opening when both sides initiate, ends a pending handshake as `out_of_turn`.
 - A message or a reason of a kind that this release doesn't know is `malformed`. So a later release may add fields to the JSON, except inside a topic, but not kinds.

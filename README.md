@@ -1,11 +1,11 @@
 # handshake
 
-A Stet package that brings two peers to the same version, features and limits, or names what they can't agree on. It does no input or output: you carry its messages over your own connection.
+A Stet package that brings two peers to the same version, features, limits and choices, or names what they can't agree on. It does no input or output: you carry its messages over your own connection.
 
 Add it with `stet add PATH/TO/THIS/FOLDER local/handshake`.
 
 ```stet
-import local/handshake { Declaration, Feature, Limit, Negotiation }
+import local/handshake { Choice, ChoiceValue, Declaration, Feature, Limit, Negotiation }
 
 fn main() {
   new_release = Declaration.new(
@@ -16,12 +16,17 @@ fn main() {
       Feature { name: "resume", needs: ["streams"] },
     ],
     limits: [Limit { name: "message_size", min: 1024, max: 65536 }],
+    choices: [Choice {
+      name: "compression",
+      values: [ChoiceValue { name: "zstd", needs: ["streams"] }, ChoiceValue { name: "gzip" }],
+    }],
   )
 
   old_release = Declaration.new(
     versions: [1, 2],
     features: [Feature { name: "checksums" }],
     limits: [Limit { name: "message_size", min: 256, max: 4096 }],
+    choices: [Choice { name: "compression", values: [ChoiceValue { name: "gzip" }] }],
   )
 
   // In real use, these are in two programs, and each line crosses a connection.
@@ -34,10 +39,11 @@ fn main() {
   }
 
   match client.outcome {
-    // This prints: version 2, ["checksums"], 4096 bytes
-    :agreed(terms) => Console.print(
-      "version {terms.version}, {terms.features.keys()}, {terms.limits["message_size"]} bytes",
-    )
+    // This prints: version 2, ["checksums"], 4096 bytes, gzip
+    :agreed(terms) => {
+      (size, compression) = (terms.limits["message_size"], terms.choices["compression"])
+      Console.print("version {terms.version}, {terms.features.keys()}, {size} bytes, {compression}")
+    }
     :failed(failure) => Console.print("{failure}")
     :pending => Console.print("the server didn't answer")
   }
@@ -49,7 +55,7 @@ demo/main.stet is a longer program, which prints each message.
 ## Using it
 | Call | What it does |
 |-|-|
-| `Declaration.new(versions, features, limits, max_rounds)` | Says what a side can do. It fails if that contradicts itself. `max_rounds` is 16 unless you give it. |
+| `Declaration.new(versions, features, limits, max_rounds, choices)` | Says what a side can do. It fails if that contradicts itself, or if a feature's name begins with `$choice`, which is reserved. `max_rounds` is 16 unless you give it. |
 | `Negotiation.initiate(declaration)` | Returns the side that speaks first, and its opening message. |
 | `Negotiation.respond(declaration)` | Returns the side that waits. |
 | `side.receive_json(line)` | Takes the peer's message, and returns the reply, if there is one. |
@@ -68,7 +74,8 @@ The initiator proposes everything that it can do. The sides then take turns to a
 - **The version** is the highest that both sides speak.
 - **A `Feature`** is optional unless it `is_required`. It's enabled if both sides know it, and it has the prerequisites that either side gives it, which are other features (`needs`) and limits (`needs_limits`). If not, it's dropped with its dependents.
 - **A `Limit`** gets the value in both ranges that's nearest to the initiator's `preferred` value, or else to its `max`. It's required unless you say `is_required: false`, and then it's dropped if the peer doesn't know it or the ranges don't meet. So make a limit optional when you add it to a protocol that has old peers.
-- **A round** is one proposal or counterproposal, and the smaller `max_rounds` applies. Two rounds are enough if the sides give their shared features the same prerequisites. If they don't, it takes at most one more for each feature or limit that they share. So the default of 16 is always enough for 14 of those.
+- **A `Choice`** gets the first value in the initiator's list that both sides declare, and whose `needs` and `needs_limits`, by both sides, are in the terms. It's required unless you say `is_required: false`, and then it's left out if there's no such value. Choices have no say in the rest of the terms, so a feature stays enabled even if the value that needs it loses. Nothing can need a choice.
+- **A round** is one proposal or counterproposal, and the smaller `max_rounds` applies. Two rounds are enough if the sides give their shared features the same prerequisites. If they don't, it takes at most one more for each feature or limit that they share. So the default of 16 is always enough for 14 of those. Choices don't add to that, whatever their values need.
 
 A `Failure` says which side gave up, and has one of these reasons.
 
@@ -78,22 +85,32 @@ A `Failure` says which side gave up, and has one of these reasons.
 | `no_common_value` | A required limit, and both sides' ranges. |
 | `missing_limit` | A required limit that wasn't offered. |
 | `missing_feature` | A required feature, and what it `lacks`. |
+| `missing_choice` | A required choice that wasn't offered. |
+| `no_common_choice` | A required choice, and both sides' values. |
+| `unusable_choice` | A required choice, one of its shared values, and what that `lacks`. |
 | `circular` | What's in dispute, when the peer comes back with terms that were already countered. |
 | `out_of_rounds` | `max_rounds`, and what was still in dispute. |
 | `out_of_turn`, `wrong_terms_accepted`, `malformed` | How the peer broke the protocol. |
 
-What a `missing_feature` `lacks` is something that you can go and change. If the peer doesn't declare the feature, it's the feature itself. Otherwise it's a prerequisite, however indirect and by either side's needs, that only one side declares or that's a limit whose ranges don't meet: "it requires the feature resume, which can't work without the feature streams".
+What a `missing_feature` `lacks` is something that you can go and change. If the peer doesn't declare the feature, it's the feature itself. Otherwise it's a prerequisite, however indirect and by either side's needs, that only one side declares or that's a limit whose ranges don't meet: "it requires the feature resume, which can't work without the feature streams". What an `unusable_choice` `lacks` is such a prerequisite of its value.
 
 A side learns that from a proposal's `dropped`, which says what each dropped feature lacked. It's taken on trust, and never affects the terms. An older release skips that field and doesn't send it, so with such a peer a reason may name a feature that both sides have. If you use your own encoding, carry `dropped` too.
 
+## Peers from before choices
+A release from before choices counts as a peer that declares none, in either role. An optional choice is left out, and a required one fails the handshake on both sides. So make a choice optional when you add it to a protocol that has such peers. Two sides without choices send the same lines as before.
+
+That release skips fields that it doesn't know. To keep it from accepting terms whose choices it hasn't seen, the JSON also lists each choice as a feature, such as `$choice:compression`. It sees each reason about a choice as a `missing_feature` of that name. **So a feature's name can't begin with `$choice`.** The older release doesn't check that, so rename any such feature there too.
+
+This is done when a `Message` is written, by `to_json` or by a format that's derived from its type. If you encode one by hand, carry `terms.choices`, `offer.choices` and the new reasons, and see to older peers yourself.
+
 ## What's proved
 **Whatever the peer sends** (negotiation.stet, proved.stet, reason.stet):
-- The terms that a side agrees to satisfy its declaration. They have its required features and limits, each enabled feature has its prerequisites, each value is in range, and nothing is undeclared.
+- The terms that a side agrees to satisfy its declaration. They have its required features, limits and choices, each enabled feature and chosen value has its prerequisites, each limit is in range, and nothing is undeclared.
 - A side agrees in only two ways: it accepts the peer's proposal and tells the peer so, or the peer accepts its latest one.
 - A side never makes, counters or accepts a proposal past the smallest `max_rounds` that either side has stated so far, even if the peer goes on to state a larger one. Each message either ends its handshake or uses up two rounds.
 - A side accepts any proposal that satisfies it, if that comes in turn and within the rounds.
-- When a side rejects a proposal, its reason is true: the proposal is out of turn, the rounds have run out, the terms were already countered, or they conflict with the side's declaration. A conflict is judged by the versions and ranges that the peer sent. What a feature `lacks` is true too, or else comes from the peer's `dropped`.
-- Whatever a proposal's `dropped` holds, a side accepts, counters or rejects it in the same way, with the same terms or reason. Only what a `missing_feature` `lacks`, and the list that's passed back, can differ.
+- When a side rejects a proposal, its reason is true: the proposal is out of turn, the rounds have run out, the terms were already countered, or they conflict with the side's declaration. A conflict is judged by the versions, ranges and lists of values that the peer sent. What a feature or a value `lacks` is true too, or else comes from the peer's `dropped`.
+- Whatever a proposal's `dropped` holds, a side accepts, counters or rejects it in the same way, with the same terms or reason. Only what a `missing_feature` or an `unusable_choice` `lacks`, and the list that's passed back, can differ.
 - A side never counters the same terms twice.
 - A side that gives up replies with its reason, and a waiting side that's sent a rejection fails with that reason. An outcome never changes once it's settled.
 - `receive_json` does just what `receive` does with a line that it can read, and rejects any other as `malformed`. A message reads back from its JSON unchanged.
@@ -101,30 +118,33 @@ A side learns that from a proposal's `dropped`, which says what each dropped fea
 - Nothing in the package panics, and `receive_json` returns for any bytes at all.
 
 **When both sides use this package, and messages may be lost, repeated or reordered** (proved.stet):
-- If both finish successfully, they hold the same terms.
+- If both finish successfully, they hold the same terms, including the value of each choice.
 - If one says that its peer gave up, the peer holds that same failure.
 
 **When both sides use this package, and every message arrives once and in order** (dry_run.stet):
 - Neither side is left waiting. They end with the same terms, or with the same failure.
 - If any terms would satisfy both sides, they agree or run out of rounds.
 - They don't run out if both allow the rounds that "How terms are chosen" says are enough, and they never use more than that (rounds.stet).
-- What they agree on has the highest version, and every feature and limit, that they could have had. Each limit has the value in both ranges that's nearest to the initiator's preference.
-- A failure that isn't `out_of_rounds` has one of the first four reasons in the table, and it's true. The versions or ranges that it gives are the declared ones, and don't meet. The limit or feature that it names is required by the side that gave up, and the two couldn't have had it (conflict.stet).
-- What a `missing_feature` `lacks` is the feature itself, if the peer doesn't declare it. Otherwise it's one of its prerequisites, by either side's needs, that only one side declares or that's a limit whose ranges don't meet (cause.stet).
+- What they agree on has the highest version, and every feature and limit, that they could have had without choices. Each limit has the value in both ranges that's nearest to the initiator's preference.
+- With those features and limits, no value that the initiator prefers to the chosen one would work for both sides, and no choice is left out that has a value that would (preference.stet).
+- A failure that isn't `out_of_rounds` has one of the first seven reasons in the table, and it's true. The versions, ranges or values that it gives are the declared ones, and don't meet. The limit, feature or choice that it names is required by the side that gave up, and the two couldn't have had it (conflict.stet).
+- What a `missing_feature` `lacks` is the feature itself, if the peer doesn't declare it. Otherwise it's one of its prerequisites, by either side's needs, that only one side declares or that's a limit whose ranges don't meet. An `unusable_choice` names a value that both sides declare, and such a prerequisite of it (cause.stet).
 
 The laws about two sides are proved both for `Message` values passed to `receive`, and for lines passed to `receive_json`.
 
 ## Where the proofs stop
 - On a faulty network the sides may end differently. One may have agreed while the other is still waiting or has failed, and if two rejections cross, each side keeps its own.
-- The laws about two sides are about two copies of this release, and unchanged messages from this one handshake. With any other peer, only the first list holds, and a reason that the peer gives is taken on trust, as is what it says a dropped feature lacked.
+- The laws about two sides are about two copies of this release, and unchanged messages from this one handshake. With any other peer, only the first list holds, and a reason that the peer gives is taken on trust, as is what it says a dropped feature lacked or a value needs.
 - Nothing limits time or memory, and a side keeps each proposal that it counters. So keep a size limit on your reads, and keep `max_rounds` small.
 - The proofs take the claims of Stet's libraries as given, including those of the JSON reader.
 
 ## What's only tested
 - Which reason is given when several apply, and which two sets of terms a `disputed` list compares. The comparison itself is proved.
-- That the same two declarations name the same cause each time, when a feature has several.
+- That the same two declarations name the same cause each time, when a feature or a choice has several.
+- That this release and the one from before choices both agree on the same terms or both fail, and that the older one can read why. The tests talk to a copy of it, in tests/older_release.tests.
+- That `json.encode` and `json.decode` treat a `Message` as `to_json` does.
 - The reason that's given for a wrong acceptance. It's proved that the handshake fails.
 - That `handshake.negotiate` gives the same answer as two real sides.
 - Which lines can't be read, and that fields which aren't known are skipped, except inside a topic. Also that a `dropped` which can't be read is skipped.
-- That the JSON stays the same from one release to the next. A line is pinned for a proposal with and without `dropped`, an acceptance and each of the nine reasons, and is both written and read.
+- That the JSON stays the same from one release to the next. A line is pinned for a proposal with and without `dropped` and choices, an acceptance and each of the twelve reasons, and is both written and read.
 - Which declarations are refused, and the wording of reasons.

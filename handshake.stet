@@ -1,4 +1,5 @@
-// Brings two peers to the same version, features and limits, or names what they can't agree on.
+// Brings two peers to the same version, features, limits and choices, or names what they can't
+// agree on.
 
 pub module
 

@@ -1,6 +1,6 @@
 // A new client meets an old server, and then one that's too old. Each message is printed where a
 // real program would write it to its connection.
-import handshake { Declaration, Feature, Limit, Negotiation }
+import handshake { Choice, ChoiceValue, Declaration, Feature, Limit, Negotiation }
 
 fn new_client() -> Declaration {
   Declaration.new(
@@ -11,15 +11,27 @@ fn new_client() -> Declaration {
       Feature { name: "resume", needs: ["streams"] },
     ],
     limits: [Limit { name: "message_size", min: 1024, max: 65536 }],
+    choices: [
+      Choice {
+        name: "compression",
+        values: [ChoiceValue { name: "zstd", needs: ["streams"] }, ChoiceValue { name: "gzip" }],
+      },
+    ],
   )
 }
 
-// Its own kind of "resume" needs no streams, but the client's does.
+// Its own kinds of "resume" and "zstd" need no streams, but the client's do.
 fn old_server(largest_message: Int) -> Declaration {
   Declaration.new(
     versions: [1, 2],
     features: [Feature { name: "checksums" }, Feature { name: "resume" }],
     limits: [Limit { name: "message_size", min: 256, max: largest_message }],
+    choices: [
+      Choice {
+        name: "compression",
+        values: [ChoiceValue { name: "zstd" }, ChoiceValue { name: "gzip" }],
+      },
+    ],
   )
 }
 
@@ -40,8 +52,9 @@ fn meet(client_declaration: Declaration, server_declaration: Declaration) {
 
 fn report(name: Str, side: Negotiation) {
   match side.outcome {
-    :agreed(terms) =>
-      Console.print("{name}: version {terms.version}, {terms.features.keys()}, {terms.limits}")
+    :agreed(terms) => Console.print(
+      "{name}: version {terms.version}, {terms.features.keys()}, {terms.limits}, {terms.choices}"
+    )
     :failed(failure) => Console.print("{name}: {failure}")
     :pending => Console.print("{name}: still waiting")
   }

@@ -6,7 +6,7 @@ test "the client agrees with the old server, and is told why it can't with the o
   expect code == 0
 
   printed = stdout.out.utf8_lossy()
-  agreed = `version 2, ["checksums"], Map { "message_size": 4096 }`
+  agreed = `version 2, ["checksums"], Map { "message_size": 4096 }, Map { "compression": "gzip" }`
   refused =
     "the responder gave up: it needs message_size to be 256 to 512, but was offered 1024 to 65536"
   expect printed.lines().filter(line => not line.contains(" > ")).join("\n")
