@@ -208,12 +208,11 @@ pub proof fn traces_value(
       and (is_mismatch(own, peer, feature.lacks) or is_listed(proposal.dropped, feature.lacks))
   }
 
+  // This side's own list leads to a mismatch, or to where the peer's list takes over.
   prove is_mismatch(own, peer, nearer) or is_listed(proposal.dropped, nearer)
   prove is_mismatch(own, peer, root)
   follows_needs(own, peer, counter.dropped, found.lacks)
   follows_needs(own, peer, proposal.dropped, nearer)
-  prove leads_to(own, peer, found.lacks, root)
-  prove is_root_cause_of_value(own, peer, UnusableChoice { ..found, lacks: root })
 }
 
 proof fn follows_needs(a: Declaration, b: Declaration, dropped: [DroppedFeature], need: Topic) {

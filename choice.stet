@@ -90,7 +90,6 @@ fn first_usable(preferred: [ChoiceValue], others: [ChoiceValue], terms: Terms) -
 
   var usable = Set<Text>()
   for at, value in others {
-    invariant every name in usable { can_use(others, name, terms.features, terms.limits) }
     invariant every seen in others[..at] {
       if seen.works_with(terms.features, terms.limits) { usable.has(seen.name) }
     }

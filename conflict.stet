@@ -117,8 +117,4 @@ proof fn rules_out_choice(own: Declaration, peer: Declaration, reason: Reason, t
   require reason is :missing_choice(_) | :no_common_choice(_) | :unusable_choice(_)
   require is_true_conflict(reason, own, peer)
   claim not (own.is_satisfied_by(terms) and peer.is_satisfied_by(terms))
-
-  prove if own.is_satisfied_by(terms) and peer.is_satisfied_by(terms) {
-    is_workable(own, peer, terms)
-  }
 }

@@ -106,6 +106,10 @@ pub fn counter_terms(own: Declaration, offer: Offer) -> Counter fails Reason {
   version = counter_version(own, offer)
   limits = counter_limits(own, offer)
   (features, dropped) = counter_features(own, offer.terms.features, limits)
+
+  // Without these, the proof that nothing is added takes a long search.
+  prove every name, _ in limits { offer.terms.limits.has(name) }
+  prove every name in features { offer.terms.features.has(name) }
   Counter { terms: Terms { version, features, limits }, dropped }
 }
 
@@ -203,6 +207,10 @@ fn counter_features(
 
   claim if succeeds {
     own.can_enable(result.0, limits) and own.has_requirements_in(result.0)
+  }
+
+  claim if succeeds {
+    every name in result.0 { offered.has(name) }
   }
 
   claim every possible: Terms {

@@ -1,6 +1,6 @@
 // What it means for two sides to have the best value of each choice, and why they do. None of this
 // is compiled.
-import ./choice { choose, is_best, is_best_for }
+import ./choice { choose, is_best }
 import ./declaration { Declaration, can_use }
 import ./negotiation { Role }
 import ./offer { Offer }
@@ -53,12 +53,6 @@ pub proof fn chooses_best(
     and identical(terms, Terms { ..kept, choices })
   claim peer.can_choose(terms.choices, terms.features, terms.limits)
   claim has_best_values_for(role, own, peer, terms)
-
-  prove every name, ours in own.choices {
-    if peer.choices.get(name) is some(theirs) {
-      is_best_for(role, ours.values, theirs.values, terms.choices.get(name), kept)
-    }
-  }
 }
 
 // Terms with the best values have each choice that both sides could have with no more options.

@@ -322,6 +322,7 @@ proof fn has_required_choices(
   if peer_role is :initiator {
     keeps_usable_choices(peer, own, offered, counter)
   } else {
+    // The initiator's declaration always comes first.
     keeps_usable_choices(own, peer, offered, counter)
   }
 }
