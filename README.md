@@ -101,7 +101,7 @@ A release from before choices counts as a peer that declares none, in either rol
 
 That release skips fields that it doesn't know. To keep it from accepting terms whose choices it hasn't seen, the JSON also lists each choice as a feature, such as `$choice:compression`. It sees each reason about a choice as a `missing_feature` of that name. **So a feature's name can't begin with `$choice`.** The older release doesn't check that, so rename any such feature there too.
 
-This is done when a `Message` is written, by `to_json` or by a format that's derived from its type. If you encode one by hand, carry `terms.choices`, `offer.choices` and the new reasons, and see to older peers yourself.
+This is done when a `Message` is written as JSON, by `to_json` or as part of a type of your own. If you use your own encoding, carry `terms.choices`, `offer.choices` and the new reasons, and see to older peers yourself.
 
 ## What's proved
 **Whatever the peer sends** (negotiation.stet, proved.stet, reason.stet):
