@@ -1,7 +1,7 @@
 # Notes
 
 ## Open questions about the spec
-None.
+- Whose order counts when both sides insist on the same choice? The ticket doesn't say. For now it's the initiator's, since failing would break rule 6. So a client that insists on a poor list gets its way with a server that insists too.
 
 ## Rules that must always hold
 1. If we both finish successfully, we hold the same terms.
@@ -14,15 +14,18 @@ None.
 8. When we both use this package and every message arrives once and in order, what a failure says is lacking is the required feature or one of its prerequisites, or a prerequisite of the value that it names. It's something that one of us doesn't declare, or a limit with no common value.
 9. Nothing that a peer says about why it left a feature out changes whether we agree, or on what.
 10. Whatever the peer sends, I finish with each choice that I require, and only with values that I declared and that have their prerequisites.
-11. When we both use this release and agree, we hold the same value for each choice, and no value that the initiator prefers would have worked for us both. The version, features and limits are what they'd be without choices.
+11. When we both use this release and agree, we hold the same value for each choice, and no value that's earlier in the order that counts would have worked for us both. That's the responder's if it alone insists on that choice, and otherwise the initiator's. The version, features and limits are what they'd be without choices.
 12. When every message arrives once and in order, the release from before choices and this one both agree on the same terms, or both fail. That takes it that the older side has no feature with a reserved name, below.
+13. When I insist, and agree with a peer that uses this package with an ordinary list, no value that I prefer would have worked for us both. That includes the release from before insisting.
+14. Insisting on one choice never changes the value of another.
 
 ## Other rules that a user would notice
 - A round is one proposal or counterproposal, by either side. The acceptance or rejection that ends the handshake isn't one.
 - Each side states its `max_rounds`, 16 by default, and the smaller applies. A peer may lower its number in a later proposal, but raising it has no effect. Sides that disagree about the prerequisites of 15 or more shared features can run out at the default, although terms exist.
 - A limit is required unless it's declared optional, so one that only one side knows fails the handshake. An optional one is dropped, along with the features that need it.
 - An outcome never changes. A rejection that reaches a side that has finished is ignored, and the two outcomes then differ. That takes a faulty peer, or a connection that repeats, reorders or damages messages.
-- A side accepts any proposal that satisfies it. So a peer that isn't this package can open with the lowest version and no optional features, and get them.
+- A side accepts any proposal that satisfies it, unless it insists on a better value. So a peer that isn't this package can open with the lowest version and no optional features, and get them.
+- A side that insists judges what would work by the lists in the peer's latest offer. If a proposal satisfies it but a better value would work, it counters with just that value changed, or with an optional choice put back. If no round is left, the handshake fails as `out_of_rounds`, and if the peer comes back with the same terms, as `circular`.
 - For now, features belong to every version. The version is settled apart from the features and limits.
 - A topic takes no added field. A rejection that has one there is `malformed`, and its reason is lost. A later release can add a field beside the topic.
 - Names are compared byte for byte. A feature, a limit and a choice may have the same name, and are unrelated.
@@ -37,7 +40,8 @@ None.
 - A release from before choices sees the choice NAME as the feature `$choice:NAME`, and each reason about a choice as a `missing_feature` of that name. A list of what's disputed has choices last, but that release lists them among its features.
 - A proposal's `dropped` is left out of its JSON when it's empty. One that can't be read counts as empty, and doesn't make the line `malformed`.
 - A counterproposal passes the peer's `dropped` back unchanged, and adds an entry for each shared feature that it drops. So it can be larger than the opening: about four times, if every feature is dropped and the names are short.
-- Each proposal lists all of its sender's values, with what they need, even if the peer has no such choice.
+- Each proposal lists all of its sender's values, with what they need, even if the peer has no such choice. But where the sender insists and its order counts, a counterproposal's list stops at the first shared value that needs nothing by either side. That keeps rule 6 with the release from before insisting.
+- Each proposal names the choices on which its sender insists. That's left out of its JSON when there are none.
 - When a failure, a reason or a topic is printed, each control character or mark of direction in it is shown as U+FFFD. Its fields keep just what the peer sent.
 - A repeated proposal, or an opening when both sides initiate, ends a pending handshake as `out_of_turn`.
 - A message or a reason of a kind that this release doesn't know is `malformed`. So a later release may add fields to the JSON, except inside a topic, but not kinds.
