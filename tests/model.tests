@@ -6,6 +6,7 @@ import handshake {
 }
 import ./older_peers { meet_older, to_older }
 import ./older_release as older
+import ./ordinary_release as ordinary
 
 // These are few, so that the two sides often name the same ones.
 type FeatureName = a | b | c | d
@@ -537,4 +538,31 @@ test "the older release counts as a side without choices, and both agree or both
   (ours, theirs) =
     each((own, peer), (own.choosy(), peer.relaxed()), (own.relaxed(), peer.relaxed()))
   expect_older_has_no_choices(ours.declare(), theirs.declare(each(1, 2, 16)))
+}
+
+// Has this release and the one from before insisting play both sides, and checks that they send the
+// same lines.
+fn expect_ordinary_lines(initiator: Declaration, responder: Declaration) {
+  var (speaker, opening) = Negotiation.initiate(initiator)
+  var (ordinary_speaker, line) = ordinary.Negotiation.initiate(initiator)
+  var listener = Negotiation.respond(responder)
+  var ordinary_listener = ordinary.Negotiation.respond(responder)
+  expect line == opening.to_json()
+  loop {
+    reply = listener.receive_json(line)
+    expect reply == ordinary_listener.receive_json(line)
+    expect listener.outcome == ordinary_listener.outcome
+    line = reply else break
+    swap(edit speaker, edit listener)
+    swap(edit ordinary_speaker, edit ordinary_listener)
+  }
+}
+
+test "sides with ordinary lists send just the lines that the release from before insisting does" (
+  first: PlanWithChoices,
+  second: PlanWithChoices,
+) {
+  (a, b) = (first.side(), second.side())
+  (ours, theirs) = each((a, b), (a.choosy(), b.choosy()), (a.relaxed(), b.relaxed()))
+  expect_ordinary_lines(ours.declare(each(1, 2, 16)), theirs.declare())
 }
