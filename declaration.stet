@@ -34,9 +34,12 @@ pub fn Limit.opening_value(self) -> Int { @preferred else @max }
 // Something that both sides have to settle on one value of, such as a cipher.
 pub data Choice {
   name: Text,
-  // The best comes first. It's the initiator's order that counts.
+  // The best comes first. It's the initiator's order that counts, unless only the responder
+  // insists.
   values: List<ChoiceValue>,
   is_required: Bool = true,
+  // Whether this order counts in place of an ordinary list from the peer, whichever initiates.
+  insists_on_order: Bool = false,
 }
 
 pub data ChoiceValue {

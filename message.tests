@@ -1,4 +1,4 @@
-import ./declaration { ChoiceValue }
+import ./declaration { Choice, ChoiceValue, Declaration }
 import ./reason {
   ChoiceConflict, Dispute, LimitConflict, Malformed, MissingChoice, MissingFeature, MissingLimit,
   OutOfRounds, UnusableChoice, VersionConflict,
@@ -91,6 +91,21 @@ test "the wire format of offered values stays as it is" {
       + `"features":["$choice:codec"],"limits":{},"choices":{"codec":"gzip"}},`
       + `"versions":[1],"ranges":{},"choices":{"codec":[`
       + `{"name":"zstd","needs":["dict"],"needs_limits":["window"]},{"name":"gzip"}]}}}`,
+  )
+}
+
+test "the wire format of insisting stays as it is" {
+  values: List<ChoiceValue> = [ChoiceValue { name: "a" }]
+  own = Declaration.new([1], choices: [
+    Choice { name: "codec", values },
+    Choice { name: "cipher", values, insists_on_order: true },
+  ])
+
+  expect_pinned(
+    :propose(Proposal { round: 2, max_rounds: 16, offer: Offer.of(own, Terms { version: 1 }) }),
+    `{"type":"propose","round":2,"max_rounds":16,"offer":{`
+      + `"terms":{"version":1,"features":[],"limits":{}},"versions":[1],"ranges":{},`
+      + `"choices":{"codec":[{"name":"a"}],"cipher":[{"name":"a"}]},"insists_on":["cipher"]}}`,
   )
 }
 

@@ -11,6 +11,8 @@ pub data Offer {
   ranges: Map<Text, Range> = Map(),
   // All the values of each of the sender's choices, best first.
   choices: Map<Text, List<ChoiceValue>> = Map(),
+  // The choices for which the sender insists on its own order.
+  insists_on: Set<Text> = Set(),
 }
 
 pub fn Offer.of(own: Declaration, take terms: Terms) -> Offer {
@@ -19,9 +21,13 @@ pub fn Offer.of(own: Declaration, take terms: Terms) -> Offer {
 
   var ranges = Map<Text, Range>()
   for name, limit in own.limits { ranges[name] = limit.range() }
-  var choices = Map<Text, List<ChoiceValue>>()
-  for name, choice in own.choices { choices[name] = choice.values }
-  Offer { terms, versions: own.versions, ranges, choices }
+  var choices = Map<Text, List<ChoiceValue>>(), insists_on = Set<Text>()
+  for name, choice in own.choices {
+    choices[name] = choice.values
+    if choice.insists_on_order { insists_on.add(name) }
+  }
+
+  Offer { terms, versions: own.versions, ranges, choices, insists_on }
 }
 
 // Asks for everything: the highest version, every feature, and the preferred value of each limit

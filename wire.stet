@@ -29,8 +29,9 @@ pub data WireOffer {
   terms: WireTerms,
   versions: List<Int>,
   ranges: Map<Text, Range> = Map(),
-  // It's none in place of empty, so that it's left out.
+  // These are none in place of empty, so that they're left out.
   choices: Map<Text, List<ChoiceValue>>? = none,
+  insists_on: Set<Text>? = none,
 }
 
 pub data WireTerms {
@@ -93,12 +94,13 @@ pub fn WireMessage.into_message(take self) -> Message {
 fn WireOffer.of(take offer: Offer) -> WireOffer {
   claim result.stands_for(old offer)
 
-  Offer { terms, versions, ranges, choices } = take offer
+  Offer { terms, versions, ranges, choices, insists_on } = take offer
   WireOffer {
     terms: WireTerms.of(terms),
     versions,
     ranges,
     choices: if choices.is_empty() { none } else { choices },
+    insists_on: if insists_on.is_empty() { none } else { insists_on },
   }
 }
 
@@ -107,8 +109,14 @@ fn WireOffer.into_offer(take self) -> Offer {
     if (old self).stands_for(offer) { result == offer }
   }
 
-  WireOffer { terms, versions, ranges, choices } = take self
-  Offer { terms: terms.into_terms(), versions, ranges, choices: choices else Map() }
+  WireOffer { terms, versions, ranges, choices, insists_on } = take self
+  Offer {
+    terms: terms.into_terms(),
+    versions,
+    ranges,
+    choices: choices else Map(),
+    insists_on: insists_on else Set(),
+  }
 }
 
 fn WireTerms.of(take terms: Terms) -> WireTerms {
@@ -290,7 +298,16 @@ spec fn WireOffer.stands_for(self, offer: Offer) -> Bool {
   @terms.stands_for(offer.terms)
     and @versions == offer.versions
     and @ranges == offer.ranges
-    and if @choices is some(choices) { choices == offer.choices } else { offer.choices.is_empty() }
+    and (if @choices is some(choices) {
+      choices == offer.choices
+    } else {
+      offer.choices.is_empty()
+    })
+    and if @insists_on is some(names) {
+      names == offer.insists_on
+    } else {
+      offer.insists_on.is_empty()
+    }
 }
 
 spec fn WireTerms.stands_for(self, terms: Terms) -> Bool {
