@@ -1,12 +1,21 @@
 // Which value each choice gets, once the features and limits are known.
-import ./declaration { ChoiceValue, Declaration, can_use }
+import ./declaration { Choice, ChoiceValue, Declaration, can_use }
 import ./negotiation { Role }
 import ./offer { Offer }
 import ./reason { ChoiceConflict, MissingChoice, Reason, UnusableChoice }
 import ./terms { Terms, Topic }
 
-// Gives each choice the initiator's first value that both sides could use with these terms'
-// features and limits. An offer says what its sender's values need, so this takes no extra round.
+// Whether the order that counts for a choice is this side's, and not its peer's.
+table has_the_say(role: Role, insists: Bool, peer_insists: Bool) -> Bool {
+  _          | true  | false => true
+  _          | false | true  => false
+  :initiator | _     | _     => true
+  :responder | _     | _     => false
+}
+
+// Gives each choice the first value, in the order that counts, that both sides could use with these
+// terms' features and limits. An offer says what its sender's values need, so this takes no extra
+// round.
 pub fn choose(own: Declaration, role: Role, offer: Offer, terms: Terms) -> Map<Text, Text>
     fails Reason {
   claim if succeeds {
@@ -49,7 +58,7 @@ pub fn choose(own: Declaration, role: Role, offer: Offer, terms: Terms) -> Map<T
       }
     }
 
-    if chosen_value(name, choice.values, role, offer, terms) is some(value) {
+    if chosen_value(name, choice, role, offer, terms) is some(value) {
       chosen[name] = value
     } else if choice.is_required {
       fail choice_refusal(name, choice.values, offer, terms)
@@ -59,7 +68,9 @@ pub fn choose(own: Declaration, role: Role, offer: Offer, terms: Terms) -> Map<T
   chosen
 }
 
-fn chosen_value(name: Str, ours: [ChoiceValue], role: Role, offer: Offer, terms: Terms) -> Text? {
+fn chosen_value(name: Str, choice: Choice, role: Role, offer: Offer, terms: Terms) -> Text? {
+  spec ours = choice.values
+
   claim if offer.choices.get(name) is some(theirs) {
     is_best_for(role, ours, theirs, result, terms)
       and if result is some(value) {
@@ -73,10 +84,39 @@ fn chosen_value(name: Str, ours: [ChoiceValue], role: Role, offer: Offer, terms:
   }
 
   theirs = try offer.choices.get(name)
-  match role {
-    :initiator => first_usable(ours, theirs, terms)
-    :responder => first_usable(theirs, ours, terms)
+  if has_the_say(role, choice.insists_on_order, offer.insists_on.has(name)) {
+    first_usable(choice.values, theirs, terms)
+  } else {
+    first_usable(theirs, choice.values, terms)
   }
+}
+
+// Returns the offered terms with each better value that this side insists on, or none if there's no
+// such value. Nothing else in them changes, even if the peer could have done better for itself.
+pub fn insisted_terms(own: Declaration, role: Role, offer: Offer) -> Terms? {
+  var better = Map<Text, Text>()
+  for name, choice in own.choices {
+    if better_value(name, choice, role, offer) is some(value) { better[name] = value }
+  }
+
+  if better.is_empty() { return none }
+  var terms = copy offer.terms
+  for name, value in better { terms.choices[name] = value }
+  terms
+}
+
+// The first value that would work for both sides, if this side insists on it over the offered one.
+fn better_value(name: Str, choice: Choice, role: Role, offer: Offer) -> Text? {
+  if not overrules(name, choice, role, offer) { return none }
+  theirs = try offer.choices.get(name)
+  offered = offer.terms.choices.get(name)
+  rank = choice.values.find_where(value => offered == value.name) else choice.values.size
+  first_usable(choice.values[..rank], theirs, offer.terms)
+}
+
+// Whether this side insists on its order for a choice, and the offer's sender has to give way.
+fn overrules(name: Str, choice: Choice, role: Role, offer: Offer) -> Bool {
+  choice.insists_on_order and has_the_say(role, true, offer.insists_on.has(name))
 }
 
 fn first_usable(preferred: [ChoiceValue], others: [ChoiceValue], terms: Terms) -> Text? {

@@ -1,5 +1,5 @@
 // One side of a handshake. It does no input or output, so its user carries the messages.
-import ./choice { choose, names_choice_conflict }
+import ./choice { choose, insisted_terms, names_choice_conflict }
 import ./declaration { Declaration, Round }
 import ./message { Message, Proposal, is_line_of, read_message, root_cause }
 import ./offer { Counter, Offer, counter_terms, names_conflict, opening_terms }
@@ -227,10 +227,14 @@ fn Negotiation.answer(self, proposal: Proposal) -> Message fails Reason {
   }
 
   offered = proposal.offer.terms
-  if @declaration.allows(offered) { return :accept(offered) }
+  counter = if @declaration.allows(offered) {
+    terms = insisted_terms(@declaration, @role, proposal.offer) else return :accept(offered)
+    Counter { terms, dropped: [] }
+  } else {
+    counter_proposal(@declaration, @role, proposal)
+  }
 
   // The most specific reason comes first: a conflict, then a circle, then the count of rounds.
-  counter = counter_proposal(@declaration, @role, proposal)
   if @refused.has(offered) {
     fail :circular(Dispute { disputed: offered.differences(counter.terms) })
   }

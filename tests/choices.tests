@@ -5,17 +5,17 @@ import handshake {
 }
 import ./causes { failure_of, meet }
 
-fn value(name: Str, needs: List<Text> = []) -> ChoiceValue { ChoiceValue { name, needs } }
+pub fn value(name: Str, needs: List<Text> = []) -> ChoiceValue { ChoiceValue { name, needs } }
 
-fn one_of(name: Str, values: List<Text>, is_required: Bool = true) -> Choice {
+pub fn one_of(name: Str, values: List<Text>, is_required: Bool = true) -> Choice {
   Choice { name, values: values.map(each => value(each)), is_required }
 }
 
-fn having(choices: [Choice], features: List<Text> = []) -> Declaration {
+pub fn having(choices: [Choice], features: List<Text> = []) -> Declaration {
   Declaration.new([1], features.map(name => Feature { name }), choices: choices)
 }
 
-fn chosen(name: Str, value: Str, features: List<Text> = []) -> Terms {
+pub fn chosen(name: Str, value: Str, features: List<Text> = []) -> Terms {
   Terms { version: 1, features: Set.of(features), choices: Map.of_pairs([(name, value)]) }
 }
 
