@@ -172,9 +172,14 @@ fn best_terms(initiator: Side, responder: Side) -> Terms? {
     (terms.version, terms.features.size + terms.limits.size, -distance)
   })
 
-  // Each choice then gets the initiator's first value that both can use.
+  // Each choice then gets the first value that both can use. An order that's insisted on counts in
+  // place of an ordinary list, and otherwise the initiator's does.
   for choice in initiator.choices {
-    value = choice.values.first_where(
+    insisted = responder.choices.first_where(
+      each => each.name == choice.name and each.insists_on_order and not choice.insists_on_order
+    )
+
+    value = (insisted else choice).values.first_where(
       each => initiator.can_use(choice.name, each.name, best)
         and responder.can_use(choice.name, each.name, best)
     ) else continue
@@ -565,4 +570,54 @@ test "sides with ordinary lists send just the lines that the release from before
   (a, b) = (first.side(), second.side())
   (ours, theirs) = each((a, b), (a.choosy(), b.choosy()), (a.relaxed(), b.relaxed()))
   expect_ordinary_lines(ours.declare(each(1, 2, 16)), theirs.declare())
+}
+
+data InsistentPlan { plan: PlanWithChoices, insists: [Bool; 2] }
+
+fn InsistentPlan.side(self) -> Side {
+  var side = @plan.side()
+  for at, edit choice in side.choices { choice.insists_on_order = @insists[at] }
+  side
+}
+
+test "the sides find the best values when either of them insists, or both do" (
+  first: InsistentPlan,
+  second: InsistentPlan,
+) {
+  (a, b) = (first.side(), second.side())
+  expect_best(a, b)
+  expect_best(a.choosy(), b.choosy())
+  expect_best(a.relaxed(), b.relaxed())
+}
+
+test "insisting changes no other term and no reason, and adds no round after the second" (
+  first: InsistentPlan,
+  second: InsistentPlan,
+) {
+  (a, b) = (first.side().choosy(), second.side().choosy())
+  insisted = converse(a.declare(), b.declare())
+  plain = converse(first.plan.side().choosy().declare(), second.plan.side().choosy().declare())
+  expect insisted.rounds <= max(plain.rounds, 2)
+
+  var expected = copy plain.outcome
+  if edit expected is :agreed(terms) and insisted.outcome is :agreed(actual) {
+    for choice in b.choices {
+      if choice.insists_on_order and terms.choices.has(choice.name) {
+        terms.choices[choice.name] = actual.choices[choice.name]
+      }
+    }
+  }
+
+  expect insisted.outcome == expected
+}
+
+test "the older release counts as a side without choices for one that insists too" (
+  first: InsistentPlan,
+  second: Plan,
+) {
+  (own, peer) = (first.side(), side_of(second).relaxed())
+  expect_older_has_no_choices(
+    each(own.choosy(), own.relaxed()).declare(),
+    peer.declare(each(1, 16)),
+  )
 }
