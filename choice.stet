@@ -114,6 +114,29 @@ fn better_value(name: Str, choice: Choice, role: Role, offer: Offer) -> Text? {
   first_usable(choice.values[..rank], theirs, offer.terms)
 }
 
+// Returns the offer that answers the peer's with these terms.
+//
+// The release from before insisting picks by the initiator's order whenever it counters, and it
+// takes a round to undo that. So a list that's insisted on leaves out the values that can never
+// win. Then that peer has just one to pick once every feature and limit is gone, which is the only
+// time that it has no round to spare.
+pub fn counter_offer(own: Declaration, role: Role, offer: Offer, take terms: Terms) -> Offer {
+  var reply = Offer.of(own, terms)
+  for name, choice in own.choices {
+    if overrules(name, choice, role, offer) and offer.choices.get(name) is some(theirs) {
+      reply.choices[name] = contenders(choice.values, theirs)
+    }
+  }
+
+  reply
+}
+
+// This side's values, as far as the first that both sides could use with no feature or limit.
+fn contenders(ours: [ChoiceValue], theirs: [ChoiceValue]) -> List<ChoiceValue> {
+  last = find_usable(ours, theirs, Terms { version: 0 }) else return ours
+  ours[..last + 1]
+}
+
 // Whether this side insists on its order for a choice, and the offer's sender has to give way.
 fn overrules(name: Str, choice: Choice, role: Role, offer: Offer) -> Bool {
   choice.insists_on_order and has_the_say(role, true, offer.insists_on.has(name))
@@ -128,6 +151,10 @@ fn first_usable(preferred: [ChoiceValue], others: [ChoiceValue], terms: Terms) -
     have_none_usable(preferred, others, terms)
   }
 
+  preferred[try find_usable(preferred, others, terms)].name
+}
+
+fn find_usable(preferred: [ChoiceValue], others: [ChoiceValue], terms: Terms) -> Size? {
   var usable = Set<Text>()
   for at, value in others {
     invariant every seen in others[..at] {
@@ -137,7 +164,7 @@ fn first_usable(preferred: [ChoiceValue], others: [ChoiceValue], terms: Terms) -
     if value.lacks(terms) is none { usable.add(value.name) }
   }
 
-  preferred.first_where(value => usable.has(value.name) and value.lacks(terms) is none)?.name
+  preferred.find_where(value => usable.has(value.name) and value.lacks(terms) is none)
 }
 
 // Says why a choice has no value. What that lacks is a direct prerequisite, by either side.

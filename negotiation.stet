@@ -1,5 +1,5 @@
 // One side of a handshake. It does no input or output, so its user carries the messages.
-import ./choice { choose, insisted_terms, names_choice_conflict }
+import ./choice { choose, counter_offer, insisted_terms, names_choice_conflict }
 import ./declaration { Declaration, Round }
 import ./message { Message, Proposal, is_line_of, read_message, root_cause }
 import ./offer { Counter, Offer, counter_terms, names_conflict, opening_terms }
@@ -246,7 +246,7 @@ fn Negotiation.answer(self, proposal: Proposal) -> Message fails Reason {
   // The peer's list is passed back as it is. Putting its root causes in this side's entries would
   // copy a name that the peer chose once for each dependent.
   dropped = proposal.dropped + counter.dropped
-  offer = Offer.of(@declaration, counter.terms)
+  offer = counter_offer(@declaration, @role, proposal.offer, counter.terms)
   :propose(Proposal { round: proposal.round + 1, max_rounds, offer, dropped })
 }
 

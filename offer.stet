@@ -9,7 +9,8 @@ pub data Offer {
   terms: Terms,
   versions: List<Int>,
   ranges: Map<Text, Range> = Map(),
-  // All the values of each of the sender's choices, best first.
+  // The values of each of the sender's choices, best first. One that insists may leave out those
+  // that can never be picked.
   choices: Map<Text, List<ChoiceValue>> = Map(),
   // The choices for which the sender insists on its own order.
   insists_on: Set<Text> = Set(),

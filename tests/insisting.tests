@@ -1,7 +1,10 @@
 // Whole handshakes in which a side insists on its own order for a choice.
-import handshake { Choice, Declaration, Feature, Message, Negotiation, Offer, Proposal, Terms }
+import handshake {
+  Choice, Declaration, Feature, Message, Negotiation, Offer, Outcome, Proposal, Role, Terms,
+}
 import ./causes { failure_of, meet }
 import ./choices { chosen, having, one_of, value }
+import ./ordinary_release as ordinary
 
 fn insisting(choice: Choice) -> Choice { Choice { ..choice, insists_on_order: true } }
 
@@ -82,6 +85,71 @@ test "a side with no round left to insist in fails, and doesn't settle for less"
   hasty = Declaration.new([1], max_rounds: 1, choices: [poor_list()])
   expect failure_of(hasty, server())
     == ("the responder gave up: max_rounds is 1, which didn't settle the choice cipher", 1)
+}
+
+// Does what `meet` does, with the release from before insisting in the other role.
+pub fn meet_ordinary(own: Declaration, role: Role, theirs: Declaration) -> (Outcome, Int) {
+  var (side, opening) = Negotiation.initiate(own)
+  var (peer, line) = ordinary.Negotiation.initiate(theirs)
+  var rounds = 0
+  if role is :initiator {
+    peer = ordinary.Negotiation.respond(theirs)
+    line = peer.receive_json(opening.to_json()) else panic("there's no reply")
+    rounds += 1
+  } else {
+    side = Negotiation.respond(own)
+  }
+
+  loop {
+    line = side.receive_json(line) else break
+    rounds += 1
+    line = peer.receive_json(line) else break
+    rounds += 1
+  }
+
+  expect side.outcome == peer.outcome
+  (side.outcome, rounds)
+}
+
+test "the release from before insisting gives way, whichever side initiates" {
+  agreed = Outcome.agreed(chosen("cipher", "aes256"))
+  expect meet_ordinary(server(), :responder, client()) == (agreed, 2)
+  expect meet_ordinary(server(), :initiator, client()) == (agreed, 1)
+}
+
+// It has to drop "resume" in the third round, if its peer has no "streams".
+fn resuming_client(max_rounds: Int) -> Declaration {
+  features = [
+    Feature { name: "hardware" },
+    Feature { name: "streams" },
+    Feature { name: "resume", needs: ["streams"] },
+  ]
+  Declaration.new([1], features, [], max_rounds, [poor_list()])
+}
+
+test "if that release picks by its own order again in a later round, it's countered again" {
+  own = having([accelerated()], ["hardware", "resume"])
+  agreed = Outcome.agreed(chosen("cipher", "aes256", ["hardware"]))
+  expect meet_ordinary(own, :responder, resuming_client(4)) == (agreed, 4)
+  expect meet(resuming_client(3), own) == (agreed, 3)
+
+  // They share two features, so three rounds were never said to be enough.
+  expect meet_ordinary(own, :responder, resuming_client(3)).0 is :failed(failure)
+    and "{failure}"
+      == "the responder gave up: max_rounds is 3, which didn't settle the choice cipher"
+}
+
+test "that release needs no more rounds than it was told are enough" {
+  // They share one feature, which allows for three rounds.
+  own = having([insisting(good_list())], ["resume"])
+  expect meet_ordinary(own, :responder, resuming_client(3))
+    == (:agreed(chosen("cipher", "aes256")), 3)
+
+  // It still has a value to fall back on, when it drops what the best one needs.
+  values = [value("aes256", ["resume"]), value("chacha"), value("aes128"), value("3des")]
+  needy = having([insisting(Choice { name: "cipher", values })], ["resume"])
+  expect meet_ordinary(needy, :responder, resuming_client(3))
+    == (:agreed(chosen("cipher", "aes128")), 3)
 }
 
 // The rest are about peers that aren't this package.

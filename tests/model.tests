@@ -4,6 +4,7 @@ import handshake {
   Choice, ChoiceValue, Declaration, Failure, Feature, Limit, Negotiation, Outcome, Terms,
   UnusableChoice,
 }
+import ./insisting { meet_ordinary }
 import ./older_peers { meet_older, to_older }
 import ./older_release as older
 import ./ordinary_release as ordinary
@@ -420,10 +421,7 @@ test "two rounds are enough, plus one for each option that the sides share" (
   second: Plan,
 ) {
   (initiator, responder) = (side_of(first).relaxed(), side_of(second).relaxed())
-  common = initiator.features.count(
-    ours => responder.features.any(theirs => theirs.name == ours.name)
-  ) + initiator.limits.count(ours => responder.limits.any(theirs => theirs.name == ours.name))
-
+  common = shared_option_count(initiator, responder)
   expect converse(initiator.declare(), responder.declare()).rounds <= 2 + common
 }
 
@@ -620,4 +618,71 @@ test "the older release counts as a side without choices for one that insists to
     each(own.choosy(), own.relaxed()).declare(),
     peer.declare(each(1, 16)),
   )
+}
+
+fn shared_option_count(a: Side, b: Side) -> Int {
+  a.features.count(ours => b.features.any(theirs => theirs.name == ours.name))
+    + a.limits.count(ours => b.limits.any(theirs => theirs.name == ours.name))
+}
+
+// The peer allows only the rounds that README.md says are enough.
+fn expect_ordinary_gives_way(own: Side, peer: Side) {
+  (ours, theirs) = (own.declare(), peer.declare(2 + shared_option_count(own, peer)))
+  expect meet_ordinary(ours, :initiator, theirs).0 == converse(ours, theirs).outcome
+  expect meet_ordinary(ours, :responder, theirs).0 == converse(theirs, ours).outcome
+}
+
+test "the release from before insisting ends as this one does with an ordinary list" (
+  first: InsistentPlan,
+  second: PlanWithChoices,
+) {
+  (own, peer) = (first.side(), second.side())
+  expect_ordinary_gives_way(own, peer)
+  expect_ordinary_gives_way(own.choosy(), peer.choosy())
+  expect_ordinary_gives_way(own.relaxed(), peer.relaxed())
+}
+
+// Random sides seldom share several values and also haggle for long, so these always do. Their
+// features are a chain that's dropped a link in each round, and their lists are in opposite orders.
+data HagglePlan { links: Small, keeps_feature: Bool, needs: [[Small?; 3]; 2] }
+
+fn HagglePlan.side(self, at: Int, insists_on_order: Bool) -> Side {
+  var side = Side { versions: [1] }
+  if at == 0 { side.features.push(Feature { name: "link -1" }) }
+  if @keeps_feature { side.features.push(Feature { name: "link 3" }) }
+  for link in 0..@links {
+    needs: List<Text> = if link % 2 == at { ["link {link - 1}"] } else { [] }
+    side.features.push(Feature { name: "link {link}", needs })
+  }
+
+  var values = List<ChoiceValue>()
+  for index, need in @needs[at] {
+    needs = side.features.map(each => each.name).filter(name => name == "link {need else 9}")
+    values.push(ChoiceValue { name: "{index}", needs })
+  }
+
+  if at == 1 { values.reverse() }
+  side.choices.push(Choice { name: "cipher", values, insists_on_order })
+  side
+}
+
+test "the side that insists gets its best value after a long haggle, with either release" (
+  plan: HagglePlan,
+) {
+  at = each(0, 1)
+  (own, peer) = (plan.side(at, true), plan.side(1 - at, false))
+  expect_ordinary_gives_way(own, peer)
+
+  features: Set<Text> = if plan.keeps_feature { Set.of(["link 3"]) } else { Set() }
+  kept = Terms { version: 1, features }
+  best = own.values_of("cipher").first_where(
+    each => own.can_use("cipher", each.name, kept) and peer.can_use("cipher", each.name, kept)
+  )
+
+  outcome = converse(peer.declare(), own.declare()).outcome
+  if best is some(value) {
+    expect outcome == :agreed(Terms { ..kept, choices: Map.of_pairs([("cipher", value.name)]) })
+  } else {
+    expect outcome is :failed(Failure { reason: :unusable_choice(_), .. })
+  }
 }
