@@ -4,6 +4,8 @@ import ./choice { has_need, names_choice_conflict }
 import ./conflict { has_shared_limits, is_true_conflict }
 import ./declaration { Declaration }
 import ./message { Proposal, root_cause }
+import ./negotiation { Role }
+import ./preference { lists_contenders }
 import ./offer { Counter, DroppedFeature, Offer, counter_terms, is_lacking, is_listed }
 import ./reason { MissingFeature, Reason, UnusableChoice }
 import ./terms { Terms, Topic }
@@ -175,6 +177,7 @@ proof fn finds_root(a: Declaration, b: Declaration, proposal: Proposal, name: Te
 pub proof fn traces_value(
   own: Declaration,
   peer: Declaration,
+  peer_role: Role,
   proposal: Proposal,
   counter: Counter,
   found: UnusableChoice,
@@ -183,7 +186,9 @@ pub proof fn traces_value(
   spec nearer = root_cause(counter.dropped, found.lacks)
   spec root = root_cause(proposal.dropped, nearer)
 
-  require offer.is_from(peer) and offer.has_values_of(peer) and peer.is_satisfied_by(offer.terms)
+  require offer.is_from(peer)
+    and lists_contenders(offer, peer_role, peer, own)
+    and peer.is_satisfied_by(offer.terms)
   require has_shared_limits(own, peer, offer.terms) and has_shared_limits(own, peer, counter.terms)
   require explains(peer, own, proposal.dropped, offer.terms)
   require counter_terms(own, offer) returns made and identical(made, counter)

@@ -32,7 +32,13 @@ pub fn choose(own: Declaration, role: Role, offer: Offer, terms: Terms) -> Map<T
   claim if succeeds {
     every name, choice in own.choices {
       if offer.choices.get(name) is some(theirs) {
-        is_best_for(role, choice.values, theirs, result.get(name), terms)
+        is_best_for(
+          counts_over(choice, role, offer.insists_on.has(name)),
+          choice.values,
+          theirs,
+          result.get(name),
+          terms,
+        )
       }
     }
   }
@@ -54,7 +60,13 @@ pub fn choose(own: Declaration, role: Role, offer: Offer, terms: Terms) -> Map<T
 
     invariant every seen, ours in own.choices {
       if not _rest.has(seen) and offer.choices.get(seen) is some(theirs) {
-        is_best_for(role, ours.values, theirs, chosen.get(seen), terms)
+        is_best_for(
+          counts_over(ours, role, offer.insists_on.has(seen)),
+          ours.values,
+          theirs,
+          chosen.get(seen),
+          terms,
+        )
       }
     }
 
@@ -72,7 +84,7 @@ fn chosen_value(name: Str, choice: Choice, role: Role, offer: Offer, terms: Term
   spec ours = choice.values
 
   claim if offer.choices.get(name) is some(theirs) {
-    is_best_for(role, ours, theirs, result, terms)
+    is_best_for(counts_over(choice, role, offer.insists_on.has(name)), ours, theirs, result, terms)
       and if result is some(value) {
         can_use(ours, value, terms.features, terms.limits)
           and can_use(theirs, value, terms.features, terms.limits)
@@ -94,19 +106,46 @@ fn chosen_value(name: Str, choice: Choice, role: Role, offer: Offer, terms: Term
 // Returns the offered terms with each better value that this side insists on, or none if there's no
 // such value. Nothing else in them changes, even if the peer could have done better for itself.
 pub fn insisted_terms(own: Declaration, role: Role, offer: Offer) -> Terms? {
+  claim (result is none) == has_insisted_values(own, role, offer, offer.terms)
+  claim if result is some(terms) {
+    has_insisted_values(own, role, offer, terms) and changes_only_insisted(own, role, offer, terms)
+  }
+
+  claim if result is some(terms) and own.is_satisfied_by(offer.terms) { own.is_satisfied_by(terms) }
+
   var better = Map<Text, Text>()
   for name, choice in own.choices {
+    invariant every seen, _ in better { own.choices.has(seen) and not _rest.has(seen) }
+    invariant every seen, ours in own.choices {
+      _rest.has(seen) or is_betterment(seen, ours, role, offer, better.get(seen))
+    }
+
     if better_value(name, choice, role, offer) is some(value) { better[name] = value }
   }
 
   if better.is_empty() { return none }
   var terms = copy offer.terms
-  for name, value in better { terms.choices[name] = value }
+  for name, value in better {
+    invariant identical(terms, Terms { ..offer.terms, choices: terms.choices })
+    invariant every other: Text {
+      terms.choices.get(other)
+        == if better.has(other) and not _rest.has(other) {
+          better.get(other)
+        } else {
+          offer.terms.choices.get(other)
+        }
+    }
+
+    terms.choices[name] = value
+  }
+
   terms
 }
 
 // The first value that would work for both sides, if this side insists on it over the offered one.
 fn better_value(name: Str, choice: Choice, role: Role, offer: Offer) -> Text? {
+  claim is_betterment(name, choice, role, offer, result)
+
   if not overrules(name, choice, role, offer) { return none }
   theirs = try offer.choices.get(name)
   offered = offer.terms.choices.get(name)
@@ -121,8 +160,15 @@ fn better_value(name: Str, choice: Choice, role: Role, offer: Offer) -> Text? {
 // win. Then that peer has just one to pick once every feature and limit is gone, which is the only
 // time that it has no round to spare.
 pub fn counter_offer(own: Declaration, role: Role, offer: Offer, take terms: Terms) -> Offer {
+  claim identical(result.terms, old terms) and result.is_from(own)
+  claim lists_enough(result, own, role, offer)
+
   var reply = Offer.of(own, terms)
+  spec whole = reply
   for name, choice in own.choices {
+    invariant identical(reply, Offer { ..whole, choices: reply.choices })
+    invariant lists_enough(reply, own, role, offer)
+
     if overrules(name, choice, role, offer) and offer.choices.get(name) is some(theirs) {
       reply.choices[name] = contenders(choice.values, theirs)
     }
@@ -133,6 +179,8 @@ pub fn counter_offer(own: Declaration, role: Role, offer: Offer, take terms: Ter
 
 // This side's values, as far as the first that both sides could use with no feature or limit.
 fn contenders(ours: [ChoiceValue], theirs: [ChoiceValue]) -> List<ChoiceValue> {
+  claim result == ours or ends_with_sure_value(result, ours, theirs)
+
   last = find_usable(ours, theirs, Terms { version: 0 }) else return ours
   ours[..last + 1]
 }
@@ -155,6 +203,19 @@ fn first_usable(preferred: [ChoiceValue], others: [ChoiceValue], terms: Terms) -
 }
 
 fn find_usable(preferred: [ChoiceValue], others: [ChoiceValue], terms: Terms) -> Size? {
+  claim every at, value in preferred {
+    if value.works_with(terms.features, terms.limits)
+        and can_use(others, value.name, terms.features, terms.limits) {
+      result is some(found) and found <= at
+    }
+  }
+
+  claim if result is some(at) {
+    at < preferred.size
+      and preferred[at].works_with(terms.features, terms.limits)
+      and can_use(others, preferred[at].name, terms.features, terms.limits)
+  }
+
   var usable = Set<Text>()
   for at, value in others {
     invariant every seen in others[..at] {
@@ -204,19 +265,110 @@ pub spec fn is_best(
   }
 }
 
+// Whether a side's order counts over its peer's. An initiator's does unless only the peer insists.
+pub spec fn counts_over(choice: Choice, role: Role, peer_insists: Bool) -> Bool {
+  if role is :initiator {
+    choice.insists_on_order or not peer_insists
+  } else {
+    choice.insists_on_order and not peer_insists
+  }
+}
+
 pub spec fn is_best_for(
-  role: Role,
+  is_our_order: Bool,
   ours: [ChoiceValue],
   theirs: [ChoiceValue],
   chosen: Text?,
   terms: Terms,
 ) -> Bool {
   opaque
-  if role is :initiator {
+  if is_our_order {
     is_best(ours, theirs, chosen, terms)
   } else {
     is_best(theirs, ours, chosen, terms)
   }
+}
+
+pub spec fn is_insisted_on(name: Str, choice: Choice, role: Role, offer: Offer) -> Bool {
+  choice.insists_on_order and counts_over(choice, role, offer.insists_on.has(name))
+}
+
+// Whether, by the offer's lists, no value that this side insists on over those of these terms would
+// work for both sides.
+pub spec fn has_insisted_values(own: Declaration, role: Role, offer: Offer, terms: Terms) -> Bool {
+  opaque
+  every name, choice in own.choices {
+    if is_insisted_on(name, choice, role, offer) and offer.choices.get(name) is some(theirs) {
+      is_best(choice.values, theirs, terms.choices.get(name), terms)
+    }
+  }
+}
+
+// Whether these are the offered terms, but for values that this side insists on and both can use.
+pub spec fn changes_only_insisted(
+  own: Declaration,
+  role: Role,
+  offer: Offer,
+  terms: Terms,
+) -> Bool {
+  identical(terms, Terms { ..offer.terms, choices: terms.choices }) and every name: Text {
+    terms.choices.get(name) == offer.terms.choices.get(name)
+      or (own.choices.get(name) is some(choice)
+        and is_insisted_on(name, choice, role, offer)
+        and offer.choices.get(name) is some(theirs)
+        and terms.choices.get(name) is some(value)
+        and can_use(choice.values, value, terms.features, terms.limits)
+        and can_use(theirs, value, terms.features, terms.limits))
+  }
+}
+
+// Whether this is the value to insist on in place of the offered one, or none if there isn't one.
+spec fn is_betterment(name: Str, choice: Choice, role: Role, offer: Offer, better: Text?) -> Bool {
+  terms = offer.terms
+  if is_insisted_on(name, choice, role, offer)
+      and offer.choices.get(name) is some(theirs)
+      and not is_best_for(true, choice.values, theirs, terms.choices.get(name), terms) {
+    better is some(value)
+      and is_best_for(true, choice.values, theirs, better, terms)
+      and can_use(choice.values, value, terms.features, terms.limits)
+      and can_use(theirs, value, terms.features, terms.limits)
+  } else {
+    better is none
+  }
+}
+
+// Whether a reply says truly what this side insists on, and has each value that could be picked.
+pub spec fn lists_enough(reply: Offer, own: Declaration, role: Role, offer: Offer) -> Bool {
+  opaque
+  (every name, _ in reply.choices { own.choices.has(name) }) and every name, choice in own.choices {
+    reply.insists_on.has(name) == choice.insists_on_order
+      and reply.choices.get(name) is some(listed)
+      and (listed == choice.values
+        or (is_insisted_on(name, choice, role, offer)
+          and offer.choices.get(name) is some(theirs)
+          and ends_with_sure_value(listed, choice.values, theirs)))
+  }
+}
+
+// Whether this is the start of our list, as far as a value that needs nothing by either side.
+pub spec fn ends_with_sure_value(
+  listed: [ChoiceValue],
+  ours: [ChoiceValue],
+  theirs: [ChoiceValue],
+) -> Bool {
+  opaque
+  is_start_of(listed, ours)
+    and listed.last() is some(last)
+    and needs_nothing(last)
+    and any same in theirs { same.name == last.name and needs_nothing(same) }
+}
+
+pub spec fn is_start_of(listed: [ChoiceValue], all: [ChoiceValue]) -> Bool {
+  listed.size <= all.size and every at, value in listed { value == all[at] }
+}
+
+spec fn needs_nothing(value: ChoiceValue) -> Bool {
+  value.needs.size == 0 and value.needs_limits.size == 0
 }
 
 // Whether each value that's in both lists lacks something, by one list or the other.

@@ -2,6 +2,8 @@
 // compiled.
 import ./choice { has_value, have_none_usable, lists_disjoint, names_choice_conflict }
 import ./declaration { Declaration }
+import ./negotiation { Role }
+import ./preference { lists_contenders }
 import ./offer { Offer, could_enable, counter_terms }
 import ./reason { Reason }
 import ./terms { Range, Terms }
@@ -90,11 +92,12 @@ pub proof fn counters_fairly(own: Declaration, peer: Declaration, offered: Terms
 pub proof fn refuses_choice_fairly(
   own: Declaration,
   peer: Declaration,
+  peer_role: Role,
   offer: Offer,
   kept: Terms,
   reason: Reason,
 ) {
-  require offer.has_values_of(peer) and keeps_what_works(peer, own, kept)
+  require lists_contenders(offer, peer_role, peer, own) and keeps_what_works(peer, own, kept)
   require names_choice_conflict(own, offer, kept, reason)
   claim is_true_conflict(reason, own, peer)
   claim every terms: Terms {

@@ -5,7 +5,7 @@ import ./declaration { Declaration }
 import ./negotiation { Failure, Negotiation }
 import ./offer { is_clamped }
 import ./packet { Encoding, Packet }
-import ./preference { has_best_values, opens_with_best }
+import ./preference { has_best_values }
 import ./rounds { enough_rounds, is_on_pace, keeps_pace }
 import ./terms { Terms }
 import ./turn { are_sides_of, can_counter, carries_latest_from, hear_verdict, is_turn, take_turn }
@@ -112,7 +112,6 @@ pub fn converse(initiator: Declaration, responder: Declaration, encoding: Encodi
   var (speaker, opening) = Negotiation.initiate(initiator)
   var packet = Packet.of(opening, encoding)
   var listener = Negotiation.respond(responder)
-  proof opens_with_best(initiator, responder, speaker.proposed else Terms { version: 0 })
   loop {
     invariant are_sides_of(initiator, responder, speaker, listener)
 

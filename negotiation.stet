@@ -1,5 +1,8 @@
 // One side of a handshake. It does no input or output, so its user carries the messages.
-import ./choice { choose, counter_offer, insisted_terms, names_choice_conflict }
+import ./choice {
+  changes_only_insisted, choose, counter_offer, has_insisted_values, insisted_terms,
+  names_choice_conflict,
+}
 import ./declaration { Declaration, Round }
 import ./message { Message, Proposal, is_line_of, read_message, root_cause }
 import ./offer { Counter, Offer, counter_terms, names_conflict, opening_terms }
@@ -95,17 +98,35 @@ pub fn Negotiation.receive(edit self, message: Message) -> Message? {
       and counter.round <= counter.max_rounds
   }
 
-  // It accepts any proposal that satisfies it and comes in turn, and an acceptance of its own.
+  // It accepts any proposal that satisfies it, has the values that it insists on and comes in turn,
+  // and an acceptance of its own.
   claim if old @outcome is :pending
       and message is :propose(proposal)
       and proposal.round == old @round + 1
       and proposal.round <= min(old @max_rounds, proposal.max_rounds)
-      and @declaration.is_satisfied_by(proposal.offer.terms) {
+      and @declaration.is_satisfied_by(proposal.offer.terms)
+      and has_insisted_values(@declaration, @role, proposal.offer, proposal.offer.terms) {
     result == :accept(proposal.offer.terms) and @outcome == :agreed(proposal.offer.terms)
   }
 
   claim if old @outcome is :pending and message is :accept(terms) {
     if old @proposed == terms { @outcome == :agreed(terms) } else { @outcome is :failed(_) }
+  }
+
+  // Where it insists, it neither takes nor asks for a value if the peer lists one that it prefers.
+  claim if message is :propose(proposal) and result is some(:accept(terms)) {
+    has_insisted_values(@declaration, @role, proposal.offer, terms)
+  }
+
+  claim if message is :propose(proposal) and result is some(:propose(counter)) {
+    has_insisted_values(@declaration, @role, proposal.offer, counter.offer.terms)
+  }
+
+  // If it counters terms that satisfy it, it changes only the values that it insists on.
+  claim if message is :propose(proposal)
+      and @declaration.is_satisfied_by(proposal.offer.terms)
+      and result is some(:propose(counter)) {
+    changes_only_insisted(@declaration, @role, proposal.offer, counter.offer.terms)
   }
 
   // It agrees in no other way: only to the peer's terms, saying so, or to those that it last sent.
@@ -253,6 +274,7 @@ fn Negotiation.answer(self, proposal: Proposal) -> Message fails Reason {
 // Returns the most of a proposal that this side can take, or fails with a conflict and its cause.
 pub fn counter_proposal(own: Declaration, role: Role, proposal: Proposal) -> Counter fails Reason {
   claim if succeeds { own.is_satisfied_by(result.terms) }
+  claim if succeeds { has_insisted_values(own, role, proposal.offer, result.terms) }
   claim if fails reason { is_conflict_with(own, proposal, reason) }
   claim if fails reason {
     reason is not :circular(_) | :out_of_rounds(_) | :out_of_turn

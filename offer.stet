@@ -375,11 +375,13 @@ pub spec fn Offer.is_from(self, sender: Declaration) -> Bool {
     }
 }
 
-// Whether an offer gives the true values of a declaration's choices.
+// Whether an offer gives the true values of a declaration's choices, and which it insists on.
 pub spec fn Offer.has_values_of(self, sender: Declaration) -> Bool {
   opaque
   (every name, _ in @choices { sender.choices.has(name) })
-    and every name, choice in sender.choices { @choices.get(name) == choice.values }
+    and every name, choice in sender.choices {
+      @choices.get(name) == choice.values and @insists_on.has(name) == choice.insists_on_order
+    }
 }
 
 // Whether each of the counter's values is the offered one, or else the nearer end of this side's

@@ -1,18 +1,26 @@
 // What it means for two sides to have the best value of each choice, and why they do. None of this
 // is compiled.
-import ./choice { choose, is_best }
-import ./declaration { Declaration, can_use }
+import ./choice {
+  changes_only_insisted, choose, counts_over, ends_with_sure_value, has_insisted_values, is_best,
+  is_start_of, lists_enough,
+}
+import ./declaration { ChoiceValue, Declaration, can_use }
 import ./negotiation { Role }
 import ./offer { Offer }
 import ./terms { Terms }
 
-// Whether, with these features and limits, no value that the initiator prefers would work for both
-// sides, and no choice is left out that has a value that would.
+// Whether, with these features and limits, no earlier value would work for both sides, and no
+// choice is left out that has a value that would. The order is the responder's if it alone insists,
+// and otherwise the initiator's.
 pub spec fn has_best_values(initiator: Declaration, responder: Declaration, terms: Terms) -> Bool {
   opaque
   every name, ours in initiator.choices {
     if responder.choices.get(name) is some(theirs) {
-      is_best(ours.values, theirs.values, terms.choices.get(name), terms)
+      if theirs.insists_on_order and not ours.insists_on_order {
+        is_best(theirs.values, ours.values, terms.choices.get(name), terms)
+      } else {
+        is_best(ours.values, theirs.values, terms.choices.get(name), terms)
+      }
     }
   }
 }
@@ -31,15 +39,78 @@ pub spec fn has_best_values_for(
   }
 }
 
-pub proof fn opens_with_best(initiator: Declaration, responder: Declaration, terms: Terms) {
-  require every name, choice in initiator.choices {
-    terms.choices.get(name) == choice.values[0].name
-  }
-
-  claim has_best_values(initiator, responder, terms)
+pub spec fn has_first_values(own: Declaration, terms: Terms) -> Bool {
+  opaque
+  every name, choice in own.choices { terms.choices.get(name) == choice.values[0].name }
 }
 
-// A side knows all of its peer's values, so what it chooses suits the peer too.
+// Whether an offer says truly what its sender, in this role, insists on, and has each of its values
+// that could be picked with this peer.
+pub spec fn lists_contenders(
+  offer: Offer,
+  role: Role,
+  sender: Declaration,
+  peer: Declaration,
+) -> Bool {
+  opaque
+  (every name, _ in offer.choices { sender.choices.has(name) })
+    and every name, choice in sender.choices {
+      offer.insists_on.has(name) == choice.insists_on_order
+        and offer.choices.get(name) is some(listed)
+        and (listed == choice.values
+          or (peer.choices.get(name) is some(theirs)
+            and counts_over(choice, role, theirs.insists_on_order)
+            and ends_with_sure_value(listed, choice.values, theirs.values)))
+    }
+}
+
+// Only the side whose order counts cuts its list short, so it does that from the peer's whole one.
+pub proof fn replies_with_contenders(
+  own: Declaration,
+  peer: Declaration,
+  role: Role,
+  offer: Offer,
+  reply: Offer,
+) {
+  require lists_contenders(offer, role.peer(), peer, own) and lists_enough(reply, own, role, offer)
+  claim lists_contenders(reply, role, own, peer)
+}
+
+// A list that's cut short has the same best value as the whole one.
+proof fn keeps_best(
+  listed: [ChoiceValue],
+  all: [ChoiceValue],
+  others: [ChoiceValue],
+  chosen: Text?,
+  terms: Terms,
+) {
+  require ends_with_sure_value(listed, all, others) and is_best(listed, others, chosen, terms)
+  claim is_best(all, others, chosen, terms)
+
+  last = listed.size - 1
+  prove listed[last].works_with(terms.features, terms.limits)
+  prove can_use(others, listed[last].name, terms.features, terms.limits)
+  prove any earlier in 0..=last { chosen == all[earlier].name }
+}
+
+// An opening has the initiator's best values, so only what the responder insists on can be amiss.
+pub proof fn insists_on_best(own: Declaration, peer: Declaration, offer: Offer, terms: Terms) {
+  require lists_contenders(offer, :initiator, peer, own) and has_first_values(peer, offer.terms)
+  require peer.is_satisfied_by(offer.terms)
+  require changes_only_insisted(own, :responder, offer, terms)
+  require has_insisted_values(own, :responder, offer, terms)
+  claim has_best_values(peer, own, terms)
+  claim peer.can_choose(terms.choices, terms.features, terms.limits)
+}
+
+// The best values leave a side nothing to insist on.
+pub proof fn is_content_with_best(own: Declaration, peer: Declaration, role: Role, offer: Offer) {
+  require lists_contenders(offer, role.peer(), peer, own)
+  require has_best_values_for(role, own, peer, offer.terms)
+  claim has_insisted_values(own, role, offer, offer.terms)
+}
+
+// A side knows each of its peer's values that could win, so what it chooses suits the peer too.
 pub proof fn chooses_best(
   own: Declaration,
   peer: Declaration,
@@ -48,11 +119,24 @@ pub proof fn chooses_best(
   kept: Terms,
   terms: Terms,
 ) {
-  require offer.has_values_of(peer)
+  require lists_contenders(offer, role.peer(), peer, own)
   require choose(own, role, offer, kept) returns choices
     and identical(terms, Terms { ..kept, choices })
   claim peer.can_choose(terms.choices, terms.features, terms.limits)
   claim has_best_values_for(role, own, peer, terms)
+
+  prove every name, ours in own.choices {
+    if peer.choices.get(name) is some(theirs)
+        and not counts_over(ours, role, theirs.insists_on_order) {
+      is_best(theirs.values, ours.values, terms.choices.get(name), terms)
+    }
+  } by {
+    if peer.choices.get(name) is some(theirs)
+        and offer.choices.get(name) is some(listed)
+        and listed != theirs.values {
+      keeps_best(listed, theirs.values, ours.values, terms.choices.get(name), terms)
+    }
+  }
 }
 
 // Terms with the best values have each choice that both sides could have with no more options.

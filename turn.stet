@@ -1,16 +1,19 @@
 // One turn between two sides of this package. Its claims are about the sides and not the messages,
 // so the laws in dry_run.stet that rest on them hold for either encoding.
 import ./cause { explains, names_root_cause, traces_causes, traces_value }
-import ./choice { choose }
+import ./choice { choose, counter_offer, has_insisted_values, insisted_terms, lists_enough }
 import ./conflict {
   counters_fairly, has_shared_limits, is_true_conflict, keeps_what_works, refuses_choice_fairly,
 }
 import ./declaration { ChoiceValue, Declaration, can_use }
 import ./message { Message, Proposal }
 import ./negotiation { Failure, Negotiation, Role, after_receiving, counter_proposal }
-import ./offer { counter_terms, is_clamped }
+import ./offer { DroppedFeature, Offer, counter_terms, is_clamped }
 import ./packet { Packet }
-import ./preference { chooses_best, has_best_values, has_best_values_for, keeps_usable_choices }
+import ./preference {
+  chooses_best, has_best_values, has_best_values_for, has_first_values, insists_on_best,
+  is_content_with_best, keeps_usable_choices, lists_contenders, replies_with_contenders,
+}
 import ./terms { Terms }
 
 // Has the listener answer the speaker's proposal. Its answer becomes the packet.
@@ -61,7 +64,11 @@ pub spec fn is_turn(speaker: Negotiation, listener: Negotiation) -> Bool {
     and listener.outcome is :pending
     and speaker.proposed is some(offered)
     and keeps_what_works(listener.declaration, speaker.declaration, offered)
-    and has_best_values_for(speaker.role, speaker.declaration, listener.declaration, offered)
+    and (if speaker.round == 1 {
+      speaker.role is :initiator and has_first_values(speaker.declaration, offered)
+    } else {
+      has_best_values_for(speaker.role, speaker.declaration, listener.declaration, offered)
+    })
     and speaker.round == listener.round + 1
     and speaker.round <= listener.max_rounds
     and speaker.role != listener.role
@@ -149,7 +156,7 @@ spec fn is_latest_from(sender: Negotiation, peer: Declaration, message: Message)
       and proposal.round == sender.round
       and proposal.max_rounds == sender.max_rounds
       and proposal.offer.is_from(sender.declaration)
-      and proposal.offer.has_values_of(sender.declaration)
+      and lists_contenders(proposal.offer, sender.role, sender.declaration, peer)
       and sender.proposed == proposal.offer.terms
       and explains(sender.declaration, peer, proposal.dropped, proposal.offer.terms)
     :agreed(terms) => message is :accept(accepted) and accepted == terms
@@ -191,9 +198,23 @@ proof fn answers_proposal(speaker: Negotiation, message: Message, listener: Nego
   if speaker.proposed is some(offered) and message is :propose(proposal) {
     (own, peer, role) = (listener.declaration, speaker.declaration, listener.role)
     equal_terms_are_alike(offered, proposal.offer.terms)
+    equal_terms_are_alike(proposal.offer.terms, offered)
     prove listener.refused.has(proposal.offer.terms) == listener.refused.has(offered)
     gives_up_fairly(own, peer, role, offered, proposal)
     counters_narrowly(own, peer, role, offered, proposal)
+    prove role.peer() == speaker.role
+    if speaker.round > 1 {
+      is_content_with_best(own, peer, role, proposal.offer)
+    } else if own.is_satisfied_by(offered) {
+      insists_narrowly(own, peer, offered, proposal)
+    }
+
+    prove every reply: Offer {
+      if lists_enough(reply, own, role, proposal.offer) { lists_contenders(reply, role, own, peer) }
+    } by {
+      replies_with_contenders(own, peer, role, proposal.offer, reply)
+    }
+
     if counter_proposal(own, role, proposal) returns counter and not own.is_satisfied_by(offered) {
       if speaker.round > 1 {
         has_required_choices(own, peer, speaker.role, offered, counter.terms)
@@ -204,13 +225,22 @@ proof fn answers_proposal(speaker: Negotiation, message: Message, listener: Nego
     }
 
     prove if after.outcome is :pending {
-      counter_proposal(own, role, proposal) returns counter
-        and identical(after.proposed, some(counter.terms))
+      if own.is_satisfied_by(offered) {
+        identical(after.proposed, insisted_terms(own, role, proposal.offer))
+      } else {
+        counter_proposal(own, role, proposal) returns counter
+          and identical(after.proposed, some(counter.terms))
+      }
     }
 
     prove if after.outcome is :failed(Failure { reason: :out_of_rounds(_), .. }) {
-      counter_proposal(own, role, proposal) returns counter
-        and can_counter(own, speaker.round, offered, counter.terms)
+      if own.is_satisfied_by(offered) {
+        insisted_terms(own, role, proposal.offer) is some(terms)
+          and can_counter(own, speaker.round, offered, terms)
+      } else {
+        counter_proposal(own, role, proposal) returns counter
+          and can_counter(own, speaker.round, offered, counter.terms)
+      }
     }
 
     prove if after.outcome is :failed(failure) and failure.reason is not :out_of_rounds(_) {
@@ -224,9 +254,15 @@ proof fn answers_proposal(speaker: Negotiation, message: Message, listener: Nego
 }
 
 // What a side knows of a proposal of these terms, if its peer uses this package.
-spec fn is_honest(own: Declaration, peer: Declaration, offered: Terms, proposal: Proposal) -> Bool {
+spec fn is_honest(
+  own: Declaration,
+  peer: Declaration,
+  role: Role,
+  offered: Terms,
+  proposal: Proposal,
+) -> Bool {
   proposal.offer.is_from(peer)
-    and proposal.offer.has_values_of(peer)
+    and lists_contenders(proposal.offer, role.peer(), peer, own)
     and offered == proposal.offer.terms
     and peer.is_satisfied_by(proposal.offer.terms)
     and keeps_what_works(own, peer, offered)
@@ -240,7 +276,7 @@ proof fn gives_up_fairly(
   offered: Terms,
   proposal: Proposal,
 ) {
-  require is_honest(own, peer, offered, proposal)
+  require is_honest(own, peer, role, offered, proposal)
   claim if counter_proposal(own, role, proposal) fails reason {
     is_true_conflict(reason, own, peer)
       and names_root_cause(reason, own, peer)
@@ -259,10 +295,57 @@ proof fn gives_up_fairly(
   prove if counter_terms(own, offer) fails _ { leaves_nothing(own, peer, offered) }
   if counter_terms(own, offer) returns counter
       and choose(own, role, offer, counter.terms) fails reason {
-    refuses_choice_fairly(own, peer, offer, counter.terms, reason)
+    refuses_choice_fairly(own, peer, role.peer(), offer, counter.terms, reason)
     prove leaves_nothing(own, peer, offered)
     prove has_shared_limits(own, peer, counter.terms)
-    if reason is :unusable_choice(found) { traces_value(own, peer, proposal, counter, found) }
+    if reason is :unusable_choice(found) {
+      traces_value(own, peer, role.peer(), proposal, counter, found)
+    }
+  }
+}
+
+// What a side's peer can count on in the terms that it counters with, and the list that it sends.
+spec fn is_narrow_counter(
+  own: Declaration,
+  peer: Declaration,
+  role: Role,
+  offered: Terms,
+  terms: Terms,
+  dropped: [DroppedFeature],
+) -> Bool {
+  offered.has_options_of(terms)
+    and is_clamped(own, offered, terms)
+    and peer.versions.has(terms.version)
+    and peer.is_in_range(terms.limits)
+    and peer.can_choose(terms.choices, terms.features, terms.limits)
+    and has_best_values_for(role, own, peer, terms)
+    and keeps_what_works(peer, own, terms)
+    and explains(own, peer, dropped, terms)
+    and every possible: Terms {
+      if is_still_open(own, peer, offered, possible) { terms.covers(possible) }
+    }
+}
+
+// An opening that satisfies the responder has the best values, or else it's given them.
+proof fn insists_narrowly(own: Declaration, peer: Declaration, offered: Terms, proposal: Proposal) {
+  require is_honest(own, peer, :responder, offered, proposal)
+  require own.is_satisfied_by(offered) and has_first_values(peer, offered)
+  claim if has_insisted_values(own, :responder, proposal.offer, proposal.offer.terms) {
+    has_best_values(peer, own, proposal.offer.terms)
+  }
+
+  claim if insisted_terms(own, :responder, proposal.offer) is some(terms) {
+    is_narrow_counter(own, peer, :responder, offered, terms, proposal.dropped)
+  }
+
+  offer = proposal.offer
+  equal_terms_are_alike(offered, offer.terms)
+  if has_insisted_values(own, :responder, offer, offer.terms) {
+    insists_on_best(own, peer, offer, offer.terms)
+  }
+
+  if insisted_terms(own, :responder, offer) is some(terms) {
+    insists_on_best(own, peer, offer, terms)
   }
 }
 
@@ -273,20 +356,9 @@ proof fn counters_narrowly(
   offered: Terms,
   proposal: Proposal,
 ) {
-  require is_honest(own, peer, offered, proposal)
+  require is_honest(own, peer, role, offered, proposal)
   claim if counter_proposal(own, role, proposal) returns counter {
-    terms = counter.terms
-    offered.has_options_of(terms)
-      and is_clamped(own, offered, terms)
-      and peer.versions.has(terms.version)
-      and peer.is_in_range(terms.limits)
-      and peer.can_choose(terms.choices, terms.features, terms.limits)
-      and has_best_values_for(role, own, peer, terms)
-      and keeps_what_works(peer, own, terms)
-      and explains(own, peer, proposal.dropped + counter.dropped, terms)
-      and every possible: Terms {
-        if is_still_open(own, peer, offered, possible) { terms.covers(possible) }
-      }
+    is_narrow_counter(own, peer, role, offered, counter.terms, proposal.dropped + counter.dropped)
   }
 
   offer = proposal.offer
