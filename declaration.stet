@@ -111,6 +111,7 @@ pub type Declaration {
 
   claim every _, choice in @choices { choice.values.size > 0 }
   claim every _, choice in @choices { choice.has_needs_among(@features, @limits) }
+  claim every _, choice in @choices { have_distinct_names(choice.values) }
 
 // Checks that a declaration makes sense by itself. The order of each of these lists doesn't affect
 // the terms, but decides which of several conflicts is named.
@@ -214,10 +215,15 @@ fn limits_by_name(limits: [Limit]) -> Map<Text, Limit> fails InvalidDeclaration 
 fn choices_by_name(choices: [Choice]) -> Map<Text, Choice> fails InvalidDeclaration {
   var by_name = Map<Text, Choice>()
   for choice in choices {
+    invariant every _, known in by_name { have_distinct_names(known.values) }
+
     if by_name.has(choice.name) { fail :declared_twice(:choice(choice.name)) }
     if choice.values.is_empty() { fail :no_values(choice.name) }
     var seen = Set<Text>()
-    for value in choice.values {
+    for at, value in choice.values {
+      invariant every earlier in choice.values[..at] { seen.has(earlier.name) }
+      invariant have_distinct_names(choice.values[..at])
+
       if seen.has(value.name) { fail :value_declared_twice(choice.name, value.name) }
       seen.add(value.name)
     }
@@ -317,6 +323,13 @@ spec fn Choice.has_needs_among(
   every value in @values {
     (every need in value.needs { features.has(need) })
       and every need in value.needs_limits { limits.has(need) }
+  }
+}
+
+pub spec fn have_distinct_names(values: [ChoiceValue]) -> Bool {
+  opaque
+  every at, value in values {
+    every earlier in 0..at { values[earlier].name != value.name }
   }
 }
 

@@ -170,13 +170,42 @@ pub fn converse(initiator: Declaration, responder: Declaration, encoding: Encodi
 }
 
 // No value that's in both sides' ranges is nearer to what the initiator prefers.
-spec fn has_nearest_values(initiator: Declaration, responder: Declaration, terms: Terms) -> Bool {
+pub spec fn has_nearest_values(
+  initiator: Declaration,
+  responder: Declaration,
+  terms: Terms,
+) -> Bool {
   every name, value in terms.limits {
     if initiator.limits.get(name) is some(ours) and responder.limits.get(name) is some(theirs) {
       preferred = ours.preferred else ours.max
       every other in max(ours.min, theirs.min)..=min(ours.max, theirs.max) {
         distance(value, preferred) <= distance(other, preferred)
       }
+    }
+  }
+}
+
+pub proof fn has_one_nearest_value(
+  initiator: Declaration,
+  responder: Declaration,
+  a: Terms,
+  b: Terms,
+) {
+  require has_nearest_values(initiator, responder, a)
+    and has_nearest_values(initiator, responder, b)
+  require initiator.is_in_range(a.limits) and responder.is_in_range(a.limits)
+  require initiator.is_in_range(b.limits) and responder.is_in_range(b.limits)
+  require a.has_options_of(b) and b.has_options_of(a)
+  claim a.limits == b.limits
+
+  prove every name, value in a.limits { b.limits.get(name) == value } by {
+    if initiator.limits.get(name) is some(ours)
+        and responder.limits.get(name) is some(theirs)
+        and b.limits.get(name) is some(other) {
+      preferred = ours.preferred else ours.max
+      nearest = max(max(ours.min, theirs.min), min(preferred, min(ours.max, theirs.max)))
+      prove distance(value, preferred) <= distance(nearest, preferred)
+      prove distance(other, preferred) <= distance(nearest, preferred)
     }
   }
 }

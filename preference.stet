@@ -4,7 +4,7 @@ import ./choice {
   changes_only_insisted, choose, counts_over, ends_with_sure_value, has_insisted_values, is_best,
   is_start_of, lists_enough,
 }
-import ./declaration { ChoiceValue, Declaration, can_use }
+import ./declaration { ChoiceValue, Declaration, can_use, have_distinct_names }
 import ./negotiation { Role }
 import ./offer { Offer }
 import ./terms { Terms }
@@ -151,5 +151,71 @@ pub proof fn keeps_usable_choices(a: Declaration, b: Declaration, best: Terms, o
       and b.choices.get(name) is some(theirs)
       and can_use(ours.values, value, best.features, best.limits)
       and can_use(theirs.values, value, best.features, best.limits)
+  }
+}
+
+pub spec fn differ_only_in_insisting(a: Declaration, b: Declaration) -> Bool {
+  a.versions == b.versions
+    and identical(a.features, b.features)
+    and identical(a.limits, b.limits)
+    and a.choices.keys() == b.choices.keys()
+    and every name, ours in a.choices {
+      b.choices.get(name) is some(theirs)
+        and ours.values == theirs.values
+        and ours.is_required == theirs.is_required
+    }
+}
+
+// Given the features and limits, a choice's value depends only on how the two sides declare it.
+pub proof fn has_one_best_value(
+  initiator: Declaration,
+  responder: Declaration,
+  other_initiator: Declaration,
+  other_responder: Declaration,
+  a: Terms,
+  b: Terms,
+  name: Text,
+) {
+  require initiator.choices.get(name) == other_initiator.choices.get(name)
+  require responder.choices.get(name) == other_responder.choices.get(name)
+  require initiator.is_satisfied_by(a) and responder.is_satisfied_by(a)
+  require other_initiator.is_satisfied_by(b) and other_responder.is_satisfied_by(b)
+  require has_best_values(initiator, responder, a)
+    and has_best_values(other_initiator, other_responder, b)
+  require a.has_options_of(b) and b.has_options_of(a)
+  claim a.choices.get(name) == b.choices.get(name)
+
+  if initiator.choices.get(name) is some(ours) and responder.choices.get(name) is some(theirs) {
+    (one, other) = (a.choices.get(name), b.choices.get(name))
+    if theirs.insists_on_order and not ours.insists_on_order {
+      is_only_best(theirs.values, ours.values, one, other, a, b)
+    } else {
+      is_only_best(ours.values, theirs.values, one, other, a, b)
+    }
+  }
+}
+
+proof fn is_only_best(
+  preferred: [ChoiceValue],
+  others: [ChoiceValue],
+  one: Text?,
+  other: Text?,
+  a: Terms,
+  b: Terms,
+) {
+  require have_distinct_names(preferred) and a.has_options_of(b) and b.has_options_of(a)
+  require is_best(preferred, others, one, a) and is_best(preferred, others, other, b)
+  require if one is some(value) {
+    can_use(preferred, value, a.features, a.limits) and can_use(others, value, a.features, a.limits)
+  }
+
+  require if other is some(value) {
+    can_use(preferred, value, b.features, b.limits) and can_use(others, value, b.features, b.limits)
+  }
+
+  claim one == other
+
+  prove every value: ChoiceValue {
+    value.works_with(a.features, a.limits) == value.works_with(b.features, b.limits)
   }
 }

@@ -1,10 +1,12 @@
 // Laws about whole handshakes. Each is a function that makes the real calls. This file is only here
 // for its proofs, and the package's users can't import it.
 import ./declaration { Choice, Declaration, Feature, Limit }
+import ./dry_run { converse, has_one_nearest_value }
 import ./message { Message, Proposal }
 import ./negotiation { Failure, Negotiation, Outcome, Role, after_receiving }
 import ./offer { DroppedFeature }
 import ./packet { Encoding, Packet }
+import ./preference { has_one_best_value, differ_only_in_insisting }
 
 // One side, against a peer that may send anything at all.
 pub fn face_any_peer(
@@ -131,6 +133,52 @@ spec fn fail_over_same_thing(one: Outcome, other: Outcome) -> Bool {
       (:unusable_choice(a), :unusable_choice(b)) => a.name == b.name and a.value == b.value
       else => false
     }
+}
+
+// Two handshakes whose sides differ only in what they insist on. If both end in agreement, that's
+// on the same terms, except for the value of a choice that a side insists on in just one of them.
+pub fn insist_differently(
+  initiator: Declaration,
+  responder: Declaration,
+  other_initiator: Declaration,
+  other_responder: Declaration,
+  encoding: Encoding,
+) -> (Outcome, Outcome) {
+  proved require differ_only_in_insisting(initiator, other_initiator)
+  proved require differ_only_in_insisting(responder, other_responder)
+
+  claim if result is (:agreed(a), :agreed(b)) {
+    a.version == b.version and a.features == b.features and a.limits == b.limits
+  }
+
+  claim every name: Text {
+    if result is (:agreed(a), :agreed(b))
+        and initiator.choices.get(name) == other_initiator.choices.get(name)
+        and responder.choices.get(name) == other_responder.choices.get(name) {
+      a.choices.get(name) == b.choices.get(name)
+    }
+  }
+
+  one = converse(initiator, responder, encoding).answerer.outcome
+  other = converse(other_initiator, other_responder, encoding).answerer.outcome
+  if one is :agreed(a) and other is :agreed(b) {
+    prove initiator.is_satisfied_apart_from_choices(b)
+      and responder.is_satisfied_apart_from_choices(b)
+    prove other_initiator.is_satisfied_apart_from_choices(a)
+      and other_responder.is_satisfied_apart_from_choices(a)
+    prove a.covers(b) and b.covers(a)
+    proof has_one_nearest_value(initiator, responder, a, b)
+    prove every name: Text {
+      if initiator.choices.get(name) == other_initiator.choices.get(name)
+          and responder.choices.get(name) == other_responder.choices.get(name) {
+        a.choices.get(name) == b.choices.get(name)
+      }
+    } by {
+      has_one_best_value(initiator, responder, other_initiator, other_responder, a, b, name)
+    }
+  }
+
+  (one, other)
 }
 
 // Hands a side one of the messages that its peer has sent so far.

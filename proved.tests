@@ -1,3 +1,4 @@
+import ./declaration { ChoiceValue }
 import ./offer { Offer }
 import ./terms { Terms }
 
@@ -53,4 +54,25 @@ test "if a repeat makes two rejections cross, each side keeps its own" {
 
   expect ours is :failed(Failure { rejected_by: :initiator, reason: :missing_feature(_) })
   expect theirs == :failed(Failure { rejected_by: :responder, reason: :out_of_turn })
+}
+
+fn picky(order: [Text], insists_on_order: Bool) -> Declaration {
+  values = order.map(name => ChoiceValue { name })
+  Declaration.new([1], choices: [
+    Choice { name: "cipher", values, insists_on_order },
+    Choice { name: "codec", values },
+  ])
+}
+
+// The law about insisting would also hold if the sides never agreed.
+test "two handshakes that differ in what's insisted on both agree, and differ in just that" {
+  client = picky(["a", "b"], false)
+  (:agreed(plain), :agreed(insisted)) = insist_differently(
+    client,
+    picky(["b", "a"], false),
+    client,
+    picky(["b", "a"], true),
+    each(Encoding.all),
+  ) else panic("they didn't agree")
+  expect plain.choices.values() == ["a", "a"] and insisted.choices.values() == ["b", "a"]
 }
