@@ -113,7 +113,7 @@ This is done when a `Message` is written as JSON, by `to_json` or as part of a t
 - Whatever a proposal's `dropped` holds, a side accepts, counters or rejects it in the same way, with the same terms or reason. Only what a `missing_feature` or an `unusable_choice` `lacks`, and the list that's passed back, can differ.
 - A side never counters the same terms twice.
 - A side that gives up replies with its reason, and a waiting side that's sent a rejection fails with that reason. An outcome never changes once it's settled.
-- `receive_json` does just what `receive` does with a line that it can read, and rejects any other as `malformed`. A message reads back from its JSON unchanged.
+- `receive_json` does just what `receive` does with a line that it can read, and rejects any other as `malformed`. It reads what `to_json` wrote as the same message.
 - A printed failure, reason or topic has no line breaks or terminal escapes.
 - Nothing in the package panics, and `receive_json` returns for any bytes at all.
 
@@ -137,12 +137,13 @@ The laws about two sides are proved both for `Message` values passed to `receive
 - The laws about two sides are about two copies of this release, and unchanged messages from this one handshake. With any other peer, only the first list holds, and a reason that the peer gives is taken on trust, as is what it says a dropped feature lacked or a value needs.
 - Nothing limits time or memory, and a side keeps each proposal that it counters. So keep a size limit on your reads, and keep `max_rounds` small.
 - The proofs take the claims of Stet's libraries as given, including those of the JSON reader.
+- It can't be proved that `json.decode<Message>` or `json.try_decode<Message>` gives back the message that was written. Since choices came, a `Message` is written through a stand-in, which adds the `$choice` features that older peers rely on. The JSON library's claims say nothing about a type whose stand-in holds a `Map`, and this one has to, since `limits`, `ranges` and `choices` are JSON objects with any names. Doing without the stand-in would change the deployed lines, or put those features in the `Terms` of each `Message`. What's proved is each step that those calls should take: the stand-in's JSON reads back, and converts to the same message (message.stet). That the library takes just those steps is only tested. `receive_json` takes them itself, so it's covered.
 
 ## What's only tested
 - Which reason is given when several apply, and which two sets of terms a `disputed` list compares. The comparison itself is proved.
 - That the same two declarations name the same cause each time, when a feature or a choice has several.
 - That this release and the one from before choices both agree on the same terms or both fail, and that the older one can read why. The tests talk to a copy of it, in tests/older_release.tests.
-- That `json.encode` and `json.decode` treat a `Message` as `to_json` does.
+- That a `Message` reads back unchanged when you call `json.decode` on it directly, and that `json.encode` writes it as `to_json` does. "Where the proofs stop" says why.
 - The reason that's given for a wrong acceptance. It's proved that the handshake fails.
 - That `handshake.negotiate` gives the same answer as two real sides.
 - Which lines can't be read, and that fields which aren't known are skipped, except inside a topic. Also that a `dropped` which can't be read is skipped.

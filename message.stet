@@ -58,6 +58,18 @@ pub Message is StandIn {
   fn from_stand_in(take wire: WireMessage) -> Message? { wire.into_message() }
 }
 
+// The steps that `json.encode` and `json.decode` take with a message lose nothing. This can't be
+// claimed of those calls themselves, since json's claims leave out a stand-in that holds a Map.
+pub proof fn reads_back_through_stand_in(message: Message) {
+  spec line = json.encode(message.stand_in())
+
+  claim json.try_decode<WireMessage>(line) is some(wire) and Message.from_stand_in(wire) == message
+
+  if json.try_decode<WireMessage>(line) is some(wire) {
+    equal_wires_are_alike(message.stand_in(), wire, message)
+  }
+}
+
 // Writes a message as one line of JSON, without a line ending.
 pub fn Message.to_json(take self) -> Text {
   claim read_message(result) == old self
