@@ -74,8 +74,8 @@ The initiator proposes everything that it can do. The sides then take turns to a
 - **The version** is the highest that both sides speak.
 - **A `Feature`** is optional unless it `is_required`. It's enabled if both sides know it, and it has the prerequisites that either side gives it, which are other features (`needs`) and limits (`needs_limits`). If not, it's dropped with its dependents.
 - **A `Limit`** gets the value in both ranges that's nearest to the initiator's `preferred` value, or else to its `max`. It's required unless you say `is_required: false`, and then it's dropped if the peer doesn't know it or the ranges don't meet. So make a limit optional when you add it to a protocol that has old peers.
-- **A `Choice`** gets the first value in the initiator's list that both sides declare, and whose `needs` and `needs_limits`, by both sides, are in the terms. It's required unless you say `is_required: false`, and then it's left out if there's no such value. Choices have no say in the rest of the terms, so a feature stays enabled even if the value that needs it loses. Nothing can need a choice.
-- **A round** is one proposal or counterproposal, and the smaller `max_rounds` applies. Two rounds are enough if the sides give their shared features the same prerequisites. If they don't, it takes at most one more for each feature or limit that they share. So the default of 16 is always enough for 14 of those. Choices don't add to that, whatever their values need.
+- **A `Choice`** gets the first value in the initiator's list that both sides declare, and whose `needs` and `needs_limits`, by both sides, are in the terms. If only the responder `insists_on_order`, it's the first in that side's list. It's required unless you say `is_required: false`, and then it's left out if there's no such value. Choices have no say in the rest of the terms, so a feature stays enabled even if the value that needs it loses. Nothing can need a choice.
+- **A round** is one proposal or counterproposal, and the smaller `max_rounds` applies. Two rounds are enough if the sides give their shared features the same prerequisites. If they don't, it takes at most one more for each feature or limit that they share. So the default of 16 is always enough for 14 of those. Choices don't add to that, whatever their values need and whoever insists.
 
 A `Failure` says which side gave up, and has one of these reasons.
 
@@ -96,6 +96,33 @@ What a `missing_feature` `lacks` is something that you can go and change. If the
 
 A side learns that from a proposal's `dropped`, which says what each dropped feature lacked. It's taken on trust, and never affects the terms. An older release skips that field and doesn't send it, so with such a peer a reason may name a feature that both sides have. If you use your own encoding, carry `dropped` too.
 
+## Insisting on your own order
+A server that keeps `3des` for a few old devices needn't give it to every client that lists it first.
+
+```stet
+import local/handshake { Choice, ChoiceValue, Declaration }
+
+fn main() {
+  (aes256, triple_des) = (ChoiceValue { name: "aes256" }, ChoiceValue { name: "3des" })
+  server = Declaration.new([1], choices: [
+    Choice { name: "cipher", values: [aes256, triple_des], insists_on_order: true },
+  ])
+
+  client = Declaration.new([1], choices: [Choice { name: "cipher", values: [triple_des, aes256] }])
+  device = Declaration.new([1], choices: [Choice { name: "cipher", values: [triple_des] }])
+  Console.print(handshake.negotiate(client, server).choices["cipher"])  // This prints: aes256
+  Console.print(handshake.negotiate(device, server).choices["cipher"])  // This prints: 3des
+}
+```
+
+An order that's insisted on counts in place of an ordinary list, whichever side initiates, on a required choice or an optional one. It changes only which value that choice gets, and `allows` takes no notice of it.
+
+- **If both sides insist,** the initiator's order counts. So insisting corrects a poor list, but doesn't stop a client that insists too, or that lists only `3des`. To rule a value out, don't declare it.
+- **It can take a round.** A side counters terms that it would otherwise accept, if a value that it prefers would work. If no round is left for that, as with a `max_rounds` of 1, it fails with `out_of_rounds`, and doesn't settle for less.
+- **It works with the release from before insisting,** in either role. That release goes back to the initiator's order each time that it counters, so it may take one more round than this one would. The number that "How terms are chosen" says is enough still is. To keep it so, the list in a counterproposal from the side that insists stops at the first shared value that needs nothing.
+
+Two sides that don't insist send the same lines as before. If you use your own encoding, carry `offer.insists_on` too, or two sides that both insist may fail as `circular`.
+
 ## Peers from before choices
 A release from before choices counts as a peer that declares none, in either role. An optional choice is left out, and a required one fails the handshake on both sides. So make a choice optional when you add it to a protocol that has such peers. Two sides without choices send the same lines as before.
 
@@ -108,7 +135,9 @@ This is done when a `Message` is written as JSON, by `to_json` or as part of a t
 - The terms that a side agrees to satisfy its declaration. They have its required features, limits and choices, each enabled feature and chosen value has its prerequisites, each limit is in range, and nothing is undeclared.
 - A side agrees in only two ways: it accepts the peer's proposal and tells the peer so, or the peer accepts its latest one.
 - A side never makes, counters or accepts a proposal past the smallest `max_rounds` that either side has stated so far, even if the peer goes on to state a larger one. Each message either ends its handshake or uses up two rounds.
-- A side accepts any proposal that satisfies it, if that comes in turn and within the rounds.
+- A side accepts any proposal that satisfies it, if that comes in turn and within the rounds, and has no value that the side insists on bettering.
+- A side that insists neither accepts nor counters with a value if one that it prefers would work, going by the list in the proposal that it's answering. Nor does it leave out a choice that has such a value. That doesn't apply to a responder if the proposal says that the initiator insists too.
+- If a side counters terms that satisfy it, it changes only the values of choices that it insists on.
 - When a side rejects a proposal, its reason is true: the proposal is out of turn, the rounds have run out, the terms were already countered, or they conflict with the side's declaration. A conflict is judged by the versions, ranges and lists of values that the peer sent. What a feature or a value `lacks` is true too, or else comes from the peer's `dropped`.
 - Whatever a proposal's `dropped` holds, a side accepts, counters or rejects it in the same way, with the same terms or reason. Only what a `missing_feature` or an `unusable_choice` `lacks`, and the list that's passed back, can differ.
 - A side never counters the same terms twice.
@@ -126,7 +155,8 @@ This is done when a `Message` is written as JSON, by `to_json` or as part of a t
 - If any terms would satisfy both sides, they agree or run out of rounds.
 - They don't run out if both allow the rounds that "How terms are chosen" says are enough, and they never use more than that (rounds.stet).
 - What they agree on has the highest version, and every feature and limit, that they could have had without choices. Each limit has the value in both ranges that's nearest to the initiator's preference.
-- With those features and limits, no value that the initiator prefers to the chosen one would work for both sides, and no choice is left out that has a value that would (preference.stet).
+- With those features and limits, no value that comes before the chosen one would work for both sides, and no choice is left out that has a value that would. That's in the responder's order if it alone insists, and otherwise in the initiator's (preference.stet).
+- If two handshakes differ only in what the sides insist on, and both end in agreement, they have the same version, features and limits, and the same value for each other choice (proved.stet).
 - A failure that isn't `out_of_rounds` has one of the first seven reasons in the table, and it's true. The versions, ranges or values that it gives are the declared ones, and don't meet. The limit, feature or choice that it names is required by the side that gave up, and the two couldn't have had it (conflict.stet).
 - What a `missing_feature` `lacks` is the feature itself, if the peer doesn't declare it. Otherwise it's one of its prerequisites, by either side's needs, that only one side declares or that's a limit whose ranges don't meet. An `unusable_choice` names a value that both sides declare, and such a prerequisite of it (cause.stet).
 
@@ -144,8 +174,10 @@ The laws about two sides are proved both for `Message` values passed to `receive
 - That the same two declarations name the same cause each time, when a feature or a choice has several.
 - That this release and the one from before choices both agree on the same terms or both fail, and that the older one can read why. The tests talk to a copy of it, in tests/older_release.tests.
 - That a `Message` reads back unchanged when you call `json.decode` on it directly, and that `json.encode` writes it as `to_json` does. "Where the proofs stop" says why.
+- That a handshake with the release from before insisting ends as it would with this one and an ordinary list, if both allow enough rounds, and that sides which don't insist send that release's lines. The tests talk to a copy of its rules, in tests/ordinary_release.tests.
+- That insisting doesn't change the reason for a conflict.
 - The reason that's given for a wrong acceptance. It's proved that the handshake fails.
 - That `handshake.negotiate` gives the same answer as two real sides.
 - Which lines can't be read, and that fields which aren't known are skipped, except inside a topic. Also that a `dropped` which can't be read is skipped.
-- That the JSON stays the same from one release to the next. A line is pinned for a proposal with and without `dropped` and choices, an acceptance and each of the twelve reasons, and is both written and read.
+- That the JSON stays the same from one release to the next. A line is pinned for a proposal with and without `dropped`, choices and insisting, an acceptance and each of the twelve reasons, and is both written and read.
 - Which declarations are refused, and the wording of reasons.
