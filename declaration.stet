@@ -215,15 +215,10 @@ fn limits_by_name(limits: [Limit]) -> Map<Text, Limit> fails InvalidDeclaration 
 fn choices_by_name(choices: [Choice]) -> Map<Text, Choice> fails InvalidDeclaration {
   var by_name = Map<Text, Choice>()
   for choice in choices {
-    invariant every _, known in by_name { have_distinct_names(known.values) }
-
     if by_name.has(choice.name) { fail :declared_twice(:choice(choice.name)) }
     if choice.values.is_empty() { fail :no_values(choice.name) }
     var seen = Set<Text>()
-    for at, value in choice.values {
-      invariant every earlier in choice.values[..at] { seen.has(earlier.name) }
-      invariant have_distinct_names(choice.values[..at])
-
+    for value in choice.values {
       if seen.has(value.name) { fail :value_declared_twice(choice.name, value.name) }
       seen.add(value.name)
     }

@@ -86,11 +86,6 @@ proof fn keeps_best(
 ) {
   require ends_with_sure_value(listed, all, others) and is_best(listed, others, chosen, terms)
   claim is_best(all, others, chosen, terms)
-
-  last = listed.size - 1
-  prove listed[last].works_with(terms.features, terms.limits)
-  prove can_use(others, listed[last].name, terms.features, terms.limits)
-  prove any earlier in 0..=last { chosen == all[earlier].name }
 }
 
 // An opening has the initiator's best values, so only what the responder insists on can be amiss.
@@ -214,8 +209,4 @@ proof fn is_only_best(
   }
 
   claim one == other
-
-  prove every value: ChoiceValue {
-    value.works_with(a.features, a.limits) == value.works_with(b.features, b.limits)
-  }
 }

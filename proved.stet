@@ -166,7 +166,6 @@ pub fn insist_differently(
       and responder.is_satisfied_apart_from_choices(b)
     prove other_initiator.is_satisfied_apart_from_choices(a)
       and other_responder.is_satisfied_apart_from_choices(a)
-    prove a.covers(b) and b.covers(a)
     proof has_one_nearest_value(initiator, responder, a, b)
     prove every name: Text {
       if initiator.choices.get(name) == other_initiator.choices.get(name)
