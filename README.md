@@ -135,28 +135,28 @@ This is done when a `Message` is written as JSON, by `to_json` or as part of a t
 - The terms that a side agrees to satisfy its declaration. They have its required features, limits and choices, each enabled feature and chosen value has its prerequisites, each limit is in range, and nothing is undeclared.
 - A side agrees in only two ways: it accepts the peer's proposal and tells the peer so, or the peer accepts its latest one.
 - A side never makes, counters or accepts a proposal past the smallest `max_rounds` that either side has stated so far, even if the peer goes on to state a larger one. Each message either ends its handshake or uses up two rounds.
-- A side accepts any proposal that satisfies it, if that comes in turn and within the rounds, and has no value that the side insists on bettering.
-- A side that insists neither accepts nor counters with a value if one that it prefers would work, going by the list in the proposal that it's answering. Nor does it leave out a choice that has such a value. That doesn't apply to a responder if the proposal says that the initiator insists too.
+- A side accepts any proposal that satisfies it, and that comes in turn and within the rounds, unless the next rule forbids that.
+- When a side insists on a choice, the terms that it accepts or counters with have its best value that would work for both sides, if there is one. It judges that by the peer's list in the proposal that it's answering. The exception is a responder whose peer says that it insists too.
 - If a side counters terms that satisfy it, it changes only the values of choices that it insists on.
-- When a side rejects a proposal, its reason is true: the proposal is out of turn, the rounds have run out, the terms were already countered, or they conflict with the side's declaration. A conflict is judged by the versions, ranges and lists of values that the peer sent. What a feature or a value `lacks` is true too, or else comes from the peer's `dropped`.
-- Whatever a proposal's `dropped` holds, a side accepts, counters or rejects it in the same way, with the same terms or reason. Only what a `missing_feature` or an `unusable_choice` `lacks`, and the list that's passed back, can differ.
+- When a side rejects a proposal, its reason is true: the proposal is out of turn, the rounds have run out, the terms were already countered, or they conflict with the side's declaration. A conflict is judged by the versions, ranges and lists of values that the peer sent. What it says that a feature or a value `lacks` really can't be had, unless that came from the peer's `dropped`.
+- Once a proposal has been read, its `dropped` has no say in whether a side accepts, counters or rejects it, or in the terms. It can change only what a reason says is lacking, and the list that's passed back.
 - A side never counters the same terms twice.
 - A side that gives up replies with its reason, and a waiting side that's sent a rejection fails with that reason. An outcome never changes once it's settled.
 - `receive_json` does just what `receive` does with a line that it can read, and rejects any other as `malformed`. It reads what `to_json` wrote as the same message.
 - A printed failure, reason or topic has no line breaks or terminal escapes.
 - Nothing in the package panics, and `receive_json` returns for any bytes at all.
 
-**When both sides use this package, and messages may be lost, repeated or reordered** (proved.stet):
+**When both sides use this release, and messages may be lost, repeated or reordered** (proved.stet):
 - If both finish successfully, they hold the same terms, including the value of each choice.
 - If one says that its peer gave up, the peer holds that same failure.
 
-**When both sides use this package, and every message arrives once and in order** (dry_run.stet):
+**When both sides use this release, and every message arrives once and in order** (dry_run.stet):
 - Neither side is left waiting. They end with the same terms, or with the same failure.
 - If any terms would satisfy both sides, they agree or run out of rounds.
 - They don't run out if both allow the rounds that "How terms are chosen" says are enough, and they never use more than that (rounds.stet).
 - What they agree on has the highest version, and every feature and limit, that they could have had without choices. Each limit has the value in both ranges that's nearest to the initiator's preference.
 - With those features and limits, no value that comes before the chosen one would work for both sides, and no choice is left out that has a value that would. That's in the responder's order if it alone insists, and otherwise in the initiator's (preference.stet).
-- If two handshakes differ only in what the sides insist on, and both end in agreement, they have the same version, features and limits, and the same value for each other choice (proved.stet).
+- If two handshakes differ only in what the sides insist on, and both end in agreement, they have the same version, features and limits. A choice's value can differ only if a side insists on that choice in one of them and not in the other (proved.stet).
 - A failure that isn't `out_of_rounds` has one of the first seven reasons in the table, and it's true. The versions, ranges or values that it gives are the declared ones, and don't meet. The limit, feature or choice that it names is required by the side that gave up, and the two couldn't have had it (conflict.stet).
 - What a `missing_feature` `lacks` is the feature itself, if the peer doesn't declare it. Otherwise it's one of its prerequisites, by either side's needs, that only one side declares or that's a limit whose ranges don't meet. An `unusable_choice` names a value that both sides declare, and such a prerequisite of it (cause.stet).
 
@@ -164,10 +164,14 @@ The laws about two sides are proved both for `Message` values passed to `receive
 
 ## Where the proofs stop
 - On a faulty network the sides may end differently. One may have agreed while the other is still waiting or has failed, and if two rejections cross, each side keeps its own.
-- The laws about two sides are about two copies of this release, and unchanged messages from this one handshake. With any other peer, only the first list holds, and a reason that the peer gives is taken on trust, as is what it says a dropped feature lacked or a value needs.
+- The laws about two sides assume that each message is unchanged, and from this one handshake. With an earlier release or any other peer, only the first list is proved. So it's only tested that a whole handshake with the release from before insisting ends with the value that you insist on.
+- A side takes on trust its peer's reasons, its lists of values and their needs, and what it says a dropped feature lacked. So insisting doesn't stop a peer that leaves a better value out of its list, or sends no list, even if it listed that value in an earlier round.
 - Nothing limits time or memory, and a side keeps each proposal that it counters. So keep a size limit on your reads, and keep `max_rounds` small.
 - The proofs take the claims of Stet's libraries as given, including those of the JSON reader.
-- It can't be proved that `json.decode<Message>` or `json.try_decode<Message>` gives back the message that was written. Since choices came, a `Message` is written through a stand-in, which adds the `$choice` features that older peers rely on. The JSON library's claims say nothing about a type whose stand-in holds a `Map`, and this one has to, since `limits`, `ranges` and `choices` are JSON objects with any names. Doing without the stand-in would change the deployed lines, or put those features in the `Terms` of each `Message`. What's proved is each step that those calls should take: the stand-in's JSON reads back, and converts to the same message (message.stet). That the library takes just those steps is only tested. `receive_json` takes them itself, so it's covered.
+- It can't be proved that a message reads back unchanged when you call `json.decode<Message>` or `json.try_decode<Message>` yourself. It is proved for `receive_json`.
+  - A `Message` is converted to another type, its stand-in, before it's written, to add the `$choice` features that older peers rely on. Doing without that would change the deployed lines, or put those features in your `Terms`.
+  - The JSON library's claims leave out any stand-in that holds a `Map`. This one has to, since `limits`, `ranges` and `choices` are JSON objects with any names.
+  - It's proved that the stand-in's JSON reads back, and converts to the same message (message.stet). That the library takes just those two steps is only tested.
 
 ## What's only tested
 - Which reason is given when several apply, and which two sets of terms a `disputed` list compares. The comparison itself is proved.
@@ -178,6 +182,6 @@ The laws about two sides are proved both for `Message` values passed to `receive
 - That insisting doesn't change the reason for a conflict.
 - The reason that's given for a wrong acceptance. It's proved that the handshake fails.
 - That `handshake.negotiate` gives the same answer as two real sides.
-- Which lines can't be read, and that fields which aren't known are skipped, except inside a topic. Also that a `dropped` which can't be read is skipped.
+- Which lines can't be read, and that fields which aren't known are skipped, except inside a topic. Also that `receive_json` skips a `dropped` that it can't read. `json.decode` of a `Message`, or of a type that holds one, fails on it instead (see REVIEWS.md).
 - That the JSON stays the same from one release to the next. A line is pinned for a proposal with and without `dropped`, choices and insisting, an acceptance and each of the twelve reasons, and is both written and read.
 - Which declarations are refused, and the wording of reasons.
