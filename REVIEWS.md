@@ -27,3 +27,21 @@ README.md or NOTES.md names each of these, and I saw each happen. In the first t
 3. **Should a peer be able to take back a value that it has listed?** A client that isn't this package opens with both values, and is countered with `aes256`. In round 3 it proposes `3des` again, either with no list or newly insisting. The server accepts, though it has seen that `aes256` would work. An opening with `3des` and no list is accepted too. Listing only `3des` from the start would get a client the same.
 4. **Is it enough to tell older peers to rename a `$choice` feature?** A responder from before choices that has the feature `$choice:cipher` agrees, while an initiator with the choice `cipher` fails as `wrong_terms_accepted`.
 5. **Should an optional choice fail a handshake whose `max_rounds` is 1?** If the responder doesn't declare it, both fail as `out_of_rounds`, although README.md's advice for such peers is to make the choice optional.
+
+## 2027-01-07, of a33887c
+No new bug was found. The code is that of the review above, so its bug and its gaps still stand.
+
+### What I tried
+This looked where that review didn't, again through a caller outside the project.
+- 60,000 random handshakes on a connection that loses, repeats and reorders lines. The peer was this release, or the real code of f899003 or 01d69d8, in either role, with insisting and with few rounds. Every side that agreed held just the terms of a model written separately, so no fault got a worse value past a side that insists. I also fed a side its own replies, which ends as `out_of_turn`.
+- A `Message` in a caller's type that renames its fields, is untagged or is read by `decode_strict`, and in a list, an optional and a `json.AsText`. Each reads back. Gap 2 is the one shape that got worse.
+- Building or changing a `Declaration` or a `Negotiation` from outside, by braces or from JSON, to get round its checks. None of that compiles.
+- About 35 lines written by hand, with CR LF, a byte-order mark, the tag last, null lists, a value that's listed twice, `$choice` as a need, and 15 odd forms of `dropped`. I also printed failures that hold every Unicode character, and no control character or mark of direction got through.
+- The time for other shapes of large input: 200,000 versions that share their low bits, 20 MB of names that are nearly alike, 200,000 entries that go wrong only at the end, a `dropped` chain of that length, and 20,000 choices that are insisted on. None took over 0.15 s. An honest haggle of 2,000 rounds took 1.6 s. The slow chain of dependents in NOTES.md also grows with their other needs: 4,000 features take 0.2 s, or 2 s if each has 20 more.
+- The demo, which prints what it should.
+
+### Gaps for the owner to decide
+I saw each of these happen.
+1. **Is it enough to tell a caller with its own encoding to "see to older peers yourself"?** README.md doesn't say how, or what goes wrong. Take a caller that writes `type Line = hello(Proposal) | ok(Terms) | no(Reason)` as JSON, and passes each to `receive`. It still compiles after an upgrade. If it then initiates with an optional choice, as README.md advises for such peers, a responder from before choices **agrees**, while the initiator fails as `wrong_terms_accepted`. The responder can't read that rejection either. With `receive_json`, both agree without the choice.
+2. **Should a `Message` still be able to be flattened into a caller's record?** `data Frame is Json { id: Int, m: format.Flat<Message> }` wrote `{"type":"propose","id":1,…}` with the release from before choices (01d69d8). Now `json.encode` of it doesn't compile: "This can't be flattened". Nothing is wrong at run time, but such a caller can't upgrade and keep its lines without writing new code. Neither README.md nor NOTES.md mentions it.
+3. **Should a caller's own encoding be able to lose `offer.insists_on` unnoticed?** The field has a default, so code that builds an `Offer` without it still compiles. Take an initiator that insists on `3des`, `aes256`, and a responder that insists on `aes256`, `3des`. They should get `3des`, but agree on `aes256`. If both values need a feature that the sides share, they fail as `circular`. README.md warns only of the failure.
