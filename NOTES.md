@@ -1,7 +1,7 @@
 # Notes
 
 ## Open questions about the spec
-- Whose order counts when both sides insist on the same choice? The ticket doesn't say. For now it's the initiator's, since failing would break rule 6. So a client that insists on a poor list gets its way with a server that insists too.
+None.
 
 ## Rules that must always hold
 1. If we both finish successfully, we hold the same terms.
@@ -18,6 +18,7 @@
 12. When every message arrives once and in order, the release from before choices and this one both agree on the same terms, or both fail. That takes it that the older side has no feature with a reserved name, below.
 13. When I insist, and agree with a peer that uses this package with an ordinary list, no value that I prefer would have worked for us both. That includes the release from before insisting.
 14. Insisting on one choice never changes the value of another.
+15. When we both insist on the same choice, the initiator's order counts.
 
 ## Other rules that a user would notice
 - A round is one proposal or counterproposal, by either side. The acceptance or rejection that ends the handshake isn't one.
