@@ -1,22 +1,21 @@
 // Messages inside a caller's own JSON.
-import handshake { Declaration, Feature, Message, Negotiation, Offer, Proposal, Terms }
+import format
+import handshake {
+  Declaration, DroppedFeature, Feature, Message, Negotiation, Offer, Proposal, Terms,
+}
 import json { Json }
 
 data Envelope is Json { m: Message }
 
 fn enveloped(line: Str) -> Text { `{"m":` + line + `}` }
 
-// The members of a proposal of version 1 alone, with this JSON as what was dropped.
-fn members(round: Int, dropped: Str) -> Text {
-  `"round":`
-    + "{round}"
-    + `,"max_rounds":16,"offer":{"terms":{"version":1},"versions":[1]},`
-    + `"dropped":`
-    + dropped
-}
-
+// A proposal of version 1 alone, with this JSON as what was dropped.
 fn proposing(round: Int, dropped: Str) -> Text {
-  `{"type":"propose",` + members(round, dropped) + `}`
+  `{"type":"propose","round":`
+    + "{round}"
+    + `,"max_rounds":16,"offer":{"terms":{"version":1},"versions":[1]},"dropped":`
+    + dropped
+    + `}`
 }
 
 test "a list of what was dropped that can't be read counts as empty, in a record or alone" {
@@ -50,4 +49,68 @@ test "a list is used if it can be read, and one bad entry empties it" {
   _ = side.receive(json.decode<Envelope>(enveloped(line)).m)
   expect side.outcome is :failed(failure)
     and "{failure}" == "the initiator gave up: it requires the feature resume, which {lacking}"
+}
+
+type Untagged = message(Message) | ping(Int)
+Untagged is Json { tag = :untagged }
+
+// Reads a proposal with these members from each kind of place that a caller's JSON can have one.
+fn read_everywhere(fields: Str) -> List<Message> {
+  line = `{"type":"propose",` + fields + `}`
+  :message(untagged) = json.decode<Untagged>(line) else panic("it's an object")
+  [
+    json.decode<Message>(line),
+    json.decode_strict<Message>(line),
+    json.decode<Envelope>(enveloped(line)).m,
+    json.parse(enveloped(line)).at("m").decode<Message>(),
+    json.decode<List<Message>>("[{line},{line}]")[1],
+    untagged,
+  ]
+}
+
+// Any JSON at all, or a real list, which may go wrong after some good entries.
+type Said =
+  | anything(json.Sample)
+  | list(List<DroppedFeature>)
+  | bad_entry(List<DroppedFeature>, json.Sample)
+  | bad_topic(List<DroppedFeature>, json.Sample)
+
+fn Said.text(self) -> Text {
+  match self {
+    :anything(value) => json.encode(value.tree())
+    :list(entries) => list_of(entries, [])
+    :bad_entry(entries, entry) => list_of(entries, [json.encode(entry.tree())])
+    :bad_topic(entries, topic) =>
+      list_of(entries, [`{"name":"resume","lacks":` + json.encode(topic.tree()) + `}`])
+  }
+}
+
+data Entry is Json { entry: format.Flat<DroppedFeature> }
+
+fn list_of(entries: [DroppedFeature], more: [Text]) -> Text {
+  written = entries.map(entry => json.encode(Entry { entry: format.Flat(entry) }))
+  "[{(written + more).join(",")}]"
+}
+
+test "wherever a proposal is read, it does just what its line does, whatever it says was dropped" (
+  said: Said,
+) {
+  // These sides accept, counter with the peer's list, and reject.
+  own = each(
+    Declaration.new([2]),
+    Declaration.new([1]),
+    Declaration.new([2], [Feature { name: "resume", is_required: true }]),
+  )
+
+  fields = `"round":1,"max_rounds":16,"dropped":`
+    + said.text()
+    + `,"offer":{"terms":{"version":2},"versions":[1,2]}`
+
+  var by_line = Negotiation.respond(own)
+  reply = by_line.receive_json(`{"type":"propose",` + fields + `}`)
+  for message in read_everywhere(fields) {
+    var side = Negotiation.respond(own)
+    expect side.receive(message).map(answer => answer.to_json()) == reply
+    expect side.outcome == by_line.outcome
+  }
 }
