@@ -170,8 +170,8 @@ The laws about two sides are proved both for `Message` values passed to `receive
 - The proofs take the claims of Stet's libraries as given, including those of the JSON reader.
 - It can't be proved that a message reads back unchanged when you call `json.decode<Message>` or `json.try_decode<Message>` yourself. It is proved for `receive_json`.
   - A `Message` is converted to another type, its stand-in, before it's written, to add the `$choice` features that older peers rely on. Doing without that would change the deployed lines, or put those features in your `Terms`.
-  - The JSON library's claims leave out any stand-in that holds a `Map`. This one has to, since `limits`, `ranges` and `choices` are JSON objects with any names.
-  - It's proved that the stand-in's JSON reads back, and converts to the same message (message.stet). That the library takes just those two steps is only tested.
+  - The JSON library's claims leave out any stand-in that holds a `Map`, and any reader that's written by hand. This one needs both, since `limits`, `ranges` and `choices` are JSON objects with any names, and a `dropped` that can't be read is skipped.
+  - It's proved that a message converts to its stand-in and back unchanged (message.stet). That the stand-in's JSON reads back is only tested.
 
 ## What's only tested
 - Which reason is given when several apply, and which two sets of terms a `disputed` list compares. The comparison itself is proved.
@@ -182,6 +182,6 @@ The laws about two sides are proved both for `Message` values passed to `receive
 - That insisting doesn't change the reason for a conflict.
 - The reason that's given for a wrong acceptance. It's proved that the handshake fails.
 - That `handshake.negotiate` gives the same answer as two real sides.
-- Which lines can't be read, and that fields which aren't known are skipped, except inside a topic. Also that `receive_json` skips a `dropped` that it can't read. `json.decode` of a `Message`, or of a type that holds one, fails on it instead (see REVIEWS.md).
+- Which lines can't be read, and that fields which aren't known are skipped, except inside a topic. Also that a `dropped` that can't be read counts as empty, for `receive_json` and for a `Message` in your own JSON.
 - That the JSON stays the same from one release to the next. A line is pinned for a proposal with and without `dropped`, choices and insisting, an acceptance and each of the twelve reasons, and is both written and read.
 - Which declarations are refused, and the wording of reasons.

@@ -1,6 +1,7 @@
 // What the peers send each other.
 import json { Json }
 import ./declaration { Round }
+import ./json_message { JsonMessage }
 import ./offer { DroppedFeature, Offer, is_listed }
 import ./reason { Reason }
 import ./terms { Terms, Topic }
@@ -53,21 +54,15 @@ spec fn has_causes(terms: Terms, dropped: [DroppedFeature]) -> Bool {
 
 // A message that's part of a caller's own type is written as `to_json` writes it.
 pub Message is StandIn {
-  fn stand_in(self) -> WireMessage { WireMessage.of(self) }
+  fn stand_in(self) -> JsonMessage { JsonMessage.of(self) }
 
-  fn from_stand_in(take wire: WireMessage) -> Message? { wire.into_message() }
+  fn from_stand_in(take written: JsonMessage) -> Message? { written.into_message() }
 }
 
-// The steps that `json.encode` and `json.decode` take with a message lose nothing. This can't be
-// claimed of those calls themselves, since json's claims leave out a stand-in that holds a Map.
+// A message loses nothing on its way to its stand-in and back. This can't be claimed of
+// `json.encode` and `json.decode`, since json's claims leave out a reader that's written by hand.
 pub proof fn reads_back_through_stand_in(message: Message) {
-  spec line = json.encode(message.stand_in())
-
-  claim json.try_decode<WireMessage>(line) is some(wire) and Message.from_stand_in(wire) == message
-
-  if json.try_decode<WireMessage>(line) is some(wire) {
-    equal_wires_are_alike(message.stand_in(), wire, message)
-  }
+  claim Message.from_stand_in(message.stand_in()) == message
 }
 
 // Writes a message as one line of JSON, without a line ending.

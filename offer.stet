@@ -1,4 +1,5 @@
 // Which terms a side opens with, and how it counters terms that it can't accept.
+import json { Json }
 import ./declaration { ChoiceValue, Declaration, Feature, Limit }
 import ./reason { LimitConflict, MissingFeature, MissingLimit, Reason, VersionConflict }
 import ./terms { Range, Terms, Topic }
@@ -61,6 +62,8 @@ pub fn opening_terms(own: Declaration) -> Terms {
 // A feature that both sides declare, and the prerequisite, however indirect, that was missing when
 // it was dropped. If that's a feature, it may have been dropped itself, in an earlier round.
 pub data DroppedFeature { name: Text, lacks: Topic }
+
+pub DroppedFeature is Json
 
 // Some terms, and why they leave out features that were offered and that this side declares.
 pub data Counter { terms: Terms, dropped: List<DroppedFeature> }

@@ -40,6 +40,11 @@ test "anything else that's wrong with the message still fails the read, and is n
   expect json.decode<Message>(line) fails json.Error { path: "offer.terms.version", .. }
 }
 
+test "the read also fails if the list isn't JSON, or its name is given twice" {
+  dropped = each(`[],"dropped":[]`, "", `[`, `[{"name":"zip"},]`, `"\x"`, "[".repeat(100_000))
+  expect json.decode<Envelope>(enveloped(proposing(1, dropped))) fails json.Error { .. }
+}
+
 test "a list is used if it can be read, and one bad entry empties it" {
   (more, lacking) = each(("", "can't work without the feature streams"), (",3", "wasn't offered"))
 
@@ -85,10 +90,8 @@ fn Said.text(self) -> Text {
   }
 }
 
-data Entry is Json { entry: format.Flat<DroppedFeature> }
-
 fn list_of(entries: [DroppedFeature], more: [Text]) -> Text {
-  written = entries.map(entry => json.encode(Entry { entry: format.Flat(entry) }))
+  written = entries.map(entry => json.encode(entry))
   "[{(written + more).join(",")}]"
 }
 
