@@ -1,0 +1,33 @@
+// Messages that are flattened into a caller's own record.
+import format
+import handshake { Declaration, Message, Negotiation, Terms }
+import json { Json }
+
+data Numbered is Json { id: Int, m: format.Flat<Message> }
+
+fn write(id: Int, message: Message) -> Text {
+  json.encode(Numbered { id, m: format.Flat(message) })
+}
+
+fn read_back(line: Str) -> (Int, Message) {
+  record = json.decode<Numbered>(line)
+  (record.id, record.m.value)
+}
+
+test "a flattened opening is written as it was before choices, and reads back" {
+  (_, opening) = Negotiation.initiate(Declaration.new([1]))
+  line = `{"type":"propose","id":1,"round":1,"max_rounds":16,"offer":{`
+    + `"terms":{"version":1,"features":[],"limits":{}},"versions":[1],"ranges":{}}}`
+
+  expect write(1, opening) == line
+  expect read_back(line) == (1, opening)
+}
+
+test "a flattened acceptance lists its choice as a feature, and reads back without that" {
+  acceptance = Message.accept(Terms { version: 1, choices: Map.of_pairs([("cipher", "aes256")]) })
+  line = `{"type":"accept","id":1,"version":1,"features":["$choice:cipher"],"limits":{},`
+    + `"choices":{"cipher":"aes256"}}`
+
+  expect write(1, acceptance) == line
+  expect read_back(line) == (1, acceptance)
+}
