@@ -2,6 +2,7 @@
 import format
 import handshake { Declaration, Message, Negotiation, Terms }
 import json { Json }
+import ./older_release as older
 
 data Numbered is Json { id: Int, m: format.Flat<Message> }
 
@@ -30,4 +31,30 @@ test "a flattened acceptance lists its choice as a feature, and reads back witho
 
   expect write(1, acceptance) == line
   expect read_back(line) == (1, acceptance)
+}
+
+test "any message is flattened as its line with the record's own fields, and reads back" (
+  id: Int,
+  message: Message,
+) {
+  line = write(id, message)
+  var members = json.parse(line).tree()
+  _ = members.remove("id")
+  expect members == json.parse(message.to_json()).tree()
+  expect read_back(line) == (id, message)
+}
+
+data OlderNumbered is Json { id: Int, m: format.Flat<older.Message> }
+
+test "whatever the release from before choices could flatten is read, and written the same" (
+  id: Int,
+  message: older.Message,
+) {
+  line = json.encode(OlderNumbered { id, m: format.Flat(message) })
+
+  // That release has to rename such a feature.
+  if line.contains("$choice") { return }
+  (read_id, same) = read_back(line)
+  expect read_id == id and same.to_json() == message.to_json()
+  expect write(id, same) == line
 }
