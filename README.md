@@ -130,6 +130,30 @@ That release skips fields that it doesn't know. To keep it from accepting terms 
 
 This is done when a `Message` is written as JSON, by `to_json` or as part of a type of your own. If you use your own encoding, carry `terms.choices`, `offer.choices` and the new reasons, and see to older peers yourself.
 
+## A message in your own JSON
+A `Message` can be a field of your own record. It's written just as `to_json` writes it, and you pass what you've read to `receive`. A `dropped` that can't be read counts as empty, and anything else that's wrong fails the read.
+
+To flatten a message into your record, make the field a `format.Flat<FlatMessage>`, since a `format.Flat<Message>` doesn't compile. The lines are those that a flattened `Message` had before choices.
+
+```stet
+import format
+import json { Json }
+import local/handshake { Declaration, FlatMessage, Negotiation }
+
+data Numbered is Json { id: Int, m: format.Flat<FlatMessage> }
+
+fn main() {
+  (_, opening) = Negotiation.initiate(Declaration.new([1]))
+  line = json.encode(Numbered { id: 1, m: format.Flat(FlatMessage.of(opening)) })
+
+  // This prints: {"type":"propose","id":1,"round":1,"max_rounds":16,"offer":{"terms":{"version":1,"features":[],"limits":{}},"versions":[1],"ranges":{}}}
+  Console.print(line)
+
+  message = json.decode<Numbered>(line).m.value.into_message()
+  Console.print("{message == opening}")  // This prints: true
+}
+```
+
 ## What's proved
 **Whatever the peer sends** (negotiation.stet, proved.stet, reason.stet):
 - The terms that a side agrees to satisfy its declaration. They have its required features, limits and choices, each enabled feature and chosen value has its prerequisites, each limit is in range, and nothing is undeclared.
@@ -177,7 +201,7 @@ The laws about two sides are proved both for `Message` values passed to `receive
 - Which reason is given when several apply, and which two sets of terms a `disputed` list compares. The comparison itself is proved.
 - That the same two declarations name the same cause each time, when a feature or a choice has several.
 - That this release and the one from before choices both agree on the same terms or both fail, and that the older one can read why. The tests talk to a copy of it, in tests/older_release.tests.
-- That a `Message` reads back unchanged when you call `json.decode` on it directly, and that `json.encode` writes it as `to_json` does. "Where the proofs stop" says why.
+- That a `Message` reads back unchanged when you call `json.decode` on it directly, and that `json.encode` writes it as `to_json` does. The same goes for a flattened `FlatMessage`. "Where the proofs stop" says why.
 - That a handshake with the release from before insisting ends as it would with this one and an ordinary list, if both allow enough rounds, and that sides which don't insist send that release's lines. The tests talk to a copy of its rules, in tests/ordinary_release.tests.
 - That insisting doesn't change the reason for a conflict.
 - The reason that's given for a wrong acceptance. It's proved that the handshake fails.

@@ -8,6 +8,7 @@ must not panic
 
 import ./declaration
 import ./dry_run
+import ./json_message
 import ./message
 import ./negotiation
 import ./offer
@@ -50,6 +51,9 @@ pub type Proposal = message.Proposal
 pub type Offer = offer.Offer
 pub type DroppedFeature = offer.DroppedFeature
 pub type Range = terms.Range
+
+// A message in a form that can be flattened into a caller's record.
+pub type FlatMessage = json_message.FlatMessage
 
 // Returns what peers with these declarations would agree on, or fails as they would. It suits a
 // test that a new release can still talk to an old one.

@@ -1,5 +1,6 @@
 // A message as it's written and read inside a caller's own JSON. That's the same text as a line,
 // which has types of its own in wire.stet, since json's claims leave out a DroppedList.
+import format
 import json { Json }
 import ./declaration { Round }
 import ./dropped_list { DroppedList }
@@ -43,3 +44,17 @@ pub fn JsonMessage.into_message(take self) -> Message {
 
   wire.into_message()
 }
+
+// A type that has a stand-in can't go in a `format.Flat`, so this goes there in place of a Message.
+// Its field is private, which keeps the `$choice` features from callers.
+pub type FlatMessage { members: format.Flat<JsonMessage> }
+
+pub FlatMessage is Json, Equal
+
+pub fn FlatMessage.of(take message: Message) -> FlatMessage {
+  claim result.into_message() == old message
+
+  FlatMessage { members: format.Flat(JsonMessage.of(message)) }
+}
+
+pub fn FlatMessage.into_message(take self) -> Message { @members.value.into_message() }

@@ -1,18 +1,18 @@
 // Messages that are flattened into a caller's own record.
 import format
-import handshake { Declaration, Message, Negotiation, Terms }
+import handshake { Declaration, FlatMessage, Message, Negotiation, Terms }
 import json { Json }
 import ./older_release as older
 
-data Numbered is Json { id: Int, m: format.Flat<Message> }
+data Numbered is Json { id: Int, m: format.Flat<FlatMessage> }
 
 fn write(id: Int, message: Message) -> Text {
-  json.encode(Numbered { id, m: format.Flat(message) })
+  json.encode(Numbered { id, m: format.Flat(FlatMessage.of(message)) })
 }
 
-fn read_back(line: Str) -> (Int, Message) {
+pub fn read_back(line: Str) -> (Int, Message) {
   record = json.decode<Numbered>(line)
-  (record.id, record.m.value)
+  (record.id, record.m.value.into_message())
 }
 
 test "a flattened opening is written as it was before choices, and reads back" {

@@ -1,9 +1,9 @@
 // Messages inside a caller's own JSON.
-import format
 import handshake {
   Declaration, DroppedFeature, Feature, Message, Negotiation, Offer, Proposal, Terms,
 }
 import json { Json }
+import ./flattened
 
 data Envelope is Json { m: Message }
 
@@ -70,6 +70,7 @@ fn read_everywhere(fields: Str) -> List<Message> {
     json.parse(enveloped(line)).at("m").decode<Message>(),
     json.decode<List<Message>>("[{line},{line}]")[1],
     untagged,
+    flattened.read_back(`{` + fields + `,"id":1,"type":"propose"}`).1,
   ]
 }
 
