@@ -4,6 +4,8 @@ import handshake {
   Choice, ChoiceValue, Declaration, Failure, Feature, Limit, Negotiation, Outcome, Terms,
   UnusableChoice,
 }
+import json
+import ./frames { Program, meet_in_frames, meet_older_in_frames }
 import ./insisting { meet_ordinary }
 import ./older_peers { meet_older, to_older }
 import ./older_release as older
@@ -684,5 +686,54 @@ test "the side that insists gets its best value after a long haggle, with either
     expect outcome == :agreed(Terms { ..kept, choices: Map.of_pairs([("cipher", value.name)]) })
   } else {
     expect outcome is :failed(Failure { reason: :unusable_choice(_), .. })
+  }
+}
+
+// Three forms of a pair, since most random pairs conflict at once.
+fn pairs_of(a: Side, b: Side) -> List<(Side, Side)> {
+  [(a, b), (a.choosy(), b.choosy()), (a.relaxed(), b.relaxed())]
+}
+
+test "in a caller's frames, a side and the older release end just as they do with lines" (
+  first: InsistentPlan,
+  second: Plan,
+) {
+  (role, max_rounds) = (each(handshake.Role.all), each(1, 2, 16))
+  for (a, b) in pairs_of(first.side(), side_of(second)) {
+    (own, peer) = (a.declare(), to_older(b.declare(max_rounds)))
+    (ours, theirs) = meet_older_in_frames(own, role, peer)
+    with_lines = meet_older(own, role, peer)
+    expect theirs == with_lines.1
+
+    // A reason that comes in a frame is held as it was sent, even if it names a `$choice` feature.
+    if theirs is :failed(failure) and failure.rejected_by.name != role.name {
+      reason = json.decode<handshake.Reason>(json.encode(failure.reason))
+      expect ours == :failed(Failure { rejected_by: role.peer(), reason })
+    } else {
+      expect ours == with_lines.0
+    }
+  }
+}
+
+test "in a caller's frames, sides with choices end alike, even if one's program is unchanged" (
+  first: InsistentPlan,
+  second: InsistentPlan,
+) {
+  (role, program, max_rounds) = (each(handshake.Role.all), each(Program.all), each(1, 2, 16))
+  for (a, b) in pairs_of(first.side(), second.side()) {
+    (own, peer) = (a.declare(), b.declare(max_rounds))
+    (ours, theirs) = meet_in_frames(own, role, program, peer)
+    expect ours == theirs
+
+    // An unchanged program needs a second round to answer an opening that has a choice.
+    with_lines = if role is :initiator { converse(own, peer) } else { converse(peer, own) }
+    is_short =
+      max_rounds == 1 and role is :initiator and program is :unchanged and not a.choices.is_empty()
+
+    if is_short and ours is :failed(Failure { reason: :out_of_rounds(_), .. }) {
+      expect with_lines.outcome is :agreed(_) | :failed(Failure { reason: :out_of_rounds(_), .. })
+    } else {
+      expect ours == with_lines.outcome
+    }
   }
 }
