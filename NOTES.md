@@ -15,7 +15,7 @@ None.
 9. Nothing that a peer says about why it left a feature out changes whether we agree, or on what, also when its message is inside a record of mine.
 10. Whatever the peer sends, I finish with each choice that I require, and only with values that I declared and that have their prerequisites.
 11. When we both use this release and agree, we hold the same value for each choice, and no value that's earlier in the order that counts would have worked for us both. That's the responder's if it alone insists on that choice, and otherwise the initiator's. The version, features and limits are what they'd be without choices.
-12. When every message arrives once and in order, the release from before choices and this one both agree on the same terms, or both fail. That takes it that the older side has no feature with a reserved name, below.
+12. When every message arrives once and in order, the release from before choices and this one both agree on the same terms, or both fail. That takes it that the older side has no feature with a reserved name, below. It holds in a caller's own frames too, if the caller does as README.md shows, and there also with a later peer whose program is unchanged.
 13. When I insist, and agree with a peer that uses this package with an ordinary list, no value that I prefer would have worked for us both. That includes the release from before insisting.
 14. Insisting on one choice never changes the value of another.
 15. When we both insist on the same choice, the initiator's order counts.
@@ -39,7 +39,8 @@ None.
 - An opening has each of the initiator's choices, so it takes a second round to leave one out, as it does a feature. With a `max_rounds` of 1, even an optional choice fails the handshake with a peer that doesn't declare it.
 - A feature's name can't begin with `$choice`. A limit's, a choice's or a value's can. An older release doesn't refuse such a name. If it responds with a feature `$choice:NAME` to a side that has the choice NAME, it may agree while that side fails.
 - A release from before choices sees the choice NAME as the feature `$choice:NAME`, and each reason about a choice as a `missing_feature` of that name. A list of what's disputed has choices last, but that release lists them among its features.
-- A proposal's `dropped` is left out of its JSON when it's empty. One that can't be read counts as empty, and doesn't make the line `malformed`, or fail the read of a caller's JSON that holds the message. If a proposal has the name `dropped` twice, `receive_json` takes that as empty too, but a caller's own read fails, as it does for any other field. A caller's read of a bare `Proposal` fails on any `dropped` that it can't read.
+- In frames, a peer counts as from before choices if its offer has no `choices` field. A reason that comes in a frame is held just as it was sent, even if it names a `$choice` feature.
+- A proposal's `dropped` is left out of its JSON when it's empty. One that can't be read counts as empty, and doesn't make the line `malformed`, or fail a caller's read of a `Message`, a `FlatMessage` or a `FramedProposal`. If a proposal has the name `dropped` twice, `receive_json` takes that as empty too, but a caller's own read fails, as it does for any other field.
 - A counterproposal passes the peer's `dropped` back unchanged, and adds an entry for each shared feature that it drops. So it can be larger than the opening: about four times, if every feature is dropped and the names are short.
 - Each proposal lists all of its sender's values, with what they need, even if the peer has no such choice. But where the sender insists and its order counts, a counterproposal's list stops at the first shared value that needs nothing by either side. That keeps rule 6 with the release from before insisting.
 - Each proposal names the choices on which its sender insists. That's left out of its JSON when there are none.

@@ -59,7 +59,8 @@ demo/main.stet is a longer program, which prints each message.
 | `Negotiation.initiate(declaration)` | Returns the side that speaks first, and its opening message. |
 | `Negotiation.respond(declaration)` | Returns the side that waits. |
 | `side.receive_json(line)` | Takes the peer's message, and returns the reply, if there is one. |
-| `side.receive(message)` | The same with `Message` values, for a protocol that has its own encoding. Make a peer's `round` and `max_rounds` with `Round.of(n)`, since building a `Proposal` from a number below 1 panics. |
+| `side.receive(message)` | The same with `Message` values. Make a peer's `round` and `max_rounds` with `Round.of(n)`, since building a `Proposal` from a number below 1 panics. |
+| `Negotiation.initiate_framed(declaration)`, `side.receive_framed(message)` | The same with `FramedMessage` values, for a protocol that has its own frames or encoding. See "Frames of your own". |
 | `side.outcome` | `:pending`, `:agreed(terms)` or `:failed(failure)`. |
 | `declaration.allows(terms)` | Says whether terms satisfy a declaration. |
 | `handshake.negotiate(initiator, responder)` | Runs a whole handshake in memory, as in a test that two releases can talk. |
@@ -128,7 +129,7 @@ A release from before choices counts as a peer that declares none, in either rol
 
 That release skips fields that it doesn't know. To keep it from accepting terms whose choices it hasn't seen, the JSON also lists each choice as a feature, such as `$choice:compression`. It sees each reason about a choice as a `missing_feature` of that name. **So a feature's name can't begin with `$choice`.** The older release doesn't check that, so rename any such feature there too.
 
-This is done when a `Message` is written as JSON, by `to_json` or as part of a type of your own. If you use your own encoding, carry `terms.choices`, `offer.choices` and the new reasons, and see to older peers yourself.
+This is done when a `Message` is written as JSON, by `to_json` or as part of a type of your own. It isn't done for a bare `Proposal`, `Terms` or `Reason`, so if you send those, see "Frames of your own". Carry `terms.choices`, `offer.choices` and the new reasons.
 
 ## A message in your own JSON
 A `Message` can be a field of your own record. It's written just as `to_json` writes it, and you pass what you've read to `receive`. A `dropped` that can't be read counts as empty, and anything else that's wrong fails the read.
@@ -153,6 +154,79 @@ fn main() {
   Console.print("{message == opening}")  // This prints: true
 }
 ```
+
+## Frames of your own
+If you take a message apart, to send its proposal, terms or reason in your own way, use the framed calls. They work with peers from before choices, and with later ones whose programs still call `receive`, and you needn't know which you have. A program that uses plain values needs four changes:
+
+| In place of | Write |
+|-|-|
+| `Message` | `FramedMessage` |
+| `Proposal`, and `Offer` if you build one | `FramedProposal` and `FramedOffer`, which have the same fields and JSON |
+| `Negotiation.initiate` | `Negotiation.initiate_framed` |
+| `side.receive` | `side.receive_framed`, in either role |
+
+```stet
+import json { Json }
+import local/handshake {
+  Choice, ChoiceValue, Declaration, FramedMessage, FramedProposal, Negotiation, Reason, Terms,
+}
+
+type Frame = hello(FramedProposal) | ok(Terms) | no(Reason)
+Frame is Json
+
+fn write(message: FramedMessage) -> Text {
+  json.encode<Frame>(match message {
+    :propose(proposal) => :hello(proposal)
+    :accept(terms) => :ok(terms)
+    :reject(reason) => :no(reason)
+  })
+}
+
+fn read(line: Str) -> FramedMessage {
+  match json.decode<Frame>(line) {
+    :hello(proposal) => :propose(proposal)
+    :ok(terms) => :accept(terms)
+    :no(reason) => :reject(reason)
+  }
+}
+
+fn main() {
+  cipher = Choice { name: "cipher", values: [ChoiceValue { name: "aes256" }], is_required: false }
+  own = Declaration.new([1], choices: [cipher])
+
+  // With a server that runs this program:
+  var (client, opening) = Negotiation.initiate_framed(own)
+  var server = Negotiation.respond(own)
+  var line = write(opening)
+  loop {
+    line = write(server.receive_framed(read(line)) else break)
+    line = write(client.receive_framed(read(line)) else break)
+  }
+
+  if client.outcome is :agreed(terms) {
+    Console.print(terms.choices["cipher"])  // This prints: aes256
+  }
+
+  // A server from before choices answers the same opening with this.
+  line = `{"hello":{"round":2,"max_rounds":16,"offer":{`
+    + `"terms":{"version":1,"features":[],"limits":{}},"versions":[1],"ranges":{}}}}`
+
+  var (second_client, _) = Negotiation.initiate_framed(own)
+  if second_client.receive_framed(read(line)) is some(reply) {
+    // This prints: {"ok":{"version":1,"features":[],"limits":{},"choices":{}}}
+    Console.print(write(reply))
+  }
+}
+```
+
+Your frames stay as they were, but for two things. An opening lists each choice as a `$choice` feature, which never reaches the terms that you're handed. And a peer from before choices is told of a `missing_choice` as a `missing_feature` of that name.
+
+A peer that still calls `receive` counters such an opening, even if it has the choice, so **allow at least two rounds.** You get the same terms or reason as you otherwise would. With a `max_rounds` of 1, you both fail, and an `out_of_rounds` names the `$choice` feature.
+
+**If you don't change your program,** it still compiles, and works as before with peers that have choices. But:
+- If you initiate with a choice, a peer from before choices may accept without seeing it. It has then agreed, while you fail as `wrong_terms_accepted`.
+- That peer can't read a rejection that names a choice, so it doesn't learn why you failed.
+- A `dropped` that can't be read fails the read of a plain `Proposal`, so you never agree. In a `FramedProposal` it counts as empty.
 
 ## What's proved
 **Whatever the peer sends** (negotiation.stet, proved.stet, reason.stet):
@@ -201,6 +275,7 @@ The laws about two sides are proved both for `Message` values passed to `receive
 - Which reason is given when several apply, and which two sets of terms a `disputed` list compares. The comparison itself is proved.
 - That the same two declarations name the same cause each time, when a feature or a choice has several.
 - That this release and the one from before choices both agree on the same terms or both fail, and that the older one can read why. The tests talk to a copy of it, in tests/older_release.tests.
+- That the framed calls end as lines do, with the release from before choices, with a program that calls `receive`, and with each other.
 - That a `Message` reads back unchanged when you call `json.decode` on it directly, and that `json.encode` writes it as `to_json` does. The same goes for a flattened `FlatMessage`. "Where the proofs stop" says why.
 - That a handshake with the release from before insisting ends as it would with this one and an ordinary list, if both allow enough rounds, and that sides which don't insist send that release's lines. The tests talk to a copy of its rules, in tests/ordinary_release.tests.
 - That insisting doesn't change the reason for a conflict.

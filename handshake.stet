@@ -7,7 +7,9 @@ pub module
 must not panic
 
 import ./declaration
+import ./dropped_list
 import ./dry_run
+import ./framed
 import ./json_message
 import ./message
 import ./negotiation
@@ -51,6 +53,12 @@ pub type Proposal = message.Proposal
 pub type Offer = offer.Offer
 pub type DroppedFeature = offer.DroppedFeature
 pub type Range = terms.Range
+
+// The same, for a caller that puts a message's parts in frames of its own.
+pub type FramedMessage = framed.FramedMessage
+pub type FramedProposal = framed.FramedProposal
+pub type FramedOffer = framed.FramedOffer
+pub type DroppedList = dropped_list.DroppedList
 
 // A message in a form that can be flattened into a caller's record.
 pub type FlatMessage = json_message.FlatMessage

@@ -4,6 +4,7 @@ import ./choice {
   names_choice_conflict,
 }
 import ./declaration { Declaration, Round }
+import ./framed { FramedMessage, for_older_release }
 import ./message { Message, Proposal, is_line_of, read_message, root_cause }
 import ./offer { Counter, Offer, counter_terms, names_conflict, opening_terms }
 import ./reason { Dispute, Malformed, MissingFeature, OutOfRounds, Reason, UnusableChoice }
@@ -231,6 +232,19 @@ pub fn Negotiation.receive_json(edit self, line: [u8]) -> Text? {
   }
 
   (try @receive(message)).to_json()
+}
+
+// Does what `initiate` does, for a caller that puts a message's parts in frames of its own.
+pub fn Negotiation.initiate_framed(take declaration: Declaration) -> (Negotiation, FramedMessage) {
+  (side, opening) = Negotiation.initiate(declaration)
+  (side, FramedMessage.of(opening))
+}
+
+// Does what `receive` does for such a caller, with a reply that the peer's release can read.
+pub fn Negotiation.receive_framed(edit self, take message: FramedMessage) -> FramedMessage? {
+  is_older = message.is_from_before_choices()
+  reply = try @receive(message.into_message())
+  FramedMessage.of(if is_older { for_older_release(reply) } else { reply })
 }
 
 // A claim can't make a call that edits, so this is how one speaks of `receive`.

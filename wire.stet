@@ -123,12 +123,9 @@ fn WireTerms.of(take terms: Terms) -> WireTerms {
   claim result.stands_for(old terms)
 
   Terms { version, features, limits, choices } = take terms
-  var names = features
-  if names.any(name => is_reserved(name)) { names = Set.of(names.map(name => escaped(name))) }
-  for name, _ in choices { names.add(choice_feature(name)) }
   WireTerms {
     version,
-    features: names,
+    features: with_choice_features(features, choices),
     limits,
     choices: if choices.is_empty() { none } else { choices },
   }
@@ -144,9 +141,19 @@ fn WireTerms.into_terms(take self) -> Terms {
   Terms { version, features: features_in(features, chosen), limits, choices: chosen }
 }
 
+// Adds a name that stands for each of these choices.
+pub fn with_choice_features(take features: Set<Text>, choices: Map<Text, Text>) -> Set<Text> {
+  claim stand_for_features(result, old features, choices)
+
+  var names = features
+  if names.any(name => is_reserved(name)) { names = Set.of(names.map(name => escaped(name))) }
+  for name, _ in choices { names.add(choice_feature(name)) }
+  names
+}
+
 // Leaves out the names that stand for these choices. One for a choice that has no value is kept, so
 // that it's dropped as any unknown feature is.
-fn features_in(take names: Set<Text>, choices: Map<Text, Text>) -> Set<Text> {
+pub fn features_in(take names: Set<Text>, choices: Map<Text, Text>) -> Set<Text> {
   claim every sent: Set<Text> {
     if stand_for_features(old names, sent, choices) { result == sent }
   }
@@ -260,7 +267,7 @@ fn read_topic(topic: Topic) -> Topic {
 // Whether a name is one that no feature may be declared with, since it could stand for a choice.
 pub fn is_reserved(name: Str) -> Bool { name.starts_with("$choice") }
 
-fn choice_feature(choice: Str) -> Text {
+pub fn choice_feature(choice: Str) -> Text {
   claim choice_named(result) == choice
 
   "$choice:{choice}"

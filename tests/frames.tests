@@ -1,7 +1,7 @@
 // Handshakes in a caller's own frames, with programs that are deployed and can't be changed.
 import handshake {
-  Choice, Declaration, Failure, Message, MissingChoice, Negotiation, Outcome, Proposal, Reason,
-  Role, Terms,
+  Choice, Declaration, Failure, FramedMessage, FramedProposal, Message, MissingChoice, Negotiation,
+  Outcome, Proposal, Reason, Role, Terms,
 }
 import json { Json }
 import ./choices { chosen, having, one_of }
@@ -9,10 +9,10 @@ import ./older_peers { to_older }
 import ./older_release as older
 
 // The program of a caller that does as README.md says.
-type Frame = hello(Proposal) | ok(Terms) | no(Reason)
+type Frame = hello(FramedProposal) | ok(Terms) | no(Reason)
 Frame is Json
 
-fn write(message: Message) -> Text {
+fn write(message: FramedMessage) -> Text {
   json.encode<Frame>(match message {
     :propose(proposal) => :hello(proposal)
     :accept(terms) => :ok(terms)
@@ -20,7 +20,7 @@ fn write(message: Message) -> Text {
   })
 }
 
-fn read(line: Str) -> Message {
+fn read(line: Str) -> FramedMessage {
   match json.decode<Frame>(line) {
     :hello(proposal) => :propose(proposal)
     :ok(terms) => :accept(terms)
@@ -74,13 +74,21 @@ pub type Program = changed | unchanged
 // Returns a side, and its opening if it initiates.
 fn Program.start(self, own: Declaration, role: Role) -> (Negotiation, Text?) {
   if role is :responder { return (Negotiation.respond(own), none) }
-  (side, opening) = Negotiation.initiate(own)
-  (side, if self is :changed { write(opening) } else { write_plain(opening) })
+  match self {
+    :changed => {
+      (side, opening) = Negotiation.initiate_framed(own)
+      (side, write(opening))
+    }
+    :unchanged => {
+      (side, opening) = Negotiation.initiate(own)
+      (side, write_plain(opening))
+    }
+  }
 }
 
 fn Program.answer(self, edit side: Negotiation, line: Str) -> Text? {
   match self {
-    :changed => write(try side.receive(read(line)))
+    :changed => write(try side.receive_framed(read(line)))
     :unchanged => write_plain(try side.receive(read_plain(line)))
   }
 }
@@ -149,4 +157,37 @@ test "a peer that has the choice agrees on it, whether or not its program has ch
   own = with_cipher(is_required: true)
   agreed = Outcome.agreed(chosen("cipher", "aes256"))
   expect meet_in_frames(own, each(Role.all), each(Program.all), own) == (agreed, agreed)
+}
+
+test "a peer that has choices, but declares none, holds the same reason" {
+  role = each(Role.all)
+  reason = Reason.missing_choice(MissingChoice { name: "cipher" })
+  failed = Outcome.failed(Failure { rejected_by: role, reason })
+  expect meet_in_frames(with_cipher(is_required: true), role, each(Program.all), having([]))
+    == (failed, failed)
+}
+
+// The deployed programs write and read these, so a change to one breaks the handshake with them.
+test "the frames stay as they are, except that an opening lists its choices as features" {
+  own = with_cipher(is_required: true)
+  opening = `{"hello":{"round":1,"max_rounds":16,"offer":{`
+    + `"terms":{"version":1,"features":[],"limits":{},"choices":{"cipher":"aes256"}},"versions":[1],`
+    + `"ranges":{},"choices":{"cipher":[{"name":"aes256"}]},"insists_on":[]},"dropped":[]}}`
+
+  marked = opening.replace(`"features":[]`, `"features":["$choice:cipher"]`)
+  expect Program.unchanged.start(own, :initiator).1 == opening
+  expect Program.changed.start(own, :initiator).1 == marked
+
+  var side = Negotiation.respond(own)
+  expect Program.changed.answer(edit side, each(opening, marked))
+    == `{"ok":{"version":1,"features":[],"limits":{},"choices":{"cipher":"aes256"}}}`
+}
+
+test "no JSON in place of what was dropped stops an agreement" (dropped: json.Sample) {
+  var side = Negotiation.respond(having([]))
+  line = `{"hello":{"round":1,"max_rounds":16,"dropped":`
+    + json.encode(dropped.tree())
+    + `,"offer":{"terms":{"version":1},"versions":[1]}}}`
+
+  expect side.receive_framed(read(line)) == :accept(Terms { version: 1 })
 }

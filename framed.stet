@@ -1,0 +1,79 @@
+// A message for a caller that puts its parts in frames of its own.
+//
+// A deployed peer passes those parts straight to `receive`, so to it a `$choice` feature is just an
+// unknown one, even if it has choices. So only the opening has them, since that's sent before the
+// peer is known. Later terms have only choices that the peer has listed.
+import ./declaration { ChoiceValue, Round }
+import ./dropped_list { DroppedList }
+import ./message { Message, Proposal }
+import ./offer { Offer }
+import ./reason { MissingFeature, Reason }
+import ./terms { Range, Terms }
+import ./wire { choice_feature, features_in, with_choice_features }
+
+pub type FramedMessage = propose(FramedProposal) | accept(Terms) | reject(Reason)
+
+// It has the fields of a Proposal, and the same JSON.
+pub data FramedProposal {
+  round: Round,
+  max_rounds: Round,
+  offer: FramedOffer,
+  dropped: DroppedList = [],
+}
+
+pub data FramedOffer {
+  terms: Terms,
+  versions: List<Int>,
+  ranges: Map<Text, Range> = Map(),
+  // This is none if the sender is from before choices. A later one sends it even if it's empty.
+  choices: Map<Text, List<ChoiceValue>>? = none,
+  insists_on: Set<Text> = Set(),
+}
+
+internal fn FramedMessage.of(take message: Message) -> FramedMessage {
+  match take message {
+    :propose(Proposal { round, max_rounds, offer, dropped }) => {
+      Offer { terms, versions, ranges, choices, insists_on } = take offer
+      sent = if round == 1 {
+        Terms { ..terms, features: with_choice_features(terms.features, terms.choices) }
+      } else {
+        terms
+      }
+
+      framed = FramedOffer { terms: sent, versions, ranges, choices, insists_on }
+      :propose(FramedProposal { round, max_rounds, offer: framed, dropped })
+    }
+    :accept(terms) => :accept(terms)
+    :reject(reason) => :reject(reason)
+  }
+}
+
+internal fn FramedMessage.into_message(take self) -> Message {
+  match take self {
+    :propose(FramedProposal { round, max_rounds, offer, dropped }) => {
+      FramedOffer { terms, versions, ranges, choices, insists_on } = take offer
+      meant = if round == 1 {
+        Terms { ..terms, features: features_in(terms.features, terms.choices) }
+      } else {
+        terms
+      }
+
+      plain = Offer { terms: meant, versions, ranges, choices: choices else Map(), insists_on }
+      :propose(Proposal { round, max_rounds, offer: plain, dropped })
+    }
+    :accept(terms) => :accept(terms)
+    :reject(reason) => :reject(reason)
+  }
+}
+
+internal fn FramedMessage.is_from_before_choices(self) -> Bool {
+  self is :propose(proposal) and proposal.offer.choices is none
+}
+
+// Words a reply so that the release from before choices can read it. That release lists no values,
+// so a missing choice is the only one that a reply to it can name.
+pub fn for_older_release(take reply: Message) -> Message {
+  :reject(:missing_choice(missing)) = reply else return reply
+  name = choice_feature(missing.name)
+  :reject(:missing_feature(MissingFeature { name, lacks: :feature(name) }))
+}
