@@ -59,8 +59,8 @@ demo/main.stet is a longer program, which prints each message.
 | `Negotiation.initiate(declaration)` | Returns the side that speaks first, and its opening message. |
 | `Negotiation.respond(declaration)` | Returns the side that waits. |
 | `side.receive_json(line)` | Takes the peer's message, and returns the reply, if there is one. |
-| `side.receive(message)` | The same with `Message` values. Make a peer's `round` and `max_rounds` with `Round.of(n)`, since building a `Proposal` from a number below 1 panics. |
-| `Negotiation.initiate_framed(declaration)`, `side.receive_framed(message)` | The same with `FramedMessage` values, for a protocol that has its own frames or encoding. See "Frames of your own". |
+| `side.receive(message)` | The same with `Message` values. |
+| `Negotiation.initiate_framed(declaration)`, `side.receive_framed(message)` | The same with `FramedMessage` values, for a protocol that has its own frames or encoding. See "Frames of your own" and "What an encoding must carry". |
 | `side.outcome` | `:pending`, `:agreed(terms)` or `:failed(failure)`. |
 | `declaration.allows(terms)` | Says whether terms satisfy a declaration. |
 | `handshake.negotiate(initiator, responder)` | Runs a whole handshake in memory, as in a test that two releases can talk. |
@@ -95,7 +95,7 @@ A `Failure` says which side gave up, and has one of these reasons.
 
 What a `missing_feature` `lacks` is something that you can go and change. If the peer doesn't declare the feature, it's the feature itself. Otherwise it's a prerequisite, however indirect and by either side's needs, that only one side declares or that's a limit whose ranges don't meet: "it requires the feature resume, which can't work without the feature streams". What an `unusable_choice` `lacks` is such a prerequisite of its value.
 
-A side learns that from a proposal's `dropped`, which says what each dropped feature lacked. It's taken on trust, and never affects the terms. An older release skips that field and doesn't send it, so with such a peer a reason may name a feature that both sides have. If you use your own encoding, carry `dropped` too.
+A side learns that from a proposal's `dropped`, which says what each dropped feature lacked. It's taken on trust, and never affects the terms. An older release skips that field and doesn't send it, so with such a peer a reason may name a feature that both sides have.
 
 ## Insisting on your own order
 A server that keeps `3des` for a few old devices needn't give it to every client that lists it first.
@@ -122,14 +122,14 @@ An order that's insisted on counts in place of an ordinary list, whichever side 
 - **It can take a round.** A side counters terms that it would otherwise accept, if a value that it prefers would work. If no round is left for that, as with a `max_rounds` of 1, it fails with `out_of_rounds`, and doesn't settle for less.
 - **It works with the release from before insisting,** in either role. That release goes back to the initiator's order each time that it counters, so it may take one more round than this one would. The number that "How terms are chosen" says is enough still is. To keep it so, the list in a counterproposal from the side that insists stops at the first shared value that needs nothing.
 
-Two sides that don't insist send the same lines as before. If you use your own encoding, carry `offer.insists_on` too, or two sides that both insist may fail as `circular`.
+Two sides that don't insist send the same lines as before.
 
 ## Peers from before choices
 A release from before choices counts as a peer that declares none, in either role. An optional choice is left out, and a required one fails the handshake on both sides. So make a choice optional when you add it to a protocol that has such peers. Two sides without choices send the same lines as before.
 
 That release skips fields that it doesn't know. To keep it from accepting terms whose choices it hasn't seen, the JSON also lists each choice as a feature, such as `$choice:compression`. It sees each reason about a choice as a `missing_feature` of that name. **So a feature's name can't begin with `$choice`.** The older release doesn't check that, so rename any such feature there too.
 
-This is done when a `Message` is written as JSON, by `to_json` or as part of a type of your own. It isn't done for a bare `Proposal`, `Terms` or `Reason`, so if you send those, see "Frames of your own". Carry `terms.choices`, `offer.choices` and the new reasons.
+This is done when a `Message` is written as JSON, by `to_json` or as part of a type of your own. It isn't done for a bare `Proposal`, `Terms` or `Reason`, so if you send those, see "Frames of your own".
 
 ## A message in your own JSON
 A `Message` can be a field of your own record. It's written just as `to_json` writes it, and you pass what you've read to `receive`. A `dropped` that can't be read counts as empty, and anything else that's wrong fails the read.
@@ -228,6 +228,28 @@ A peer that still calls `receive` counters such an opening, even if it has the c
 - That peer can't read a rejection that names a choice, so it doesn't learn why you failed.
 - A `dropped` that can't be read fails the read of a plain `Proposal`, so you never agree. In a `FramedProposal` it counts as empty.
 
+## What an encoding must carry
+The JSON in the examples above has all of this. If you write the fields yourself, carry every one, with the framed calls or the plain ones. Most have defaults, so code that forgets one still compiles, and the package can't tell. **Some of these mistakes give the wrong terms with no failure.**
+
+| Carry | Without it |
+|-|-|
+| Whether it's a proposal, an acceptance or a rejection | The handshake can't go on. |
+| A proposal's `round` | The handshake fails as `out_of_turn`. |
+| Its `max_rounds` | The peer may counter past your number. You then fail as `out_of_rounds`, and aren't told what was in dispute. |
+| The `version`, `features`, `limits` and `choices` of its `offer.terms`, and of an acceptance | **One side may agree while the other fails** as `wrong_terms_accepted`. Or both fail, though terms exist. |
+| Among those `features`, an opening's `$choice` ones | **A peer from before choices may agree while you fail.** |
+| `offer.versions` | Unless the peer speaks the proposed version, it fails as `no_common_version`, though you share another. |
+| `offer.ranges`, with each `min` and `max` | A limit whose ranges don't meet fails the handshake as `circular`, even if it's optional. |
+| `offer.choices`, with each value's `name` | A side that counters takes each choice as not offered, so **an optional one is silently left out,** and a required one fails as `missing_choice`. **A side that insists silently takes the peer's value.** |
+| The order of those values | **The wrong value may be silently chosen.** |
+| Each value's `needs` and `needs_limits` | Each side may pick a value that the other can't use, and they fail as `circular`, though another would work. |
+| In a `FramedOffer`, whether `choices` is none or empty. Make it none just when the peer's encoding has no such field | If none is read as empty, a peer from before choices can't read your `missing_choice`. If empty is read as none, a later peer holds a `missing_feature` in its place. |
+| `offer.insists_on` | If both sides insist, **they may silently agree by the responder's order,** or fail as `circular`. |
+| A proposal's `dropped`, in order, with each `name` and `lacks` | A failure may blame a feature that both sides have. The terms are the same. So if you can't read the list, pass an empty one, or you'd lose an agreement over it. |
+| A rejection's reason: all twelve kinds, with all their fields, and each of the four kinds of `Topic` | The peer holds a different reason from yours, or is left waiting if you send none. |
+
+Make a peer's `round` and `max_rounds` with `Round.of(n)`, since building a proposal from a number below 1 panics.
+
 ## What's proved
 **Whatever the peer sends** (negotiation.stet, proved.stet, reason.stet):
 - The terms that a side agrees to satisfy its declaration. They have its required features, limits and choices, each enabled feature and chosen value has its prerequisites, each limit is in range, and nothing is undeclared.
@@ -276,6 +298,7 @@ The laws about two sides are proved both for `Message` values passed to `receive
 - That the same two declarations name the same cause each time, when a feature or a choice has several.
 - That this release and the one from before choices both agree on the same terms or both fail, and that the older one can read why. The tests talk to a copy of it, in tests/older_release.tests.
 - That the framed calls end as lines do, with the release from before choices, with a program that calls `receive`, and with each other.
+- That "What an encoding must carry" lists every field of a proposal and of terms, and what goes wrong when a proposal loses one.
 - That a `Message` reads back unchanged when you call `json.decode` on it directly, and that `json.encode` writes it as `to_json` does. The same goes for a flattened `FlatMessage`. "Where the proofs stop" says why.
 - That a handshake with the release from before insisting ends as it would with this one and an ordinary list, if both allow enough rounds, and that sides which don't insist send that release's lines. The tests talk to a copy of its rules, in tests/ordinary_release.tests.
 - That insisting doesn't change the reason for a conflict.
