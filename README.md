@@ -132,7 +132,7 @@ That release skips fields that it doesn't know. To keep it from accepting terms 
 This is done when a `Message` is written as JSON, by `to_json` or as part of a type of your own. It isn't done for a bare `Proposal`, `Terms` or `Reason`, so if you send those, see "Frames of your own".
 
 ## A message in your own JSON
-A `Message` can be a field of your own record. It's written just as `to_json` writes it, and you pass what you've read to `receive`. A `dropped` that can't be read counts as empty, and anything else that's wrong fails the read.
+A `Message` can be a field of your own record. It's written just as `to_json` writes it, and you pass what you've read to `receive`. A `dropped` that can't be read counts as empty, and anything else that's wrong fails the read, including a field that's given twice.
 
 To flatten a message into your record, make the field a `format.Flat<FlatMessage>`, since a `format.Flat<Message>` doesn't compile. The lines are those that a flattened `Message` had before choices.
 
@@ -263,6 +263,8 @@ Make a peer's `round` and `max_rounds` with `Round.of(n)`, since building a prop
 - A side never counters the same terms twice.
 - A side that gives up replies with its reason, and a waiting side that's sent a rejection fails with that reason. An outcome never changes once it's settled.
 - `receive_json` does just what `receive` does with a line that it can read, and rejects any other as `malformed`. It reads what `to_json` wrote as the same message.
+- `receive_framed` has just the effect of `receive`, and the same reply, but for a `missing_choice` to a peer from before choices. A framed opening has a `$choice` feature for each choice, and is read as the plain opening.
+- When `receive_framed` answers a proposal from before choices, it sends no terms that have a choice, and no reason that names one as a choice.
 - A printed failure, reason or topic has no line breaks or terminal escapes.
 - Nothing in the package panics, and `receive_json` returns for any bytes at all.
 
@@ -280,7 +282,7 @@ Make a peer's `round` and `max_rounds` with `Round.of(n)`, since building a prop
 - A failure that isn't `out_of_rounds` has one of the first seven reasons in the table, and it's true. The versions, ranges or values that it gives are the declared ones, and don't meet. The limit, feature or choice that it names is required by the side that gave up, and the two couldn't have had it (conflict.stet).
 - What a `missing_feature` `lacks` is the feature itself, if the peer doesn't declare it. Otherwise it's one of its prerequisites, by either side's needs, that only one side declares or that's a limit whose ranges don't meet. An `unusable_choice` names a value that both sides declare, and such a prerequisite of it (cause.stet).
 
-The laws about two sides are proved both for `Message` values passed to `receive`, and for lines passed to `receive_json`.
+The laws about two sides are proved for `Message` values passed to `receive`, for lines passed to `receive_json`, and for `FramedMessage` values when both sides use the framed calls. That takes it that your encoding delivers each value unchanged.
 
 ## Where the proofs stop
 - On a faulty network the sides may end differently. One may have agreed while the other is still waiting or has failed, and if two rejections cross, each side keeps its own.
@@ -297,13 +299,13 @@ The laws about two sides are proved both for `Message` values passed to `receive
 - Which reason is given when several apply, and which two sets of terms a `disputed` list compares. The comparison itself is proved.
 - That the same two declarations name the same cause each time, when a feature or a choice has several.
 - That this release and the one from before choices both agree on the same terms or both fail, and that the older one can read why. The tests talk to a copy of it, in tests/older_release.tests.
-- That the framed calls end as lines do, with the release from before choices, with a program that calls `receive`, and with each other.
+- That a whole handshake in frames ends as "Frames of your own" says, with the release from before choices, and with a program that still calls `receive`.
 - That "What an encoding must carry" lists every field of a proposal and of terms, and what goes wrong when a proposal loses one.
 - That a `Message` reads back unchanged when you call `json.decode` on it directly, and that `json.encode` writes it as `to_json` does. The same goes for a flattened `FlatMessage`. "Where the proofs stop" says why.
 - That a handshake with the release from before insisting ends as it would with this one and an ordinary list, if both allow enough rounds, and that sides which don't insist send that release's lines. The tests talk to a copy of its rules, in tests/ordinary_release.tests.
 - That insisting doesn't change the reason for a conflict.
 - The reason that's given for a wrong acceptance. It's proved that the handshake fails.
 - That `handshake.negotiate` gives the same answer as two real sides.
-- Which lines can't be read, and that fields which aren't known are skipped, except inside a topic. Also that a `dropped` that can't be read counts as empty, for `receive_json` and for a `Message` in your own JSON.
+- Which lines can't be read, and that fields which aren't known are skipped, except inside a topic. Also that a `dropped` that can't be read counts as empty, for `receive_json`, and for a `Message`, a `FlatMessage` or a `FramedProposal` in your own JSON.
 - That the JSON stays the same from one release to the next. A line is pinned for a proposal with and without `dropped`, choices and insisting, an acceptance and each of the twelve reasons, and is both written and read.
 - Which declarations are refused, and the wording of reasons.

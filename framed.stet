@@ -31,6 +31,13 @@ pub data FramedOffer {
 }
 
 internal fn FramedMessage.of(take message: Message) -> FramedMessage {
+  claim result.holds(old message)
+  claim if old message is :propose(proposal) and proposal.round == 1 {
+    result is :propose(opening) and every name, _ in proposal.offer.terms.choices {
+      opening.offer.terms.features.has(choice_feature(name))
+    }
+  }
+
   match take message {
     :propose(Proposal { round, max_rounds, offer, dropped }) => {
       Offer { terms, versions, ranges, choices, insists_on } = take offer
@@ -68,6 +75,11 @@ internal fn FramedMessage.into_message(take self) -> Message {
 
 internal fn FramedMessage.is_from_before_choices(self) -> Bool {
   self is :propose(proposal) and proposal.offer.choices is none
+}
+
+// Whether a side reads this as the message, and as coming from a release that has choices.
+pub spec fn FramedMessage.holds(self, message: Message) -> Bool {
+  @into_message() == message and not @is_from_before_choices()
 }
 
 // Words a reply so that the release from before choices can read it. That release lists no values,

@@ -9,6 +9,7 @@ import ./message { Message, Proposal, is_line_of, read_message, root_cause }
 import ./offer { Counter, Offer, counter_terms, names_conflict, opening_terms }
 import ./reason { Dispute, Malformed, MissingFeature, OutOfRounds, Reason, UnusableChoice }
 import ./terms { Terms, Topic, is_safe_to_print }
+import ./wire { choice_feature }
 
 pub type Role = initiator | responder
 
@@ -236,12 +237,33 @@ pub fn Negotiation.receive_json(edit self, line: [u8]) -> Text? {
 
 // Does what `initiate` does, for a caller that puts a message's parts in frames of its own.
 pub fn Negotiation.initiate_framed(take declaration: Declaration) -> (Negotiation, FramedMessage) {
+  spec plain = Negotiation.initiate(old declaration)
+
+  claim identical(result.0, plain.0) and result.1.holds(plain.1)
+
+  // A peer that skips choices can't accept without them, since it finds a feature that it lacks.
+  claim every name, _ in old declaration.choices {
+    result.1 is :propose(first) and first.offer.terms.features.has(choice_feature(name))
+  }
+
   (side, opening) = Negotiation.initiate(declaration)
   (side, FramedMessage.of(opening))
 }
 
 // Does what `receive` does for such a caller, with a reply that the peer's release can read.
 pub fn Negotiation.receive_framed(edit self, take message: FramedMessage) -> FramedMessage? {
+  // It has just the effect of its message. Only a peer from before choices gets another reply.
+  claim {
+    (side, reply) = after_receiving(old self, (old message).into_message())
+    identical(self, side)
+      and if reply is some(plain) {
+        sent = if (old message).is_from_before_choices() { for_older_release(plain) } else { plain }
+        result is some(framed) and framed.holds(sent)
+      } else {
+        result is none
+      }
+  }
+
   is_older = message.is_from_before_choices()
   reply = try @receive(message.into_message())
   FramedMessage.of(if is_older { for_older_release(reply) } else { reply })
@@ -289,6 +311,14 @@ fn Negotiation.answer(self, proposal: Proposal) -> Message fails Reason {
 pub fn counter_proposal(own: Declaration, role: Role, proposal: Proposal) -> Counter fails Reason {
   claim if succeeds { own.is_satisfied_by(result.terms) }
   claim if succeeds { has_insisted_values(own, role, proposal.offer, result.terms) }
+  claim if succeeds {
+    every name, _ in result.terms.choices { proposal.offer.choices.has(name) }
+  }
+
+  claim if fails reason and proposal.offer.choices.is_empty() {
+    reason is not :no_common_choice(_) | :unusable_choice(_)
+  }
+
   claim if fails reason { is_conflict_with(own, proposal, reason) }
   claim if fails reason {
     reason is not :circular(_) | :out_of_rounds(_) | :out_of_turn

@@ -1,11 +1,12 @@
-// A message on its way to a side, in either of the forms that a side takes. The laws about two
-// sides pass these, so that one proof covers both `receive` and `receive_json`.
+// A message on its way to a side, in any of the forms that a side takes. The laws about two
+// sides pass these, so that one proof covers `receive`, `receive_json` and `receive_framed`.
+import ./framed { FramedMessage }
 import ./message { Message, is_line_of }
 import ./negotiation { Negotiation, after_receiving }
 
-pub type Encoding = values | json_lines
+pub type Encoding = values | json_lines | frames
 
-pub type Packet = value(Message) | line(Text)
+pub type Packet = value(Message) | line(Text) | frame(FramedMessage)
 
 pub fn Packet.of(take message: Message, encoding: Encoding) -> Packet {
   claim result.holds(old message)
@@ -13,6 +14,7 @@ pub fn Packet.of(take message: Message, encoding: Encoding) -> Packet {
   match encoding {
     :values => :value(message)
     :json_lines => :line(message.to_json())
+    :frames => :frame(FramedMessage.of(message))
   }
 }
 
@@ -36,6 +38,7 @@ pub fn Packet.deliver(self, edit side: Negotiation) -> Packet? {
   match self {
     :value(message) => :value(try side.receive(message))
     :line(line) => :line(try side.receive_json(line))
+    :frame(framed) => :frame(try side.receive_framed(framed))
   }
 }
 
@@ -43,5 +46,6 @@ pub spec fn Packet.holds(self, message: Message) -> Bool {
   match self {
     :value(value) => identical(value, message)
     :line(line) => is_line_of(line, message)
+    :frame(framed) => framed.holds(message)
   }
 }

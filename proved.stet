@@ -2,6 +2,7 @@
 // for its proofs, and the package's users can't import it.
 import ./declaration { Choice, Declaration, Feature, Limit }
 import ./dry_run { converse, has_one_nearest_value }
+import ./framed { FramedMessage, FramedProposal }
 import ./message { Message, Proposal }
 import ./negotiation { Failure, Negotiation, Outcome, Role, after_receiving }
 import ./offer { DroppedFeature }
@@ -133,6 +134,32 @@ spec fn fail_over_same_thing(one: Outcome, other: Outcome) -> Bool {
       (:unusable_choice(a), :unusable_choice(b)) => a.name == b.name and a.value == b.value
       else => false
     }
+}
+
+// A peer from before choices is never sent terms that have one, which it would skip, nor a reason
+// that names one, which it couldn't read.
+pub fn answer_older_peer(take side: Negotiation, proposal: FramedProposal) -> FramedMessage? {
+  proved require proposal.offer.choices is none and proposal.offer.terms.choices.is_empty()
+  claim if result is some(:propose(counter)) { counter.offer.terms.choices.is_empty() }
+  claim if result is some(:accept(terms)) { terms.choices.is_empty() }
+  claim if result is some(:reject(reason)) {
+    reason is not :missing_choice(_) | :no_common_choice(_) | :unusable_choice(_)
+  }
+
+  claim every name: Text {
+    match result {
+      some(:reject(:circular(dispute))) => not dispute.disputed.has(:choice(name))
+      some(:reject(:out_of_rounds(ended))) => not ended.disputed.has(:choice(name))
+      else => true
+    }
+  }
+
+  spec message = FramedMessage.propose(proposal).into_message()
+  prove if after_receiving(side, message).1 is some(:propose(counter)) {
+    counter.round > 1 and counter.offer.terms.choices.is_empty()
+  }
+
+  side.receive_framed(:propose(proposal))
 }
 
 // Two handshakes whose sides differ only in what they insist on. If both end in agreement, that's

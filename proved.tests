@@ -1,4 +1,5 @@
 import ./declaration { ChoiceValue }
+import ./framed { FramedOffer }
 import ./offer { Offer }
 import ./terms { Terms }
 
@@ -75,4 +76,13 @@ test "two handshakes that differ in what's insisted on both agree, and differ in
     each(Encoding.all),
   ) else panic("they didn't agree")
   expect plain.choices.values() == ["a", "a"] and insisted.choices.values() == ["b", "a"]
+}
+
+// The law about older peers would also hold if they were never answered.
+test "a peer from before choices is told of a missing choice" {
+  offer = FramedOffer { terms: Terms { version: 1 }, versions: [1] }
+  side = Negotiation.respond(picky(["a"], false))
+  expect answer_older_peer(side, FramedProposal { round: 1, max_rounds: 16, offer })
+      is some(:reject(:missing_feature(missing)))
+    and missing.name == "$choice:cipher"
 }

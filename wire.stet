@@ -144,6 +144,7 @@ fn WireTerms.into_terms(take self) -> Terms {
 // Adds a name that stands for each of these choices.
 pub fn with_choice_features(take features: Set<Text>, choices: Map<Text, Text>) -> Set<Text> {
   claim stand_for_features(result, old features, choices)
+  claim every name, _ in choices { result.has(choice_feature(name)) }
 
   var names = features
   if names.any(name => is_reserved(name)) { names = Set.of(names.map(name => escaped(name))) }
@@ -329,7 +330,7 @@ spec fn WireTerms.stands_for(self, terms: Terms) -> Bool {
     and stand_for_features(@features, terms.features, terms.choices)
 }
 
-spec fn stand_for_features(
+pub spec fn stand_for_features(
   names: Set<Text>,
   features: Set<Text>,
   choices: Map<Text, Text>,
