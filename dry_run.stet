@@ -205,6 +205,8 @@ pub proof fn has_one_nearest_value(
       preferred = ours.preferred else ours.max
       nearest = max(max(ours.min, theirs.min), min(preferred, min(ours.max, theirs.max)))
       prove distance(value, preferred) <= distance(nearest, preferred)
+
+      // The same goes for the other terms' value, so both are the nearest one.
       prove distance(other, preferred) <= distance(nearest, preferred)
     }
   }

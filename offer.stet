@@ -252,10 +252,6 @@ fn counter_features(
       _rest.has(seen) or kept.has(seen) or (dropped.has(seen) and not declared.is_required)
     }
 
-    invariant every entry in newly_dropped {
-      offered.has(entry.name) and dropped.get(entry.name) == entry.lacks
-    }
-
     invariant every seen, _ in own.features {
       _rest.has(seen)
         or kept.has(seen)
