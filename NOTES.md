@@ -1,7 +1,7 @@
 # Notes
 
 ## Open questions about the spec
-None.
+- Should rule 9 also cover a caller's read of a plain `Proposal`, or of a proposal that has the name `dropped` twice? For now both fail on it. Reading either would stop some programs that compile today: those that use `Proposal.dropped` as exactly a List, and those that have a `Message` in an untagged variant.
 
 ## Rules that must always hold
 1. If we both finish successfully, we hold the same terms.
@@ -12,7 +12,7 @@ None.
 6. We never give up anything that we could both have had, unless we run out of rounds. We don't run out if we both allow the number that README.md says is enough.
 7. When it fails and the rejection arrives, we both hold the same reason, and it names what we couldn't agree on. The exceptions are a rejection that comes late, and a release from before choices, both below.
 8. When we both use this package and every message arrives once and in order, what a failure says is lacking is the required feature or one of its prerequisites, or a prerequisite of the value that it names. It's something that one of us doesn't declare, or a limit with no common value.
-9. Nothing that a peer says about why it left a feature out changes whether we agree, or on what, also when its message is inside a record of mine.
+9. Nothing that a peer says about why it left a feature out changes whether we agree, or on what, also when its message is inside a record of mine. The open question has two reads that still fail.
 10. Whatever the peer sends, I finish with each choice that I require, and only with values that I declared and that have their prerequisites.
 11. When we both use this release and agree, we hold the same value for each choice, and no value that's earlier in the order that counts would have worked for us both. That's the responder's if it alone insists on that choice, and otherwise the initiator's. The version, features and limits are what they'd be without choices.
 12. When every message arrives once and in order, the release from before choices and this one both agree on the same terms, or both fail. That takes it that the older side has no feature with a reserved name, below. It holds in a caller's own frames too, if the caller does as README.md shows, and there also with a later peer whose program is unchanged.
@@ -40,7 +40,7 @@ None.
 - A feature's name can't begin with `$choice`. A limit's, a choice's or a value's can. An older release doesn't refuse such a name. If it responds with a feature `$choice:NAME` to a side that has the choice NAME, it may agree while that side fails.
 - A release from before choices sees the choice NAME as the feature `$choice:NAME`, and each reason about a choice as a `missing_feature` of that name. A list of what's disputed has choices last, but that release lists them among its features.
 - In frames, a peer counts as from before choices if its offer has no `choices` field. A reason that comes in a frame is held just as it was sent, even if it names a `$choice` feature.
-- A proposal's `dropped` is left out of its JSON when it's empty. One that can't be read counts as empty, and doesn't make the line `malformed`, or fail a caller's read of a `Message`, a `FlatMessage` or a `FramedProposal`. If a proposal has the name `dropped` twice, `receive_json` takes that as empty too, but a caller's own read fails, as it does for any other field.
+- A proposal's `dropped` is left out of its JSON when it's empty. One that can't be read counts as empty, and doesn't make the line `malformed`, or fail a caller's read of a `Message`, a `FlatMessage` or a `FramedProposal`. If a proposal has the name `dropped` twice, `receive_json` takes that as empty too.
 - A counterproposal passes the peer's `dropped` back unchanged, and adds an entry for each shared feature that it drops. So it can be larger than the opening: about four times, if every feature is dropped and the names are short.
 - Each proposal lists all of its sender's values, with what they need, even if the peer has no such choice. But where the sender insists and its order counts, a counterproposal's list stops at the first shared value that needs nothing by either side. That keeps rule 6 with the release from before insisting.
 - Each proposal names the choices on which its sender insists. That's left out of its JSON when there are none.

@@ -161,7 +161,7 @@ If you take a message apart, to send its proposal, terms or reason in your own w
 | In place of | Write |
 |-|-|
 | `Message` | `FramedMessage` |
-| `Proposal`, and `Offer` if you build one | `FramedProposal` and `FramedOffer`, which have the same fields and JSON |
+| `Proposal`, and `Offer` if you build one | `FramedProposal` and `FramedOffer`, which have the same fields and JSON. If you build the offer yourself, make its `choices` none when the peer sent no such field, since that's how an older peer is known |
 | `Negotiation.initiate` | `Negotiation.initiate_framed` |
 | `side.receive` | `side.receive_framed`, in either role |
 
@@ -221,7 +221,7 @@ fn main() {
 
 Your frames stay as they were, but for two things. An opening lists each choice as a `$choice` feature, which never reaches the terms that you're handed. And a peer from before choices is told of a `missing_choice` as a `missing_feature` of that name.
 
-A peer that still calls `receive` counters such an opening, even if it has the choice, so **allow at least two rounds.** You get the same terms or reason as you otherwise would. With a `max_rounds` of 1, you both fail, and an `out_of_rounds` names the `$choice` feature.
+A peer that still calls `receive` counters such an opening, even if it has the choice, so **allow at least two rounds.** You get the same terms or reason as you otherwise would. If either side's `max_rounds` is 1, you both fail, and an `out_of_rounds` names the `$choice` feature.
 
 **If you don't change your program,** it still compiles, and works as before with peers that have choices. But:
 - If you initiate with a choice, a peer from before choices may accept without seeing it. It has then agreed, while you fail as `wrong_terms_accepted`.
