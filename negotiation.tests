@@ -16,7 +16,8 @@ fn sized(size: Int, version: Int = 2, features: List<Text> = ["zip"]) -> Terms {
   Terms { version, features: Set.of(features), limits: Map.of_pairs([("size", size)]) }
 }
 
-fn proposing(round: Int, terms: Terms, max_rounds: Int = 16) -> Message {
+// A proposal from a peer that speaks the versions 1 to 3, and gives no ranges.
+fn peer_proposal(round: Int, terms: Terms, max_rounds: Int = 16) -> Message {
   :propose(Proposal { round, max_rounds, offer: Offer { terms, versions: [1, 2, 3] } })
 }
 
@@ -35,7 +36,7 @@ test "an acceptable proposal is accepted, and both sides then agree" {
 
 test "one counterproposal mends the version, the features and the limits" {
   var side = Negotiation.respond(own())
-  reply = side.receive(proposing(1, sized(99, 3, ["new", "zip"]), max_rounds: 5))
+  reply = side.receive(peer_proposal(1, sized(99, 3, ["new", "zip"]), max_rounds: 5))
   expect reply == :propose(Proposal { round: 2, max_rounds: 5, offer: Offer.of(own(), sized(20)) })
   expect side.outcome is :pending
 }
@@ -52,13 +53,13 @@ test "a rejection gives both sides the same failure" {
 test "the last round can be accepted but not countered, whichever side set the limit" {
   (ours, theirs) = each((1, 16), (16, 1))
   var side = Negotiation.respond(own(ours))
-  expect side.receive(proposing(1, sized(15), theirs)) == :accept(sized(15))
+  expect side.receive(peer_proposal(1, sized(15), theirs)) == :accept(sized(15))
 
   side = Negotiation.respond(own(ours))
   ended = OutOfRounds { max_rounds: 1, disputed: [:version, :feature("new"), :limit("size")] }
   expect_rejection(
     edit side,
-    proposing(1, sized(9, 3, ["zip", "new"]), theirs),
+    peer_proposal(1, sized(9, 3, ["zip", "new"]), theirs),
     :out_of_rounds(ended),
   )
 }
@@ -66,39 +67,43 @@ test "the last round can be accepted but not countered, whichever side set the l
 test "a peer can't add rounds" {
   var (side, _) = Negotiation.initiate(own(1))
   ended = OutOfRounds { max_rounds: 1, disputed: [] }
-  expect_rejection(edit side, proposing(2, sized(15), 99), :out_of_rounds(ended))
+  expect_rejection(edit side, peer_proposal(2, sized(15), 99), :out_of_rounds(ended))
 }
 
 test "a peer can't take back the smaller max_rounds that it stated" {
   var side = Negotiation.respond(own(16))
-  expect side.receive(proposing(1, sized(30), max_rounds: 2)) is some(:propose(counter))
+  expect side.receive(peer_proposal(1, sized(30), max_rounds: 2)) is some(:propose(counter))
     and counter.max_rounds == 2
 
   // It makes no difference whether the late terms are acceptable.
-  late = proposing(3, sized(each(15, 31)), max_rounds: 16)
+  late = peer_proposal(3, sized(each(15, 31)), max_rounds: 16)
   expect_rejection(edit side, late, :out_of_rounds(OutOfRounds { max_rounds: 2, disputed: [] }))
 }
 
 test "a max_rounds that's lowered partway holds from then on" {
   var (side, _) = Negotiation.initiate(own(16))
-  expect side.receive(proposing(2, sized(30), max_rounds: 6)) is some(:propose(_))
-  expect side.receive(proposing(4, sized(31), max_rounds: 16)) is some(:propose(counter))
+  expect side.receive(peer_proposal(2, sized(30), max_rounds: 6)) is some(:propose(_))
+  expect side.receive(peer_proposal(4, sized(31), max_rounds: 16)) is some(:propose(counter))
     and counter.max_rounds == 6
 
   ended = OutOfRounds { max_rounds: 6, disputed: [:limit("size")] }
-  expect_rejection(edit side, proposing(6, sized(32), max_rounds: 16), :out_of_rounds(ended))
+  expect_rejection(edit side, peer_proposal(6, sized(32), max_rounds: 16), :out_of_rounds(ended))
 }
 
 test "a message out of turn is rejected, as when both sides initiate" {
   var (initiator, opening) = Negotiation.initiate(own())
   expect_rejection(
     edit initiator,
-    each(opening, proposing(Int.max_value(), sized(15))),
+    each(opening, peer_proposal(Int.max_value(), sized(15))),
     :out_of_turn,
   )
 
   var responder = Negotiation.respond(own())
-  expect_rejection(edit responder, each(:accept(sized(15)), proposing(2, sized(15))), :out_of_turn)
+  expect_rejection(
+    edit responder,
+    each(:accept(sized(15)), peer_proposal(2, sized(15))),
+    :out_of_turn,
+  )
 }
 
 test "a peer can't accept terms that weren't proposed, even acceptable ones" {
@@ -109,26 +114,26 @@ test "a peer can't accept terms that weren't proposed, even acceptable ones" {
 
 test "nothing changes an outcome" (late: Message) {
   var side = Negotiation.respond(own())
-  _ = side.receive(proposing(1, sized(15)))
+  _ = side.receive(peer_proposal(1, sized(15)))
   expect side.receive(late) is none and side.outcome == :agreed(sized(15))
 }
 
 test "a peer that repeats itself is haggling in a circle, however it orders its terms" {
   var side = Negotiation.respond(own())
-  expect side.receive(proposing(1, sized(15, features: ["zip", "new"]))) is some(:propose(_))
-  again = proposing(3, sized(15, features: ["new", "zip"]))
+  expect side.receive(peer_proposal(1, sized(15, features: ["zip", "new"]))) is some(:propose(_))
+  again = peer_proposal(3, sized(15, features: ["new", "zip"]))
   expect_rejection(edit side, again, :circular(Dispute { disputed: [:feature("new")] }))
 }
 
 test "a longer circle is found as soon as it closes" {
   var (side, _) = Negotiation.initiate(own())
   for turn, size in [30, 5, 40] {
-    expect side.receive(proposing(2 + 2 * turn, sized(size))) is some(:propose(_))
+    expect side.receive(peer_proposal(2 + 2 * turn, sized(size))) is some(:propose(_))
   }
 
   expect_rejection(
     edit side,
-    proposing(8, sized(30)),
+    peer_proposal(8, sized(30)),
     :circular(Dispute { disputed: [:limit("size")] }),
   )
 }
@@ -136,30 +141,30 @@ test "a longer circle is found as soon as it closes" {
 test "a peer that gives way slowly isn't in a circle, though it gets the same counterproposal" {
   var side = Negotiation.respond(own())
   for turn, size in [80, 40, 21] {
-    expect side.receive(proposing(1 + 2 * turn, sized(size))) is some(:propose(counter))
+    expect side.receive(peer_proposal(1 + 2 * turn, sized(size))) is some(:propose(counter))
       and counter.offer.terms == sized(20)
   }
 
-  expect side.receive(proposing(7, sized(20))) == :accept(sized(20))
+  expect side.receive(peer_proposal(7, sized(20))) == :accept(sized(20))
 }
 
 test "a peer that never repeats itself runs out of rounds" {
   var side = Negotiation.respond(own(5))
   for round in [1, 3] {
-    expect side.receive(proposing(round, sized(30 + round))) is some(:propose(_))
+    expect side.receive(peer_proposal(round, sized(30 + round))) is some(:propose(_))
   }
 
   ended = OutOfRounds { max_rounds: 5, disputed: [:limit("size")] }
-  expect_rejection(edit side, proposing(5, sized(35)), :out_of_rounds(ended))
+  expect_rejection(edit side, peer_proposal(5, sized(35)), :out_of_rounds(ended))
 }
 
 test "a conflict is named before a circle, and a circle before running out of rounds" {
   terms = sized(15, version: 3)
   var side = Negotiation.respond(own(3))
-  expect side.receive(proposing(1, terms)) is some(:propose(_))
+  expect side.receive(peer_proposal(1, terms)) is some(:propose(_))
 
   var other = copy side
-  expect_rejection(edit other, proposing(3, terms), :circular(Dispute { disputed: [:version] }))
+  expect_rejection(edit other, peer_proposal(3, terms), :circular(Dispute { disputed: [:version] }))
 
   hardened = Proposal { round: 3, max_rounds: 3, offer: Offer { terms, versions: [3] } }
   expect side.receive(:propose(hardened)) is some(:reject(:no_common_version(_)))
@@ -168,7 +173,7 @@ test "a conflict is named before a circle, and a circle before running out of ro
 test "messages in JSON are answered as they would be otherwise" (messages: List<Message>) {
   var (plain, _) = Negotiation.initiate(own())
   var wired = copy plain
-  for message in [proposing(2, sized(30))] + messages {
+  for message in [peer_proposal(2, sized(30))] + messages {
     expect wired.receive_json(message.to_json())
       == plain.receive(message).map(reply => reply.to_json())
     expect wired.outcome == plain.outcome
@@ -254,7 +259,7 @@ test "a peer's words can't add a line to a printed failure, or clear the screen"
 
   // A side's own reason can repeat a name that the peer chose.
   var responder = Negotiation.respond(own(1))
-  _ = responder.receive(proposing(1, sized(15, features: ["x\nagreed"])))
+  _ = responder.receive(peer_proposal(1, sized(15, features: ["x\nagreed"])))
   :failed(ours) = responder.outcome else panic("the last round wasn't rejected")
   expect "{ours}"
     == "the responder gave up: max_rounds is 1, which didn't settle the feature x\u{fffd}agreed"

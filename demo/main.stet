@@ -35,7 +35,7 @@ fn old_server(largest_message: Int) -> Declaration {
   )
 }
 
-fn meet(client_declaration: Declaration, server_declaration: Declaration) {
+fn show_handshake(client_declaration: Declaration, server_declaration: Declaration) {
   var (client, opening) = Negotiation.initiate(client_declaration)
   var server = Negotiation.respond(server_declaration)
   var line = opening.to_json()
@@ -61,7 +61,7 @@ fn report(name: Str, side: Negotiation) {
 }
 
 fn main() {
-  meet(new_client(), old_server(largest_message: 4096))
+  show_handshake(new_client(), old_server(largest_message: 4096))
   Console.print("")
-  meet(new_client(), old_server(largest_message: 512))
+  show_handshake(new_client(), old_server(largest_message: 512))
 }

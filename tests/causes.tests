@@ -1,41 +1,14 @@
 // What a `missing_feature` says is lacking, when the peer is the side that dropped the feature.
-import handshake { Declaration, Failure, Feature, Limit, Negotiation, Outcome, Terms }
+import handshake { Declaration, Failure, Feature, Limit, Negotiation, Terms }
 import json
-
-fn required(name: Str, needs: List<Text> = []) -> Feature {
-  Feature { name, needs, is_required: true }
-}
-
-fn optional(name: Str, needs: List<Text> = []) -> Feature { Feature { name, needs } }
-
-fn having(features: [Feature]) -> Declaration { Declaration.new([1], features) }
-
-// Runs a handshake over JSON. Returns the outcome that both sides hold, and the number of rounds.
-pub fn meet(initiator: Declaration, responder: Declaration) -> (Outcome, Int) {
-  var (speaker, opening) = Negotiation.initiate(initiator)
-  var listener = Negotiation.respond(responder), line = opening.to_json(), rounds = 0
-  while listener.receive_json(line) is some(reply) {
-    line = reply
-    rounds += 1
-    swap(edit speaker, edit listener)
-  }
-
-  expect speaker.outcome == listener.outcome
-  (speaker.outcome, rounds)
-}
-
-pub fn failure_of(initiator: Declaration, responder: Declaration) -> (Text, Int) {
-  (:failed(failure), rounds) = meet(initiator, responder) else panic("it didn't fail")
-  expect handshake.negotiate(initiator, responder) fails failure
-  ("{failure}", rounds)
-}
+import ./helpers { failure_of, meet, optional, required, with_features }
 
 fn streaming_server() -> Declaration {
-  having([optional("streams"), optional("resume", ["streams"])])
+  with_features([optional("streams"), optional("resume", ["streams"])])
 }
 
 test "a prerequisite that only the peer knows of is named" {
-  client = having([required("resume")])
+  client = with_features([required("resume")])
   reason = "it requires the feature resume, which can't work without the feature streams"
   expect failure_of(client, streaming_server()) == ("the initiator gave up: {reason}", 2)
   expect failure_of(streaming_server(), client) == ("the responder gave up: {reason}", 3)
@@ -52,34 +25,34 @@ test "a limit whose ranges don't meet is named, whichever side initiates" {
 }
 
 test "a cause is followed through both sides' prerequisites, over several rounds" {
-  a = having([required("a"), optional("b", ["c"]), optional("c")])
-  b = having([optional("a", ["b"]), optional("b"), optional("c", ["d"]), optional("d")])
+  a = with_features([required("a"), optional("b", ["c"]), optional("c")])
+  b = with_features([optional("a", ["b"]), optional("b"), optional("c", ["d"]), optional("d")])
   reason = "it requires the feature a, which can't work without the feature d"
   expect failure_of(a, b) == ("the initiator gave up: {reason}", 4)
   expect failure_of(b, a) == ("the responder gave up: {reason}", 5)
 }
 
 test "a prerequisite that both sides have isn't blamed for what it lacks" {
-  a = having([required("sync", ["resume"]), optional("resume")])
-  b = having([optional("sync"), optional("streams"), optional("resume", ["streams"])])
+  a = with_features([required("sync", ["resume"]), optional("resume")])
+  b = with_features([optional("sync"), optional("streams"), optional("resume", ["streams"])])
   reason = "it requires the feature sync, which can't work without the feature streams"
   expect failure_of(a, b) == ("the initiator gave up: {reason}", 2)
 }
 
 test "features that need each other aren't blamed on each other" {
-  a = having([required("p"), optional("q")])
-  b = having([optional("p", ["q"]), optional("q", ["p", "tls"]), optional("tls")])
+  a = with_features([required("p"), optional("q")])
+  b = with_features([optional("p", ["q"]), optional("q", ["p", "tls"]), optional("tls")])
   reason = "it requires the feature p, which can't work without the feature tls"
   expect failure_of(a, b) == ("the initiator gave up: {reason}", 2)
 }
 
 test "a feature that the peer doesn't declare is itself what's lacking" {
-  expect failure_of(having([required("resume")]), having([optional("streams")]))
+  expect failure_of(with_features([required("resume")]), with_features([optional("streams")]))
     == ("the initiator gave up: it requires the feature resume, which wasn't offered", 2)
 }
 
 test "if the peer doesn't say why it left a feature out, that feature is what's lacking" {
-  var (client, _) = Negotiation.initiate(having([required("resume")]))
+  var (client, _) = Negotiation.initiate(with_features([required("resume")]))
   line = `{"type":"propose","round":2,"max_rounds":16,"offer":{`
     + `"terms":{"version":1,"features":[],"limits":{}},"versions":[1],"ranges":{}}}`
 
@@ -88,13 +61,13 @@ test "if the peer doesn't say why it left a feature out, that feature is what's 
 }
 
 test "an optional feature that lacks a prerequisite is just dropped" {
-  expect meet(having([optional("resume")]), streaming_server())
+  expect meet(with_features([optional("resume")]), streaming_server())
     == (:agreed(Terms { version: 1 }), 2)
 }
 
 // Returns a client's reply to a counterproposal of "zip" alone, with this JSON as what was dropped.
 fn reply_to(features: [Feature], dropped: Str) -> Text {
-  var (client, _) = Negotiation.initiate(having(features))
+  var (client, _) = Negotiation.initiate(with_features(features))
   line = `{"type":"propose","round":2,"max_rounds":16,"dropped":`
     + dropped
     + `,"offer":{"terms":{"version":1,"features":["zip"]},"versions":[1]}}`
@@ -155,7 +128,7 @@ test "no JSON in its place stops an agreement" (dropped: json.Sample) {
 }
 
 test "it doesn't hide what else is wrong with a line" {
-  var side = Negotiation.respond(having([]))
+  var side = Negotiation.respond(with_features([]))
   _ = side.receive_json(`{"type":"propose","dropped":7,"round":0}`)
   expect side.outcome is :failed(Failure { reason: :malformed(malformed), .. })
     and malformed.problem.starts_with(`"round"`)

@@ -1,23 +1,8 @@
 // Whole handshakes between sides that have choices.
 import handshake {
-  Choice, ChoiceValue, Declaration, Failure, Feature, Limit, Message, Negotiation, Offer, Proposal,
-  Terms,
+  Choice, ChoiceValue, Declaration, Failure, Feature, Limit, Negotiation, Offer, Proposal, Terms,
 }
-import ./causes { failure_of, meet }
-
-pub fn value(name: Str, needs: List<Text> = []) -> ChoiceValue { ChoiceValue { name, needs } }
-
-pub fn one_of(name: Str, values: List<Text>, is_required: Bool = true) -> Choice {
-  Choice { name, values: values.map(each => value(each)), is_required }
-}
-
-pub fn having(choices: [Choice], features: List<Text> = []) -> Declaration {
-  Declaration.new([1], features.map(name => Feature { name }), choices: choices)
-}
-
-pub fn chosen(name: Str, value: Str, features: List<Text> = []) -> Terms {
-  Terms { version: 1, features: Set.of(features), choices: Map.of_pairs([(name, value)]) }
-}
+import ./helpers { chosen, failure_of, having, meet, one_of, proposing, value }
 
 test "the initiator's order decides among the shared values" {
   a = having([one_of("compression", ["zstd", "gzip", "none"])])
@@ -114,10 +99,6 @@ test "a choice is disputed when the rounds run out" {
     == ("the responder gave up: max_rounds is 1, which didn't settle the choice cipher", 1)
 }
 
-fn proposing(round: Int, terms: Terms) -> Message {
-  :propose(Proposal { round, max_rounds: 16, offer: Offer.of(windowed(1, 4), terms) })
-}
-
 test "terms have to have each required choice, with a declared value that has what it needs" {
   a = windowed(1, 4)
   expect a.allows(chosen("compression", "gzip"))
@@ -131,8 +112,8 @@ test "terms have to have each required choice, with a declared value that has wh
 
   expect not a.allows(terms)
   var side = Negotiation.respond(a)
-  expect side.receive(proposing(1, terms)) == proposing(2, chosen("compression", "gzip"))
-  expect side.receive(proposing(3, terms)) is some(:reject(:circular(_)))
+  expect side.receive(proposing(1, a, terms)) == proposing(2, a, chosen("compression", "gzip"))
+  expect side.receive(proposing(3, a, terms)) is some(:reject(:circular(_)))
 }
 
 test "a choice that has no list of values in the offer wasn't offered" {

@@ -1,10 +1,10 @@
 // Handshakes in a caller's own frames, with programs that are deployed and can't be changed.
 import handshake {
-  Choice, Declaration, Failure, FramedMessage, FramedProposal, Message, MissingChoice, Negotiation,
-  Outcome, Proposal, Reason, Role, Terms,
+  Declaration, Failure, FramedMessage, FramedProposal, Message, MissingChoice, Negotiation, Outcome,
+  Proposal, Reason, Role, Terms,
 }
 import json { Json }
-import ./choices { chosen, having, one_of }
+import ./helpers { chosen, having, one_of }
 import ./older_peers { to_older }
 import ./older_release as older
 
@@ -133,7 +133,7 @@ pub fn meet_older_in_frames(
 }
 
 fn with_cipher(is_required: Bool) -> Declaration {
-  having([Choice { ..one_of("cipher", ["aes256"]), is_required }])
+  having([one_of("cipher", ["aes256"], is_required)])
 }
 
 test "an optional choice is left out with a peer from before choices" {

@@ -1,12 +1,7 @@
 // Whole handshakes in which a side insists on its own order for a choice.
-import handshake {
-  Choice, Declaration, Feature, Message, Negotiation, Offer, Outcome, Proposal, Role, Terms,
-}
-import ./causes { failure_of, meet }
-import ./choices { chosen, having, one_of, value }
+import handshake { Choice, Declaration, Feature, Negotiation, Outcome, Role, Terms }
+import ./helpers { chosen, failure_of, having, insisting, meet, one_of, proposing, value }
 import ./ordinary_release as ordinary
-
-fn insisting(choice: Choice) -> Choice { Choice { ..choice, insists_on_order: true } }
 
 fn poor_list() -> Choice { one_of("cipher", ["3des", "aes128", "aes256"]) }
 
@@ -153,9 +148,6 @@ test "that release needs no more rounds than it was told are enough" {
 }
 
 // The rest are about peers that aren't this package.
-fn proposing(round: Int, sender: Declaration, terms: Terms) -> Message {
-  :propose(Proposal { round, max_rounds: 16, offer: Offer.of(sender, terms) })
-}
 
 test "insisting changes nothing else in terms that would have been accepted" {
   choices = [

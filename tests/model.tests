@@ -6,6 +6,7 @@ import handshake {
 }
 import json
 import ./frames { Program, meet_in_frames, meet_older_in_frames }
+import ./helpers { meet, outcome_of, rounds_of }
 import ./insisting { meet_ordinary }
 import ./older_peers { meet_older, to_older }
 import ./older_release as older
@@ -193,24 +194,8 @@ fn best_terms(initiator: Side, responder: Side) -> Terms? {
   if required.all(choice => best.choices.has(choice.name)) { best } else { none }
 }
 
-data Conversation { outcome: Outcome, rounds: Int }
-
-// Runs both sides over JSON, and checks that they end the same way.
-fn converse(first: Declaration, second: Declaration) -> Conversation {
-  var (speaker, opening) = Negotiation.initiate(first)
-  var listener = Negotiation.respond(second), line = opening.to_json(), replies = 0
-  while listener.receive_json(line) is some(reply) {
-    line = reply
-    replies += 1
-    swap(edit speaker, edit listener)
-  }
-
-  expect speaker.outcome == listener.outcome and speaker.outcome is not :pending
-  Conversation { outcome: speaker.outcome, rounds: replies }  // Each proposal gets one reply.
-}
-
 fn expect_best(initiator: Side, responder: Side) {
-  outcome = converse(initiator.declare(), responder.declare()).outcome
+  outcome = outcome_of(initiator.declare(), responder.declare())
   if best_terms(initiator, responder) is some(best) {
     expect outcome == :agreed(best)
     expect handshake.negotiate(initiator.declare(), responder.declare()) == best
@@ -385,14 +370,14 @@ test "fewer rounds change nothing but a handshake that needed more" (
   theirs: Small,
 ) {
   (initiator, responder) = (side_of(first).relaxed(), side_of(second).relaxed())
-  full = converse(initiator.declare(), responder.declare())
-  short = converse(initiator.declare(ours + 1), responder.declare(theirs + 1))
+  (full, full_rounds) = meet(initiator.declare(), responder.declare())
+  (short, short_rounds) = meet(initiator.declare(ours + 1), responder.declare(theirs + 1))
   max_rounds = min(ours, theirs) + 1
-  if full.rounds <= max_rounds {
-    expect short == full
+  if full_rounds <= max_rounds {
+    expect (short, short_rounds) == (full, full_rounds)
   } else {
-    expect short.rounds == max_rounds
-    expect short.outcome is :failed(Failure { reason: :out_of_rounds(ended), .. })
+    expect short_rounds == max_rounds
+    expect short is :failed(Failure { reason: :out_of_rounds(ended), .. })
       and ended.max_rounds == max_rounds
       and not ended.disputed.is_empty()
   }
@@ -409,12 +394,11 @@ test "sides that disagree about prerequisites use a round for each disagreement"
     second.features.push(if n % 2 == 1 { plain } else { chained })
   }
 
-  expect converse(first.declare(), second.declare())
-    == Conversation { outcome: :agreed(Terms { version: 1 }), rounds: 13 }
+  expect meet(first.declare(), second.declare()) == (:agreed(Terms { version: 1 }), 13)
 
   // They share 11 features, so the proved number of rounds can't be lowered.
   expect handshake.negotiate(first.declare(13), second.declare()) == Terms { version: 1 }
-  expect converse(first.declare(), second.declare(12)).outcome
+  expect outcome_of(first.declare(), second.declare(12))
     is :failed(Failure { reason: :out_of_rounds(_), .. })
 }
 
@@ -424,7 +408,7 @@ test "two rounds are enough, plus one for each option that the sides share" (
 ) {
   (initiator, responder) = (side_of(first).relaxed(), side_of(second).relaxed())
   common = shared_option_count(initiator, responder)
-  expect converse(initiator.declare(), responder.declare()).rounds <= 2 + common
+  expect rounds_of(initiator.declare(), responder.declare()) <= 2 + common
 }
 
 test "two rounds are enough if shared features have the same prerequisites" (
@@ -441,8 +425,8 @@ test "two rounds are enough if shared features have the same prerequisites" (
     if keep[at] and is_supported { older.features.push(feature) }
   }
 
-  expect converse(newer.declare(), older.declare()).rounds <= 2
-  expect converse(older.declare(), newer.declare()).rounds <= 2
+  expect rounds_of(newer.declare(), older.declare()) <= 2
+  expect rounds_of(older.declare(), newer.declare()) <= 2
 }
 
 data PlanWithChoices { plan: Plan, choices: [ChoicePlan; 2] }
@@ -483,8 +467,8 @@ test "choices add no round, except to counter an opening" (
   second: PlanWithChoices,
 ) {
   (a, b) = (first.side().choosy(), second.side().choosy())
-  plain = converse(Side { ..a, choices: [] }.declare(), Side { ..b, choices: [] }.declare())
-  expect converse(a.declare(), b.declare()).rounds <= max(plain.rounds, 2)
+  plain = rounds_of(Side { ..a, choices: [] }.declare(), Side { ..b, choices: [] }.declare())
+  expect rounds_of(a.declare(), b.declare()) <= max(plain, 2)
 }
 
 // Has both releases play both sides, and checks that they send the same lines.
@@ -526,8 +510,8 @@ fn in_order(take outcome: Outcome) -> Outcome {
 fn expect_older_has_no_choices(own: Declaration, peer: Declaration) {
   role = each(handshake.Role.all)
   (ours, theirs) = meet_older(own, role, to_older(peer))
-  with_this_release = if role is :initiator { converse(own, peer) } else { converse(peer, own) }
-  expect in_order(ours) == in_order(with_this_release.outcome)
+  with_this_release = if role is :initiator { outcome_of(own, peer) } else { outcome_of(peer, own) }
+  expect in_order(ours) == in_order(with_this_release)
   if ours is :agreed(Terms { version, features, limits, choices }) {
     expect choices.is_empty() and theirs == :agreed(older.Terms { version, features, limits })
   } else {
@@ -595,12 +579,13 @@ test "insisting changes no other term and no reason, and adds no round after the
   second: InsistentPlan,
 ) {
   (a, b) = (first.side().choosy(), second.side().choosy())
-  insisted = converse(a.declare(), b.declare())
-  plain = converse(first.plan.side().choosy().declare(), second.plan.side().choosy().declare())
-  expect insisted.rounds <= max(plain.rounds, 2)
+  (insisted, insisted_rounds) = meet(a.declare(), b.declare())
+  (plain, plain_rounds) =
+    meet(first.plan.side().choosy().declare(), second.plan.side().choosy().declare())
+  expect insisted_rounds <= max(plain_rounds, 2)
 
-  var expected = copy plain.outcome
-  if edit expected is :agreed(terms) and insisted.outcome is :agreed(actual) {
+  var expected = copy plain
+  if edit expected is :agreed(terms) and insisted is :agreed(actual) {
     for choice in b.choices {
       if choice.insists_on_order and terms.choices.has(choice.name) {
         terms.choices[choice.name] = actual.choices[choice.name]
@@ -608,7 +593,7 @@ test "insisting changes no other term and no reason, and adds no round after the
     }
   }
 
-  expect insisted.outcome == expected
+  expect insisted == expected
 }
 
 test "the older release counts as a side without choices for one that insists too" (
@@ -630,8 +615,8 @@ fn shared_option_count(a: Side, b: Side) -> Int {
 // The peer allows only the rounds that README.md says are enough.
 fn expect_ordinary_gives_way(own: Side, peer: Side) {
   (ours, theirs) = (own.declare(), peer.declare(2 + shared_option_count(own, peer)))
-  expect meet_ordinary(ours, :initiator, theirs).0 == converse(ours, theirs).outcome
-  expect meet_ordinary(ours, :responder, theirs).0 == converse(theirs, ours).outcome
+  expect meet_ordinary(ours, :initiator, theirs).0 == outcome_of(ours, theirs)
+  expect meet_ordinary(ours, :responder, theirs).0 == outcome_of(theirs, ours)
 }
 
 test "the release from before insisting ends as this one does with an ordinary list" (
@@ -681,7 +666,7 @@ test "the side that insists gets its best value after a long haggle, with either
     each => own.can_use("cipher", each.name, kept) and peer.can_use("cipher", each.name, kept)
   )
 
-  outcome = converse(peer.declare(), own.declare()).outcome
+  outcome = outcome_of(peer.declare(), own.declare())
   if best is some(value) {
     expect outcome == :agreed(Terms { ..kept, choices: Map.of_pairs([("cipher", value.name)]) })
   } else {
@@ -726,14 +711,14 @@ test "in a caller's frames, sides with choices end alike, even if one's program 
     expect ours == theirs
 
     // An unchanged program needs a second round to answer an opening that has a choice.
-    with_lines = if role is :initiator { converse(own, peer) } else { converse(peer, own) }
+    with_lines = if role is :initiator { outcome_of(own, peer) } else { outcome_of(peer, own) }
     is_short =
       max_rounds == 1 and role is :initiator and program is :unchanged and not a.choices.is_empty()
 
     if is_short and ours is :failed(Failure { reason: :out_of_rounds(_), .. }) {
-      expect with_lines.outcome is :agreed(_) | :failed(Failure { reason: :out_of_rounds(_), .. })
+      expect with_lines is :agreed(_) | :failed(Failure { reason: :out_of_rounds(_), .. })
     } else {
-      expect ours == with_lines.outcome
+      expect ours == with_lines
     }
   }
 }

@@ -3,7 +3,7 @@ import handshake {
   Choice, ChoiceValue, Declaration, DroppedFeature, Failure, Feature, FramedMessage, FramedOffer,
   FramedProposal, Limit, Negotiation, Outcome, Range, Round, Terms,
 }
-import ./choices { chosen, having, one_of, value }
+import ./helpers { chosen, having, insisting, one_of, value }
 
 // Builds a message from just the fields that README.md lists.
 fn carried(message: FramedMessage) -> FramedMessage {
@@ -69,27 +69,27 @@ fn losing(sent: FramedMessage, lose: fn(edit FramedProposal)) -> FramedMessage {
   message
 }
 
-fn meet(first: Declaration, second: Declaration) -> (Outcome, Outcome) {
+fn meet_losing_nothing(first: Declaration, second: Declaration) -> (Outcome, Outcome) {
   meet_losing(first, second, _ => {})
 }
 
 fn both_agree(terms: Terms) -> (Outcome, Outcome) { (:agreed(terms), :agreed(terms)) }
 
-fn insisting(values: List<ChoiceValue>, features: List<Text> = []) -> Declaration {
-  having([Choice { name: "cipher", values, insists_on_order: true }], features)
+fn insistent_side(values: List<ChoiceValue>, features: List<Text> = []) -> Declaration {
+  having([insisting(Choice { name: "cipher", values })], features)
 }
 
 test "if both insist, the initiator's order counts only if `insists_on` is carried" {
-  a = insisting([value("3des"), value("aes256")])
-  b = insisting([value("aes256"), value("3des")])
-  expect meet(a, b) == both_agree(chosen("cipher", "3des"))
+  a = insistent_side([value("3des"), value("aes256")])
+  b = insistent_side([value("aes256"), value("3des")])
+  expect meet_losing_nothing(a, b) == both_agree(chosen("cipher", "3des"))
   expect meet_losing(a, b, p => p.offer.insists_on = Set())
     == both_agree(chosen("cipher", "aes256"))
 }
 
 test "without it, they may go in a circle instead" {
-  a = insisting([value("3des", ["x"]), value("aes256", ["x"])], ["x"])
-  b = insisting([value("aes256", ["x"]), value("3des", ["x"])], ["x"])
+  a = insistent_side([value("3des", ["x"]), value("aes256", ["x"])], ["x"])
+  b = insistent_side([value("aes256", ["x"]), value("3des", ["x"])], ["x"])
   expect meet_losing(a, b, p => p.offer.insists_on = Set()).0
     is :failed(Failure { reason: :circular(_), .. })
 }
@@ -151,7 +151,7 @@ test "without the lists of values, a choice is lost, or an order that's insisted
     p => p.offer.choices = Map(),
   ).1 is :failed(Failure { reason: :missing_choice(_), .. })
 
-  server = insisting([value("aes256"), value("3des")])
+  server = insistent_side([value("aes256"), value("3des")])
   expect meet_losing(having([optional]), server, p => p.offer.choices = Map())
     == both_agree(chosen("cipher", "3des"))
 }
@@ -176,7 +176,7 @@ test "without what values need, sides that could agree may go in a circle" {
     [Choice { name: "cipher", values: [value("x"), value("y", ["g"]), value("z")] }],
     ["g"],
   )
-  expect meet(a, b) == both_agree(chosen("cipher", "z"))
+  expect meet_losing_nothing(a, b) == both_agree(chosen("cipher", "z"))
   expect meet_losing(a, b, p => change_values(edit p, values => {
     for edit each in values { each.needs = [] }
   })).0 is :failed(Failure { reason: :circular(_), .. })

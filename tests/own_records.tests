@@ -10,7 +10,7 @@ data Envelope is Json { m: Message }
 fn enveloped(line: Str) -> Text { `{"m":` + line + `}` }
 
 // A proposal of version 1 alone, with this JSON as what was dropped.
-fn proposing(round: Int, dropped: Str) -> Text {
+fn proposal_line(round: Int, dropped: Str) -> Text {
   `{"type":"propose","round":`
     + "{round}"
     + `,"max_rounds":16,"offer":{"terms":{"version":1},"versions":[1]},"dropped":`
@@ -20,7 +20,7 @@ fn proposing(round: Int, dropped: Str) -> Text {
 
 test "a list of what was dropped that can't be read counts as empty, in a record or alone" {
   dropped = each(`[{"name":"zip","lacks":{"codec":"a"}}]`, `7`, `{}`, `[{"name":"zip"}]`)
-  line = proposing(1, dropped)
+  line = proposal_line(1, dropped)
   message = json.decode<Envelope>(enveloped(line)).m
   offer = Offer { terms: Terms { version: 1 }, versions: [1] }
   expect message == :propose(Proposal { round: 1, max_rounds: 16, offer })
@@ -31,7 +31,7 @@ test "a list of what was dropped that can't be read counts as empty, in a record
 }
 
 test "anything else that's wrong with the message still fails the read, and is named" {
-  line = proposing(1, each(`[]`, `7`)).replace(`"version":1`, `"version":"x"`)
+  line = proposal_line(1, each(`[]`, `7`)).replace(`"version":1`, `"version":"x"`)
   expect json.decode<Envelope>(enveloped(line)) fails json.Error {
     path: "m.offer.terms.version",
     ..,
@@ -42,13 +42,13 @@ test "anything else that's wrong with the message still fails the read, and is n
 
 test "the read also fails if the list isn't JSON, or its name is given twice" {
   dropped = each(`[],"dropped":[]`, "", `[`, `[{"name":"zip"},]`, `"\x"`, "[".repeat(100_000))
-  expect json.decode<Envelope>(enveloped(proposing(1, dropped))) fails json.Error { .. }
+  expect json.decode<Envelope>(enveloped(proposal_line(1, dropped))) fails json.Error { .. }
 }
 
 test "a list is used if it can be read, and one bad entry empties it" {
   (more, lacking) = each(("", "can't work without the feature streams"), (",3", "wasn't offered"))
 
-  line = proposing(2, `[{"name":"resume","lacks":{"feature":"streams"}}` + more + `]`)
+  line = proposal_line(2, `[{"name":"resume","lacks":{"feature":"streams"}}` + more + `]`)
   own = Declaration.new([1], [Feature { name: "resume", is_required: true }])
   var (side, _) = Negotiation.initiate(own)
   _ = side.receive(json.decode<Envelope>(enveloped(line)).m)

@@ -1,0 +1,65 @@
+// What several test files share: short ways to declare a side, and to run a handshake.
+import handshake {
+  Choice, ChoiceValue, Declaration, Feature, Message, Negotiation, Offer, Outcome, Proposal, Terms,
+}
+
+pub fn required(name: Str, needs: List<Text> = []) -> Feature {
+  Feature { name, needs, is_required: true }
+}
+
+pub fn optional(name: Str, needs: List<Text> = []) -> Feature { Feature { name, needs } }
+
+pub fn value(name: Str, needs: List<Text> = []) -> ChoiceValue { ChoiceValue { name, needs } }
+
+pub fn one_of(name: Str, values: List<Text>, is_required: Bool = true) -> Choice {
+  Choice { name, values: values.map(each => value(each)), is_required }
+}
+
+pub fn insisting(choice: Choice) -> Choice { Choice { ..choice, insists_on_order: true } }
+
+// A side that speaks version 1, and has these features.
+pub fn with_features(features: [Feature]) -> Declaration { Declaration.new([1], features) }
+
+// A side that speaks version 1, and has these choices and optional features.
+pub fn having(choices: [Choice], features: List<Text> = []) -> Declaration {
+  Declaration.new([1], features.map(name => Feature { name }), choices: choices)
+}
+
+// Terms of version 1, with one choice.
+pub fn chosen(name: Str, value: Str, features: List<Text> = []) -> Terms {
+  Terms { version: 1, features: Set.of(features), choices: Map.of_pairs([(name, value)]) }
+}
+
+// A proposal of any terms at all, with the sender's true versions, ranges and values.
+pub fn proposing(round: Int, sender: Declaration, terms: Terms) -> Message {
+  :propose(Proposal { round, max_rounds: 16, offer: Offer.of(sender, terms) })
+}
+
+// Runs a handshake with lines. Returns the outcome that both sides hold, and the number of rounds.
+pub fn meet(initiator: Declaration, responder: Declaration) -> (Outcome, Int) {
+  var (speaker, opening) = Negotiation.initiate(initiator)
+  var listener = Negotiation.respond(responder), line = opening.to_json(), rounds = 0
+  while listener.receive_json(line) is some(reply) {
+    line = reply
+    rounds += 1  // Each proposal gets one reply.
+    swap(edit speaker, edit listener)
+  }
+
+  expect speaker.outcome == listener.outcome and speaker.outcome is not :pending
+  (speaker.outcome, rounds)
+}
+
+pub fn outcome_of(initiator: Declaration, responder: Declaration) -> Outcome {
+  meet(initiator, responder).0
+}
+
+pub fn rounds_of(initiator: Declaration, responder: Declaration) -> Int {
+  meet(initiator, responder).1
+}
+
+// Returns the words of the failure that both sides hold, and the number of rounds.
+pub fn failure_of(initiator: Declaration, responder: Declaration) -> (Text, Int) {
+  (:failed(failure), rounds) = meet(initiator, responder) else panic("it didn't fail")
+  expect handshake.negotiate(initiator, responder) fails failure
+  ("{failure}", rounds)
+}
