@@ -95,7 +95,7 @@ A `Failure` says which side gave up, and has one of these reasons.
 
 What a `missing_feature` `lacks` is something that you can go and change. If the peer doesn't declare the feature, it's the feature itself. Otherwise it's a prerequisite, however indirect and by either side's needs, that only one side declares or that's a limit whose ranges don't meet: "it requires the feature resume, which can't work without the feature streams". What an `unusable_choice` `lacks` is such a prerequisite of its value.
 
-A side learns that from a proposal's `dropped`, which says what each dropped feature lacked. It's taken on trust, and never affects the terms. An older release skips that field and doesn't send it, so with such a peer a reason may name a feature that both sides have.
+A side learns that from a proposal's `dropped`, which says what each dropped feature lacked. It's taken on trust, and never affects the terms. A release from before `dropped` skips that field and doesn't send it, so with such a peer a reason may name a feature that both sides have.
 
 ## Insisting on your own order
 A server that keeps `3des` for a few old devices needn't give it to every client that lists it first.
@@ -127,7 +127,7 @@ Two sides that don't insist send the same lines as before.
 ## Peers from before choices
 A release from before choices counts as a peer that declares none, in either role. An optional choice is left out, and a required one fails the handshake on both sides. So make a choice optional when you add it to a protocol that has such peers. Two sides without choices send the same lines as before.
 
-That release skips fields that it doesn't know. To keep it from accepting terms whose choices it hasn't seen, the JSON also lists each choice as a feature, such as `$choice:compression`. It sees each reason about a choice as a `missing_feature` of that name. **So a feature's name can't begin with `$choice`.** The older release doesn't check that, so rename any such feature there too.
+That release skips fields that it doesn't know. To keep it from accepting terms whose choices it hasn't seen, the JSON also lists each choice as a feature, such as `$choice:compression`. It sees each reason about a choice as a `missing_feature` of that name. **So a feature's name can't begin with `$choice`.** The release from before choices doesn't check that, so rename any such feature there too.
 
 This is done when a `Message` is written as JSON, by `to_json` or as part of a type of your own. It isn't done for a bare `Proposal`, `Terms` or `Reason`, so if you send those, see "Frames of your own".
 
@@ -161,7 +161,7 @@ If you take a message apart, to send its proposal, terms or reason in your own w
 | In place of | Write |
 |-|-|
 | `Message` | `FramedMessage` |
-| `Proposal`, and `Offer` if you build one | `FramedProposal` and `FramedOffer`, which have the same fields and JSON. If you build the offer yourself, make its `choices` none when the peer sent no such field, since that's how an older peer is known |
+| `Proposal`, and `Offer` if you build one | `FramedProposal` and `FramedOffer`, which have the same fields and JSON. If you build the offer yourself, make its `choices` none when the peer sent no such field, since that's how a peer from before choices is known |
 | `Negotiation.initiate` | `Negotiation.initiate_framed` |
 | `side.receive` | `side.receive_framed`, in either role |
 
@@ -291,18 +291,18 @@ The laws about two sides are proved for `Message` values passed to `receive`, fo
 - Nothing limits time or memory, and a side keeps each proposal that it counters. So keep a size limit on your reads, and keep `max_rounds` small.
 - The proofs take the claims of Stet's libraries as given, including those of the JSON reader.
 - It can't be proved that a message reads back unchanged when you call `json.decode<Message>` or `json.try_decode<Message>` yourself. It is proved for `receive_json`.
-  - A `Message` is converted to another type, its stand-in, before it's written, to add the `$choice` features that older peers rely on. Doing without that would change the deployed lines, or put those features in your `Terms`.
+  - A `Message` is converted to another type, its stand-in, before it's written, to add the `$choice` features that peers from before choices rely on. Doing without that would change the deployed lines, or put those features in your `Terms`.
   - The JSON library's claims leave out any stand-in that holds a `Map`, and any reader that's written by hand. This one needs both, since `limits`, `ranges` and `choices` are JSON objects with any names, and a `dropped` that can't be read is skipped.
   - It's proved that a message converts to its stand-in and back unchanged (message.stet). That the stand-in's JSON reads back is only tested.
 
 ## What's only tested
 - Which reason is given when several apply, and which two sets of terms a `disputed` list compares. The comparison itself is proved.
 - That the same two declarations name the same cause each time, when a feature or a choice has several.
-- That this release and the one from before choices both agree on the same terms or both fail, and that the older one can read why. The tests talk to a copy of it, in tests/older_release.tests.
+- That this release and the one from before choices both agree on the same terms or both fail, and that that release can read why. The tests talk to a copy of it, in tests/before_choices.tests.
 - That a whole handshake in frames ends as "Frames of your own" says, with the release from before choices, and with a program that still calls `receive`.
 - That "What an encoding must carry" lists every field of a proposal and of terms, and what goes wrong when a proposal loses one.
 - That a `Message` reads back unchanged when you call `json.decode` on it directly, and that `json.encode` writes it as `to_json` does. The same goes for a flattened `FlatMessage`. "Where the proofs stop" says why.
-- That a handshake with the release from before insisting ends as it would with this one and an ordinary list, if both allow enough rounds, and that sides which don't insist send that release's lines. The tests talk to a copy of its rules, in tests/ordinary_release.tests.
+- That a handshake with the release from before insisting ends as it would with this one and an ordinary list, if both allow enough rounds, and that sides which don't insist send that release's lines. The tests talk to a copy of its rules, in tests/before_insisting.tests.
 - That insisting doesn't change the reason for a conflict.
 - The reason that's given for a wrong acceptance. It's proved that the handshake fails.
 - That `handshake.negotiate` gives the same answer as two real sides.

@@ -84,7 +84,7 @@ pub spec fn FramedMessage.holds(self, message: Message) -> Bool {
 
 // Words a reply so that the release from before choices can read it. That release lists no values,
 // so a missing choice is the only one that a reply to it can name.
-pub fn for_older_release(take reply: Message) -> Message {
+pub fn for_peer_before_choices(take reply: Message) -> Message {
   :reject(:missing_choice(missing)) = reply else return reply
   name = choice_feature(missing.name)
   :reject(:missing_feature(MissingFeature { name, lacks: :feature(name) }))

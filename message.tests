@@ -145,7 +145,7 @@ const missing_cipher =
   `"reason":"missing_feature","name":"$choice:cipher","lacks":{"feature":"$choice:cipher"},`
 
 // The JSON of each sample. This has no `else`, so that a new kind of reason stops the tests here:
-// older releases couldn't read it.
+// no deployed release could read it.
 fn pinned_fields(sample: Reason) -> Text {
   match sample {
     :no_common_version(_) => `"reason":"no_common_version","declared":[1,2],"offered":[3]`

@@ -4,7 +4,7 @@ import ./choice {
   names_choice_conflict,
 }
 import ./declaration { Declaration, Round }
-import ./framed { FramedMessage, for_older_release }
+import ./framed { FramedMessage, for_peer_before_choices }
 import ./message { Message, Proposal, is_line_of, read_message, root_cause }
 import ./offer { Counter, Offer, counter_terms, names_conflict, opening_terms }
 import ./reason { Dispute, Malformed, MissingFeature, OutOfRounds, Reason, UnusableChoice }
@@ -257,16 +257,21 @@ pub fn Negotiation.receive_framed(edit self, take message: FramedMessage) -> Fra
     (side, reply) = after_receiving(old self, (old message).into_message())
     identical(self, side)
       and if reply is some(plain) {
-        sent = if (old message).is_from_before_choices() { for_older_release(plain) } else { plain }
+        sent = if (old message).is_from_before_choices() {
+          for_peer_before_choices(plain)
+        } else {
+          plain
+        }
+
         result is some(framed) and framed.holds(sent)
       } else {
         result is none
       }
   }
 
-  is_older = message.is_from_before_choices()
+  is_before_choices = message.is_from_before_choices()
   reply = try @receive(message.into_message())
-  FramedMessage.of(if is_older { for_older_release(reply) } else { reply })
+  FramedMessage.of(if is_before_choices { for_peer_before_choices(reply) } else { reply })
 }
 
 // A claim can't make a call that edits, so this is how one speaks of `receive`.

@@ -138,7 +138,10 @@ spec fn fail_over_same_thing(one: Outcome, other: Outcome) -> Bool {
 
 // A peer from before choices is never sent terms that have one, which it would skip, nor a reason
 // that names one, which it couldn't read.
-pub fn answer_older_peer(take side: Negotiation, proposal: FramedProposal) -> FramedMessage? {
+pub fn answer_peer_before_choices(
+  take side: Negotiation,
+  proposal: FramedProposal,
+) -> FramedMessage? {
   proved require proposal.offer.choices is none and proposal.offer.terms.choices.is_empty()
   claim if result is some(:propose(counter)) { counter.offer.terms.choices.is_empty() }
   claim if result is some(:accept(terms)) { terms.choices.is_empty() }

@@ -78,11 +78,11 @@ test "two handshakes that differ in what's insisted on both agree, and differ in
   expect plain.choices.values() == ["a", "a"] and insisted.choices.values() == ["b", "a"]
 }
 
-// The law about older peers would also hold if they were never answered.
+// The law about peers from before choices would also hold if they were never answered.
 test "a peer from before choices is told of a missing choice" {
   offer = FramedOffer { terms: Terms { version: 1 }, versions: [1] }
   side = Negotiation.respond(picky(["a"], false))
-  expect answer_older_peer(side, FramedProposal { round: 1, max_rounds: 16, offer })
+  expect answer_peer_before_choices(side, FramedProposal { round: 1, max_rounds: 16, offer })
       is some(:reject(:missing_feature(missing)))
     and missing.name == "$choice:cipher"
 }

@@ -36,14 +36,14 @@ pub data WireOffer {
 
 pub data WireTerms {
   version: Int,
-  // This also has a feature for each choice. The older release would skip `choices` and accept the
-  // rest, but a feature that it doesn't know makes it counter.
+  // This also has a feature for each choice. The release from before choices would skip `choices`
+  // and accept the rest, but a feature that it doesn't know makes it counter.
   features: Set<Text> = Set(),
   limits: Map<Text, Int> = Map(),
   choices: Map<Text, Text>? = none,
 }
 
-// These are all the kinds that the older release can read.
+// These are all the kinds that the release from before choices can read.
 pub type WireReason =
   | no_common_version(VersionConflict)
   | no_common_value(LimitConflict)
@@ -57,7 +57,7 @@ pub type WireReason =
 
 pub WireReason is Json { tag = :member("reason") }
 
-// If there's a `choice`, that's the real reason, and the rest is for the older release.
+// If there's a `choice`, that's the real reason, and the rest is for a peer from before choices.
 pub data WireMissingFeature { name: Text, lacks: Topic, choice: ChoiceReason? = none }
 
 pub type ChoiceReason =

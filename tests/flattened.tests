@@ -2,7 +2,7 @@
 import format
 import handshake { Declaration, FlatMessage, Message, Negotiation, Terms }
 import json { Json }
-import ./older_release as older
+import ./before_choices
 
 data Numbered is Json { id: Int, m: format.Flat<FlatMessage> }
 
@@ -44,13 +44,13 @@ test "any message is flattened as its line with the record's own fields, and rea
   expect read_back(line) == (id, message)
 }
 
-data OlderNumbered is Json { id: Int, m: format.Flat<older.Message> }
+data NumberedBeforeChoices is Json { id: Int, m: format.Flat<before_choices.Message> }
 
 test "whatever the release from before choices could flatten is read, and written the same" (
   id: Int,
-  message: older.Message,
+  message: before_choices.Message,
 ) {
-  line = json.encode(OlderNumbered { id, m: format.Flat(message) })
+  line = json.encode(NumberedBeforeChoices { id, m: format.Flat(message) })
 
   // That release has to rename such a feature.
   if line.contains("$choice") { return }

@@ -5,10 +5,9 @@ import handshake {
 }
 import json { Json }
 import ./helpers { chosen, having, one_of }
-import ./older_peers { to_older }
-import ./older_release as older
+import ./before_choices
 
-// The program of a caller that does as README.md says.
+// A program that uses the framed calls, as README.md shows.
 type Frame = hello(FramedProposal) | ok(Terms) | no(Reason)
 Frame is Json
 
@@ -49,84 +48,89 @@ fn read_plain(line: Str) -> Message {
 }
 
 // The same program, deployed with the release from before choices.
-type OlderFrame = hello(older.Proposal) | ok(older.Terms) | no(older.Reason)
-OlderFrame is Json
+type FrameBeforeChoices =
+  | hello(before_choices.Proposal)
+  | ok(before_choices.Terms)
+  | no(before_choices.Reason)
 
-fn write_older(message: older.Message) -> Text {
-  json.encode<OlderFrame>(match message {
+FrameBeforeChoices is Json
+
+fn write_before_choices(message: before_choices.Message) -> Text {
+  json.encode<FrameBeforeChoices>(match message {
     :propose(proposal) => :hello(proposal)
     :accept(terms) => :ok(terms)
     :reject(reason) => :no(reason)
   })
 }
 
-fn read_older(line: Str) -> older.Message {
-  match json.decode<OlderFrame>(line) {
+fn read_before_choices(line: Str) -> before_choices.Message {
+  match json.decode<FrameBeforeChoices>(line) {
     :hello(proposal) => :propose(proposal)
     :ok(terms) => :accept(terms)
     :no(reason) => :reject(reason)
   }
 }
 
-// The programs that have choices.
-pub type Program = changed | unchanged
+// Which calls a program uses, if its release has choices: `initiate_framed` and `receive_framed`,
+// or `initiate` and `receive`.
+pub type Calls = framed | plain
 
 // Returns a side, and its opening if it initiates.
-fn Program.start(self, own: Declaration, role: Role) -> (Negotiation, Text?) {
+fn Calls.start(self, own: Declaration, role: Role) -> (Negotiation, Text?) {
   if role is :responder { return (Negotiation.respond(own), none) }
   match self {
-    :changed => {
+    :framed => {
       (side, opening) = Negotiation.initiate_framed(own)
       (side, write(opening))
     }
-    :unchanged => {
+    :plain => {
       (side, opening) = Negotiation.initiate(own)
       (side, write_plain(opening))
     }
   }
 }
 
-fn Program.answer(self, edit side: Negotiation, line: Str) -> Text? {
+fn Calls.answer(self, edit side: Negotiation, line: Str) -> Text? {
   match self {
-    :changed => write(try side.receive_framed(read(line)))
-    :unchanged => write_plain(try side.receive(read_plain(line)))
+    :framed => write(try side.receive_framed(read(line)))
+    :plain => write_plain(try side.receive(read_plain(line)))
   }
 }
 
-// Runs a handshake with the changed program in the given role, and returns both outcomes. It fails
-// if either side can't read a frame.
+// Runs a handshake with the framed calls in the given role, and returns both outcomes. It fails if
+// either side can't read a frame.
 pub fn meet_in_frames(
   own: Declaration,
   role: Role,
-  program: Program,
+  peer_calls: Calls,
   theirs: Declaration,
 ) -> (Outcome, Outcome) {
-  var (side, opening) = Program.changed.start(own, role)
-  var (peer, line) = program.start(theirs, role.peer())
-  if opening is some(sent) { line = program.answer(edit peer, sent) }
+  var (side, opening) = Calls.framed.start(own, role)
+  var (peer, line) = peer_calls.start(theirs, role.peer())
+  if opening is some(sent) { line = peer_calls.answer(edit peer, sent) }
   while line is some(sent) {
-    line = program.answer(edit peer, Program.changed.answer(edit side, sent) else break)
+    line = peer_calls.answer(edit peer, Calls.framed.answer(edit side, sent) else break)
   }
 
   (side.outcome, peer.outcome)
 }
 
-pub fn meet_older_in_frames(
+pub fn meet_before_choices_in_frames(
   own: Declaration,
   role: Role,
-  theirs: older.Declaration,
-) -> (Outcome, older.Outcome) {
-  var (side, opening) = Program.changed.start(own, role)
-  var (peer, older_opening) = older.Negotiation.initiate(theirs)
-  var message: older.Message? = older_opening
+  theirs: before_choices.Declaration,
+) -> (Outcome, before_choices.Outcome) {
+  var (side, opening) = Calls.framed.start(own, role)
+  var (peer, deployed_opening) = before_choices.Negotiation.initiate(theirs)
+  var message: before_choices.Message? = deployed_opening
   if opening is some(sent) {
-    peer = older.Negotiation.respond(theirs)
-    message = peer.receive(read_older(sent))
+    peer = before_choices.Negotiation.respond(theirs)
+    message = peer.receive(read_before_choices(sent))
   }
 
   while message is some(sent) {
-    reply = Program.changed.answer(edit side, write_older(sent)) else break
-    message = peer.receive(read_older(reply))
+    reply = Calls.framed.answer(edit side, write_before_choices(sent)) else break
+    message = peer.receive(read_before_choices(reply))
   }
 
   (side.outcome, peer.outcome)
@@ -137,33 +141,41 @@ fn with_cipher(is_required: Bool) -> Declaration {
 }
 
 test "an optional choice is left out with a peer from before choices" {
-  expect meet_older_in_frames(with_cipher(is_required: false), each(Role.all), to_older(having([])))
-    == (:agreed(Terms { version: 1 }), :agreed(older.Terms { version: 1 }))
+  expect meet_before_choices_in_frames(
+    with_cipher(is_required: false),
+    each(Role.all),
+    before_choices.declare(having([])),
+  ) == (:agreed(Terms { version: 1 }), :agreed(before_choices.Terms { version: 1 }))
 }
 
-test "a required choice fails both sides, and the older one can read its name" {
+test "a required choice fails both sides, and the peer can read its name" {
   role = each(Role.all)
-  (ours, theirs) = meet_older_in_frames(with_cipher(is_required: true), role, to_older(having([])))
+  (ours, theirs) = meet_before_choices_in_frames(
+    with_cipher(is_required: true),
+    role,
+    before_choices.declare(having([])),
+  )
   reason = Reason.missing_choice(MissingChoice { name: "cipher" })
   expect ours == :failed(Failure { rejected_by: role, reason })
 
   name = "$choice:cipher"
   expect theirs is :failed(failure)
     and failure.rejected_by.name == role.name
-    and failure.reason == :missing_feature(older.MissingFeature { name, lacks: :feature(name) })
+    and failure.reason
+      == :missing_feature(before_choices.MissingFeature { name, lacks: :feature(name) })
 }
 
-test "a peer that has the choice agrees on it, whether or not its program has changed" {
+test "a peer that has the choice agrees on it, whichever calls it uses" {
   own = with_cipher(is_required: true)
   agreed = Outcome.agreed(chosen("cipher", "aes256"))
-  expect meet_in_frames(own, each(Role.all), each(Program.all), own) == (agreed, agreed)
+  expect meet_in_frames(own, each(Role.all), each(Calls.all), own) == (agreed, agreed)
 }
 
 test "a peer that has choices, but declares none, holds the same reason" {
   role = each(Role.all)
   reason = Reason.missing_choice(MissingChoice { name: "cipher" })
   failed = Outcome.failed(Failure { rejected_by: role, reason })
-  expect meet_in_frames(with_cipher(is_required: true), role, each(Program.all), having([]))
+  expect meet_in_frames(with_cipher(is_required: true), role, each(Calls.all), having([]))
     == (failed, failed)
 }
 
@@ -175,11 +187,11 @@ test "the frames stay as they are, except that an opening lists its choices as f
     + `"ranges":{},"choices":{"cipher":[{"name":"aes256"}]},"insists_on":[]},"dropped":[]}}`
 
   marked = opening.replace(`"features":[]`, `"features":["$choice:cipher"]`)
-  expect Program.unchanged.start(own, :initiator).1 == opening
-  expect Program.changed.start(own, :initiator).1 == marked
+  expect Calls.plain.start(own, :initiator).1 == opening
+  expect Calls.framed.start(own, :initiator).1 == marked
 
   var side = Negotiation.respond(own)
-  expect Program.changed.answer(edit side, each(opening, marked))
+  expect Calls.framed.answer(edit side, each(opening, marked))
     == `{"ok":{"version":1,"features":[],"limits":{},"choices":{"cipher":"aes256"}}}`
 }
 

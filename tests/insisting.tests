@@ -1,7 +1,7 @@
 // Whole handshakes in which a side insists on its own order for a choice.
 import handshake { Choice, Declaration, Feature, Negotiation, Outcome, Role, Terms }
 import ./helpers { chosen, failure_of, having, insisting, meet, one_of, proposing, value }
-import ./ordinary_release as ordinary
+import ./before_insisting
 
 fn poor_list() -> Choice { one_of("cipher", ["3des", "aes128", "aes256"]) }
 
@@ -28,9 +28,9 @@ test "if both insist, it's the initiator's order that counts" {
   expect meet(server(), stubborn) == (:agreed(chosen("cipher", "aes256")), 1)
 
   // That goes for a counterproposal too.
-  older = having([insisting(one_of("cipher", ["des", "3des", "aes256"]))])
-  expect meet(older, server()) == (:agreed(chosen("cipher", "3des")), 2)
-  expect meet(having([insisting(one_of("cipher", ["chacha", "aes256", "3des"]))]), older)
+  dated = having([insisting(one_of("cipher", ["des", "3des", "aes256"]))])
+  expect meet(dated, server()) == (:agreed(chosen("cipher", "3des")), 2)
+  expect meet(having([insisting(one_of("cipher", ["chacha", "aes256", "3des"]))]), dated)
     == (:agreed(chosen("cipher", "aes256")), 2)
 }
 
@@ -83,12 +83,12 @@ test "a side with no round left to insist in fails, and doesn't settle for less"
 }
 
 // Does what `meet` does, with the release from before insisting in the other role.
-pub fn meet_ordinary(own: Declaration, role: Role, theirs: Declaration) -> (Outcome, Int) {
+pub fn meet_before_insisting(own: Declaration, role: Role, theirs: Declaration) -> (Outcome, Int) {
   var (side, opening) = Negotiation.initiate(own)
-  var (peer, line) = ordinary.Negotiation.initiate(theirs)
+  var (peer, line) = before_insisting.Negotiation.initiate(theirs)
   var rounds = 0
   if role is :initiator {
-    peer = ordinary.Negotiation.respond(theirs)
+    peer = before_insisting.Negotiation.respond(theirs)
     line = peer.receive_json(opening.to_json()) else panic("there's no reply")
     rounds += 1
   } else {
@@ -108,8 +108,8 @@ pub fn meet_ordinary(own: Declaration, role: Role, theirs: Declaration) -> (Outc
 
 test "the release from before insisting gives way, whichever side initiates" {
   agreed = Outcome.agreed(chosen("cipher", "aes256"))
-  expect meet_ordinary(server(), :responder, client()) == (agreed, 2)
-  expect meet_ordinary(server(), :initiator, client()) == (agreed, 1)
+  expect meet_before_insisting(server(), :responder, client()) == (agreed, 2)
+  expect meet_before_insisting(server(), :initiator, client()) == (agreed, 1)
 }
 
 // It has to drop "resume" in the third round, if its peer has no "streams".
@@ -125,11 +125,11 @@ fn resuming_client(max_rounds: Int) -> Declaration {
 test "if that release picks by its own order again in a later round, it's countered again" {
   own = having([accelerated()], ["hardware", "resume"])
   agreed = Outcome.agreed(chosen("cipher", "aes256", ["hardware"]))
-  expect meet_ordinary(own, :responder, resuming_client(4)) == (agreed, 4)
+  expect meet_before_insisting(own, :responder, resuming_client(4)) == (agreed, 4)
   expect meet(resuming_client(3), own) == (agreed, 3)
 
   // They share two features, so three rounds were never said to be enough.
-  expect meet_ordinary(own, :responder, resuming_client(3)).0 is :failed(failure)
+  expect meet_before_insisting(own, :responder, resuming_client(3)).0 is :failed(failure)
     and "{failure}"
       == "the responder gave up: max_rounds is 3, which didn't settle the choice cipher"
 }
@@ -137,13 +137,13 @@ test "if that release picks by its own order again in a later round, it's counte
 test "that release needs no more rounds than it was told are enough" {
   // They share one feature, which allows for three rounds.
   own = having([insisting(good_list())], ["resume"])
-  expect meet_ordinary(own, :responder, resuming_client(3))
+  expect meet_before_insisting(own, :responder, resuming_client(3))
     == (:agreed(chosen("cipher", "aes256")), 3)
 
   // It still has a value to fall back on, when it drops what the best one needs.
   values = [value("aes256", ["resume"]), value("chacha"), value("aes128"), value("3des")]
   needy = having([insisting(Choice { name: "cipher", values })], ["resume"])
-  expect meet_ordinary(needy, :responder, resuming_client(3))
+  expect meet_before_insisting(needy, :responder, resuming_client(3))
     == (:agreed(chosen("cipher", "aes128")), 3)
 }
 

@@ -5,12 +5,12 @@ import handshake {
   UnusableChoice,
 }
 import json
-import ./frames { Program, meet_in_frames, meet_older_in_frames }
+import ./frames { Calls, meet_in_frames, meet_before_choices_in_frames }
 import ./helpers { meet, outcome_of, rounds_of }
-import ./insisting { meet_ordinary }
-import ./older_peers { meet_older, to_older }
-import ./older_release as older
-import ./ordinary_release as ordinary
+import ./insisting { meet_before_insisting }
+import ./peers_before_choices { meet_before_choices }
+import ./before_choices
+import ./before_insisting
 
 // These are few, so that the two sides often name the same ones.
 type FeatureName = a | b | c | d
@@ -416,17 +416,17 @@ test "two rounds are enough if shared features have the same prerequisites" (
   second: Plan,
   keep: [Bool; 4],
 ) {
-  newer = side_of(first).relaxed()
-  var older = Side { versions: [0], limits: side_of(second).relaxed().limits }
-  for at, feature in newer.features {
-    is_supported = feature.needs.all(need => older.features.any(each => each.name == need))
-      and feature.needs_limits.all(need => older.limits.any(each => each.name == need))
+  whole = side_of(first).relaxed()
+  var subset = Side { versions: [0], limits: side_of(second).relaxed().limits }
+  for at, feature in whole.features {
+    is_supported = feature.needs.all(need => subset.features.any(each => each.name == need))
+      and feature.needs_limits.all(need => subset.limits.any(each => each.name == need))
 
-    if keep[at] and is_supported { older.features.push(feature) }
+    if keep[at] and is_supported { subset.features.push(feature) }
   }
 
-  expect rounds_of(newer.declare(), older.declare()) <= 2
-  expect rounds_of(older.declare(), newer.declare()) <= 2
+  expect rounds_of(whole.declare(), subset.declare()) <= 2
+  expect rounds_of(subset.declare(), whole.declare()) <= 2
 }
 
 data PlanWithChoices { plan: Plan, choices: [ChoicePlan; 2] }
@@ -472,33 +472,34 @@ test "choices add no round, except to counter an opening" (
 }
 
 // Has both releases play both sides, and checks that they send the same lines.
-fn expect_older_lines(initiator: Side, responder: Side, max_rounds: Int) {
+fn expect_lines_from_before_choices(initiator: Side, responder: Side, max_rounds: Int) {
   var (speaker, opening) = Negotiation.initiate(initiator.declare(max_rounds))
-  var (older_speaker, older_opening) =
-    older.Negotiation.initiate(to_older(initiator.declare(max_rounds)))
+  var (deployed_speaker, deployed_opening) =
+    before_choices.Negotiation.initiate(before_choices.declare(initiator.declare(max_rounds)))
   var listener = Negotiation.respond(responder.declare())
-  var older_listener = older.Negotiation.respond(to_older(responder.declare()))
+  var deployed_listener =
+    before_choices.Negotiation.respond(before_choices.declare(responder.declare()))
   var line = opening.to_json()
-  expect line == older_opening.to_json()
+  expect line == deployed_opening.to_json()
   loop {
     reply = listener.receive_json(line)
-    expect reply == older_listener.receive_json(line)
+    expect reply == deployed_listener.receive_json(line)
     line = reply else break
     swap(edit speaker, edit listener)
-    swap(edit older_speaker, edit older_listener)
+    swap(edit deployed_speaker, edit deployed_listener)
   }
 }
 
-test "sides without choices send just the lines that the older release does" (
+test "sides without choices send just the lines that the release from before choices does" (
   first: Plan,
   second: Plan,
 ) {
   max_rounds = each(1, 2, 16)
-  expect_older_lines(side_of(first), side_of(second), max_rounds)
-  expect_older_lines(side_of(first).relaxed(), side_of(second).relaxed(), max_rounds)
+  expect_lines_from_before_choices(side_of(first), side_of(second), max_rounds)
+  expect_lines_from_before_choices(side_of(first).relaxed(), side_of(second).relaxed(), max_rounds)
 }
 
-// The older release lists a disputed choice among its features, and not after its limits.
+// The release from before choices lists a disputed choice among its features, and not last.
 fn in_order(take outcome: Outcome) -> Outcome {
   if edit outcome is :failed(Failure { reason: :out_of_rounds(ended), .. }) {
     ended.disputed.sort_by(topic => topic is :choice(_))
@@ -507,43 +508,44 @@ fn in_order(take outcome: Outcome) -> Outcome {
   outcome
 }
 
-fn expect_older_has_no_choices(own: Declaration, peer: Declaration) {
+fn expect_ends_as_with_no_choices(own: Declaration, peer: Declaration) {
   role = each(handshake.Role.all)
-  (ours, theirs) = meet_older(own, role, to_older(peer))
+  (ours, theirs) = meet_before_choices(own, role, before_choices.declare(peer))
   with_this_release = if role is :initiator { outcome_of(own, peer) } else { outcome_of(peer, own) }
   expect in_order(ours) == in_order(with_this_release)
   if ours is :agreed(Terms { version, features, limits, choices }) {
-    expect choices.is_empty() and theirs == :agreed(older.Terms { version, features, limits })
+    expect choices.is_empty()
+      and theirs == :agreed(before_choices.Terms { version, features, limits })
   } else {
     expect theirs is :failed(failure) and failure.reason is not :malformed(_)
   }
 }
 
-test "the older release counts as a side without choices, and both agree or both fail" (
+test "the release from before choices counts as a side with none, and both agree or both fail" (
   first: PlanWithChoices,
   second: Plan,
 ) {
   (own, peer) = (first.side(), side_of(second))
   (ours, theirs) =
     each((own, peer), (own.choosy(), peer.relaxed()), (own.relaxed(), peer.relaxed()))
-  expect_older_has_no_choices(ours.declare(), theirs.declare(each(1, 2, 16)))
+  expect_ends_as_with_no_choices(ours.declare(), theirs.declare(each(1, 2, 16)))
 }
 
 // Has this release and the one from before insisting play both sides, and checks that they send the
 // same lines.
-fn expect_ordinary_lines(initiator: Declaration, responder: Declaration) {
+fn expect_lines_from_before_insisting(initiator: Declaration, responder: Declaration) {
   var (speaker, opening) = Negotiation.initiate(initiator)
-  var (ordinary_speaker, line) = ordinary.Negotiation.initiate(initiator)
+  var (deployed_speaker, line) = before_insisting.Negotiation.initiate(initiator)
   var listener = Negotiation.respond(responder)
-  var ordinary_listener = ordinary.Negotiation.respond(responder)
+  var deployed_listener = before_insisting.Negotiation.respond(responder)
   expect line == opening.to_json()
   loop {
     reply = listener.receive_json(line)
-    expect reply == ordinary_listener.receive_json(line)
-    expect listener.outcome == ordinary_listener.outcome
+    expect reply == deployed_listener.receive_json(line)
+    expect listener.outcome == deployed_listener.outcome
     line = reply else break
     swap(edit speaker, edit listener)
-    swap(edit ordinary_speaker, edit ordinary_listener)
+    swap(edit deployed_speaker, edit deployed_listener)
   }
 }
 
@@ -553,7 +555,7 @@ test "sides with ordinary lists send just the lines that the release from before
 ) {
   (a, b) = (first.side(), second.side())
   (ours, theirs) = each((a, b), (a.choosy(), b.choosy()), (a.relaxed(), b.relaxed()))
-  expect_ordinary_lines(ours.declare(each(1, 2, 16)), theirs.declare())
+  expect_lines_from_before_insisting(ours.declare(each(1, 2, 16)), theirs.declare())
 }
 
 data InsistentPlan { plan: PlanWithChoices, insists: [Bool; 2] }
@@ -596,12 +598,12 @@ test "insisting changes no other term and no reason, and adds no round after the
   expect insisted == expected
 }
 
-test "the older release counts as a side without choices for one that insists too" (
+test "the release from before choices counts as a side with none for one that insists too" (
   first: InsistentPlan,
   second: Plan,
 ) {
   (own, peer) = (first.side(), side_of(second).relaxed())
-  expect_older_has_no_choices(
+  expect_ends_as_with_no_choices(
     each(own.choosy(), own.relaxed()).declare(),
     peer.declare(each(1, 16)),
   )
@@ -613,10 +615,10 @@ fn shared_option_count(a: Side, b: Side) -> Int {
 }
 
 // The peer allows only the rounds that README.md says are enough.
-fn expect_ordinary_gives_way(own: Side, peer: Side) {
+fn expect_ends_as_with_ordinary_list(own: Side, peer: Side) {
   (ours, theirs) = (own.declare(), peer.declare(2 + shared_option_count(own, peer)))
-  expect meet_ordinary(ours, :initiator, theirs).0 == outcome_of(ours, theirs)
-  expect meet_ordinary(ours, :responder, theirs).0 == outcome_of(theirs, ours)
+  expect meet_before_insisting(ours, :initiator, theirs).0 == outcome_of(ours, theirs)
+  expect meet_before_insisting(ours, :responder, theirs).0 == outcome_of(theirs, ours)
 }
 
 test "the release from before insisting ends as this one does with an ordinary list" (
@@ -624,9 +626,9 @@ test "the release from before insisting ends as this one does with an ordinary l
   second: PlanWithChoices,
 ) {
   (own, peer) = (first.side(), second.side())
-  expect_ordinary_gives_way(own, peer)
-  expect_ordinary_gives_way(own.choosy(), peer.choosy())
-  expect_ordinary_gives_way(own.relaxed(), peer.relaxed())
+  expect_ends_as_with_ordinary_list(own, peer)
+  expect_ends_as_with_ordinary_list(own.choosy(), peer.choosy())
+  expect_ends_as_with_ordinary_list(own.relaxed(), peer.relaxed())
 }
 
 // Random sides seldom share several values and also haggle for long, so these always do. Their
@@ -658,7 +660,7 @@ test "the side that insists gets its best value after a long haggle, with either
 ) {
   at = each(0, 1)
   (own, peer) = (plan.side(at, true), plan.side(1 - at, false))
-  expect_ordinary_gives_way(own, peer)
+  expect_ends_as_with_ordinary_list(own, peer)
 
   features: Set<Text> = if plan.keeps_feature { Set.of(["link 3"]) } else { Set() }
   kept = Terms { version: 1, features }
@@ -679,15 +681,15 @@ fn pairs_of(a: Side, b: Side) -> List<(Side, Side)> {
   [(a, b), (a.choosy(), b.choosy()), (a.relaxed(), b.relaxed())]
 }
 
-test "in a caller's frames, a side and the older release end just as they do with lines" (
+test "in frames, a side and the release from before choices end just as they do with lines" (
   first: InsistentPlan,
   second: Plan,
 ) {
   (role, max_rounds) = (each(handshake.Role.all), each(1, 2, 16))
   for (a, b) in pairs_of(first.side(), side_of(second)) {
-    (own, peer) = (a.declare(), to_older(b.declare(max_rounds)))
-    (ours, theirs) = meet_older_in_frames(own, role, peer)
-    with_lines = meet_older(own, role, peer)
+    (own, peer) = (a.declare(), before_choices.declare(b.declare(max_rounds)))
+    (ours, theirs) = meet_before_choices_in_frames(own, role, peer)
+    with_lines = meet_before_choices(own, role, peer)
     expect theirs == with_lines.1
 
     // A reason that comes in a frame is held as it was sent, even if it names a `$choice` feature.
@@ -700,20 +702,20 @@ test "in a caller's frames, a side and the older release end just as they do wit
   }
 }
 
-test "in a caller's frames, sides with choices end alike, even if one's program is unchanged" (
+test "in a caller's frames, sides with choices end alike, even if one uses the plain calls" (
   first: InsistentPlan,
   second: InsistentPlan,
 ) {
-  (role, program, max_rounds) = (each(handshake.Role.all), each(Program.all), each(1, 2, 16))
+  (role, calls, max_rounds) = (each(handshake.Role.all), each(Calls.all), each(1, 2, 16))
   for (a, b) in pairs_of(first.side(), second.side()) {
     (own, peer) = (a.declare(), b.declare(max_rounds))
-    (ours, theirs) = meet_in_frames(own, role, program, peer)
+    (ours, theirs) = meet_in_frames(own, role, calls, peer)
     expect ours == theirs
 
-    // An unchanged program needs a second round to answer an opening that has a choice.
+    // A peer that uses the plain calls needs a second round to answer an opening that has a choice.
     with_lines = if role is :initiator { outcome_of(own, peer) } else { outcome_of(peer, own) }
     is_short =
-      max_rounds == 1 and role is :initiator and program is :unchanged and not a.choices.is_empty()
+      max_rounds == 1 and role is :initiator and calls is :plain and not a.choices.is_empty()
 
     if is_short and ours is :failed(Failure { reason: :out_of_rounds(_), .. }) {
       expect with_lines is :agreed(_) | :failed(Failure { reason: :out_of_rounds(_), .. })

@@ -7,8 +7,7 @@ import handshake {
   Terms, Topic, UnusableChoice,
 }
 import json { Json }
-import ./older_peers { to_older }
-import ./older_release as older
+import ./before_choices
 
 type Line = propose(ProposalFields) | accept | reject
 
@@ -55,7 +54,7 @@ pub type Negotiation {
 
 // Returns the side that speaks first, and its opening line.
 pub fn Negotiation.initiate(declaration: Declaration) -> (Negotiation, Text) {
-  opening = older.opening_terms(to_older(declaration))
+  opening = before_choices.opening_terms(before_choices.declare(declaration))
   var terms = Terms { version: opening.version, features: opening.features, limits: opening.limits }
   for name, choice in declaration.choices { terms.choices[name] = choice.values[0].name }
   max_rounds = declaration.max_rounds
@@ -192,15 +191,18 @@ fn root_cause(dropped: [DroppedFeature], missing: Topic) -> Topic {
 // The version, features and limits are countered as they were before choices.
 fn counter_terms(own: Declaration, proposal: Proposal) -> (Terms, List<DroppedFeature>) {
   line = Message.propose(proposal).to_json()
-  :propose(read) = older.read_message(line) else panic("it's a proposal")
-  counter = older.counter_terms(to_older(own), read.offer) catch older.Reason(found) {
+  :propose(read) = before_choices.read_message(line) else panic("it's a proposal")
+  counter = before_choices.counter_terms(
+    before_choices.declare(own),
+    read.offer,
+  ) catch before_choices.Reason(found) {
     reason = json.decode<Reason>(json.encode(found))
     :missing_feature(missing) = reason else fail reason
     lacks = root_cause(proposal.dropped, missing.lacks)
     fail Reason.missing_feature(MissingFeature { ..missing, lacks })
   }
 
-  older.Terms { version, features, limits } = counter.terms
+  before_choices.Terms { version, features, limits } = counter.terms
   dropped = counter.dropped.map(each => DroppedFeature {
     name: each.name,
     lacks: json.decode<Topic>(json.encode(each.lacks)),

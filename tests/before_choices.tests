@@ -352,3 +352,13 @@ fn Negotiation.send(edit self, take reply: Message) -> Message {
 
   reply
 }
+
+// This isn't that release's code. It lets a test declare the same side in both, less its choices.
+pub fn declare(declared: handshake.Declaration) -> Declaration {
+  Declaration {
+    versions: declared.versions,
+    features: declared.features,
+    limits: declared.limits,
+    max_rounds: declared.max_rounds,
+  }
+}
