@@ -4,8 +4,9 @@ import handshake {
   Proposal, Reason, Role, Terms,
 }
 import json { Json }
-import ./helpers { chosen, having, one_of }
 import ./before_choices
+import ./helpers { chosen, having, meet_before_choices, one_of, outcome_of }
+import ./plans { InsistentPlan, Plan, pairs_of, side_of }
 
 // A program that uses the framed calls, as README.md shows.
 type Frame = hello(FramedProposal) | ok(Terms) | no(Reason)
@@ -73,7 +74,7 @@ fn read_before_choices(line: Str) -> before_choices.Message {
 
 // Which calls a program uses, if its release has choices: `initiate_framed` and `receive_framed`,
 // or `initiate` and `receive`.
-pub type Calls = framed | plain
+type Calls = framed | plain
 
 // Returns a side, and its opening if it initiates.
 fn Calls.start(self, own: Declaration, role: Role) -> (Negotiation, Text?) {
@@ -99,7 +100,7 @@ fn Calls.answer(self, edit side: Negotiation, line: Str) -> Text? {
 
 // Runs a handshake with the framed calls in the given role, and returns both outcomes. It fails if
 // either side can't read a frame.
-pub fn meet_in_frames(
+fn meet_in_frames(
   own: Declaration,
   role: Role,
   peer_calls: Calls,
@@ -115,7 +116,7 @@ pub fn meet_in_frames(
   (side.outcome, peer.outcome)
 }
 
-pub fn meet_before_choices_in_frames(
+fn meet_before_choices_in_frames(
   own: Declaration,
   role: Role,
   theirs: before_choices.Declaration,
@@ -202,4 +203,48 @@ test "no JSON in place of what was dropped stops an agreement" (dropped: json.Sa
     + `,"offer":{"terms":{"version":1},"versions":[1]}}}`
 
   expect side.receive_framed(read(line)) == :accept(Terms { version: 1 })
+}
+
+test "in frames, a side and the release from before choices end just as they do with lines" (
+  first: InsistentPlan,
+  second: Plan,
+) {
+  (role, max_rounds) = (each(Role.all), each(1, 2, 16))
+  for (a, b) in pairs_of(first.side(), side_of(second)) {
+    (own, peer) = (a.declare(), before_choices.declare(b.declare(max_rounds)))
+    (ours, theirs) = meet_before_choices_in_frames(own, role, peer)
+    with_lines = meet_before_choices(own, role, peer)
+    expect theirs == with_lines.1
+
+    // A reason that comes in a frame is held as it was sent, even if it names a `$choice` feature.
+    if theirs is :failed(failure) and failure.rejected_by.name != role.name {
+      reason = json.decode<Reason>(json.encode(failure.reason))
+      expect ours == :failed(Failure { rejected_by: role.peer(), reason })
+    } else {
+      expect ours == with_lines.0
+    }
+  }
+}
+
+test "in frames, sides with choices end alike, even if one uses the plain calls" (
+  first: InsistentPlan,
+  second: InsistentPlan,
+) {
+  (role, calls, max_rounds) = (each(Role.all), each(Calls.all), each(1, 2, 16))
+  for (a, b) in pairs_of(first.side(), second.side()) {
+    (own, peer) = (a.declare(), b.declare(max_rounds))
+    (ours, theirs) = meet_in_frames(own, role, calls, peer)
+    expect ours == theirs
+
+    // A peer that uses the plain calls needs a second round to answer an opening that has a choice.
+    with_lines = if role is :initiator { outcome_of(own, peer) } else { outcome_of(peer, own) }
+    is_short =
+      max_rounds == 1 and role is :initiator and calls is :plain and not a.choices.is_empty()
+
+    if is_short and ours is :failed(Failure { reason: :out_of_rounds(_), .. }) {
+      expect with_lines is :agreed(_) | :failed(Failure { reason: :out_of_rounds(_), .. })
+    } else {
+      expect ours == with_lines
+    }
+  }
 }

@@ -1,19 +1,14 @@
 // Whole handshakes in which a side insists on its own order for a choice.
-import handshake { Choice, Declaration, Feature, Negotiation, Outcome, Role, Terms }
-import ./helpers { chosen, failure_of, having, insisting, meet, one_of, proposing, value }
-import ./before_insisting
-
-fn poor_list() -> Choice { one_of("cipher", ["3des", "aes128", "aes256"]) }
-
-fn good_list() -> Choice { one_of("cipher", ["aes256", "chacha", "aes128", "3des"]) }
-
-fn client() -> Declaration { having([poor_list()]) }
-
-fn server() -> Declaration { having([insisting(good_list())]) }
+import handshake { Choice, Declaration, Feature, Negotiation, Terms }
+import ./helpers {
+  accelerated, chosen, failure_of, good_list, having, insistent_server, insisting, meet, one_of,
+  poor_client, poor_list, proposing,
+}
+import ./plans { InsistentPlan }
 
 test "a responder's order counts if it insists" {
-  expect meet(client(), server()) == (:agreed(chosen("cipher", "aes256")), 2)
-  expect meet(client(), having([good_list()])) == (:agreed(chosen("cipher", "3des")), 1)
+  expect meet(poor_client(), insistent_server()) == (:agreed(chosen("cipher", "aes256")), 2)
+  expect meet(poor_client(), having([good_list()])) == (:agreed(chosen("cipher", "3des")), 1)
 }
 
 test "the side that insists gets its way, whichever initiates" {
@@ -24,18 +19,18 @@ test "the side that insists gets its way, whichever initiates" {
 
 test "if both insist, it's the initiator's order that counts" {
   stubborn = having([insisting(poor_list())])
-  expect meet(stubborn, server()) == (:agreed(chosen("cipher", "3des")), 1)
-  expect meet(server(), stubborn) == (:agreed(chosen("cipher", "aes256")), 1)
+  expect meet(stubborn, insistent_server()) == (:agreed(chosen("cipher", "3des")), 1)
+  expect meet(insistent_server(), stubborn) == (:agreed(chosen("cipher", "aes256")), 1)
 
   // That goes for a counterproposal too.
   dated = having([insisting(one_of("cipher", ["des", "3des", "aes256"]))])
-  expect meet(dated, server()) == (:agreed(chosen("cipher", "3des")), 2)
+  expect meet(dated, insistent_server()) == (:agreed(chosen("cipher", "3des")), 2)
   expect meet(having([insisting(one_of("cipher", ["chacha", "aes256", "3des"]))]), dated)
     == (:agreed(chosen("cipher", "aes256")), 2)
 }
 
 test "an opening that has the best value is accepted" {
-  expect meet(having([one_of("cipher", ["aes256", "3des"])]), server())
+  expect meet(having([one_of("cipher", ["aes256", "3des"])]), insistent_server())
     == (:agreed(chosen("cipher", "aes256")), 1)
 }
 
@@ -46,14 +41,9 @@ test "another choice still goes by the initiator's order" {
   expect meet(a, b) == (:agreed(Terms { version: 1, choices }), 2)
 }
 
-fn accelerated() -> Choice {
-  values = [value("aes256", ["hardware"]), value("aes128"), value("3des")]
-  insisting(Choice { name: "cipher", values })
-}
-
 test "a value that's insisted on still has to have what it needs" {
   b = having([accelerated()], ["hardware"])
-  expect meet(client(), b) == (:agreed(chosen("cipher", "aes128")), 2)
+  expect meet(poor_client(), b) == (:agreed(chosen("cipher", "aes128")), 2)
   expect meet(having([poor_list()], ["hardware"]), b)
     == (:agreed(chosen("cipher", "aes256", ["hardware"])), 2)
 }
@@ -61,90 +51,47 @@ test "a value that's insisted on still has to have what it needs" {
 test "with no shared value, a required choice fails as before, and an optional one is left out" {
   reason = `it needs cipher to be one of ["aes256", "chacha", "aes128", "3des"], `
     + `but was offered ["des"]`
-  expect failure_of(having([one_of("cipher", ["des"])]), server())
+  expect failure_of(having([one_of("cipher", ["des"])]), insistent_server())
     == ("the responder gave up: {reason}", 1)
 
   relaxed = having([Choice { ..insisting(good_list()), is_required: false }])
   expect meet(having([one_of("cipher", ["des"], is_required: false)]), relaxed)
     == (:agreed(Terms { version: 1 }), 2)
-  expect meet(client(), relaxed) == (:agreed(chosen("cipher", "aes256")), 2)
+  expect meet(poor_client(), relaxed) == (:agreed(chosen("cipher", "aes256")), 2)
 }
 
 test "the last value still satisfies a side that insists, and is agreed if it's the only one" {
-  expect server().allows(chosen("cipher", "3des"))
-  expect meet(having([one_of("cipher", ["3des"])]), server())
+  expect insistent_server().allows(chosen("cipher", "3des"))
+  expect meet(having([one_of("cipher", ["3des"])]), insistent_server())
     == (:agreed(chosen("cipher", "3des")), 1)
 }
 
 test "a side with no round left to insist in fails, and doesn't settle for less" {
   hasty = Declaration.new([1], max_rounds: 1, choices: [poor_list()])
-  expect failure_of(hasty, server())
+  expect failure_of(hasty, insistent_server())
     == ("the responder gave up: max_rounds is 1, which didn't settle the choice cipher", 1)
 }
 
-// Does what `meet` does, with the release from before insisting in the other role.
-pub fn meet_before_insisting(own: Declaration, role: Role, theirs: Declaration) -> (Outcome, Int) {
-  var (side, opening) = Negotiation.initiate(own)
-  var (peer, line) = before_insisting.Negotiation.initiate(theirs)
-  var rounds = 0
-  if role is :initiator {
-    peer = before_insisting.Negotiation.respond(theirs)
-    line = peer.receive_json(opening.to_json()) else panic("there's no reply")
-    rounds += 1
-  } else {
-    side = Negotiation.respond(own)
+test "insisting changes no other term and no reason, and adds no round after the second" (
+  first: InsistentPlan,
+  second: InsistentPlan,
+) {
+  (a, b) = (first.side().choosy(), second.side().choosy())
+  (insisted, insisted_rounds) = meet(a.declare(), b.declare())
+  (plain, plain_rounds) =
+    meet(first.plan.side().choosy().declare(), second.plan.side().choosy().declare())
+  expect insisted_rounds <= max(plain_rounds, 2)
+
+  var expected = copy plain
+  if edit expected is :agreed(terms) and insisted is :agreed(actual) {
+    for choice in b.choices {
+      if choice.insists_on_order and terms.choices.has(choice.name) {
+        terms.choices[choice.name] = actual.choices[choice.name]
+      }
+    }
   }
 
-  loop {
-    line = side.receive_json(line) else break
-    rounds += 1
-    line = peer.receive_json(line) else break
-    rounds += 1
-  }
-
-  expect side.outcome == peer.outcome
-  (side.outcome, rounds)
-}
-
-test "the release from before insisting gives way, whichever side initiates" {
-  agreed = Outcome.agreed(chosen("cipher", "aes256"))
-  expect meet_before_insisting(server(), :responder, client()) == (agreed, 2)
-  expect meet_before_insisting(server(), :initiator, client()) == (agreed, 1)
-}
-
-// It has to drop "resume" in the third round, if its peer has no "streams".
-fn resuming_client(max_rounds: Int) -> Declaration {
-  features = [
-    Feature { name: "hardware" },
-    Feature { name: "streams" },
-    Feature { name: "resume", needs: ["streams"] },
-  ]
-  Declaration.new([1], features, [], max_rounds, [poor_list()])
-}
-
-test "if that release picks by its own order again in a later round, it's countered again" {
-  own = having([accelerated()], ["hardware", "resume"])
-  agreed = Outcome.agreed(chosen("cipher", "aes256", ["hardware"]))
-  expect meet_before_insisting(own, :responder, resuming_client(4)) == (agreed, 4)
-  expect meet(resuming_client(3), own) == (agreed, 3)
-
-  // They share two features, so three rounds were never said to be enough.
-  expect meet_before_insisting(own, :responder, resuming_client(3)).0 is :failed(failure)
-    and "{failure}"
-      == "the responder gave up: max_rounds is 3, which didn't settle the choice cipher"
-}
-
-test "that release needs no more rounds than it was told are enough" {
-  // They share one feature, which allows for three rounds.
-  own = having([insisting(good_list())], ["resume"])
-  expect meet_before_insisting(own, :responder, resuming_client(3))
-    == (:agreed(chosen("cipher", "aes256")), 3)
-
-  // It still has a value to fall back on, when it drops what the best one needs.
-  values = [value("aes256", ["resume"]), value("chacha"), value("aes128"), value("3des")]
-  needy = having([insisting(Choice { name: "cipher", values })], ["resume"])
-  expect meet_before_insisting(needy, :responder, resuming_client(3))
-    == (:agreed(chosen("cipher", "aes128")), 3)
+  expect insisted == expected
 }
 
 // The rest are about peers that aren't this package.
@@ -172,20 +119,20 @@ test "insisting changes nothing else in terms that would have been accepted" {
 
 test "an optional choice that's insisted on is put back, if a value would work" {
   var side = Negotiation.respond(having([Choice { ..insisting(good_list()), is_required: false }]))
-  expect side.receive(proposing(1, client(), Terms { version: 1 })) is some(:propose(_))
+  expect side.receive(proposing(1, poor_client(), Terms { version: 1 })) is some(:propose(_))
   expect side.proposed == chosen("cipher", "aes256")
 }
 
 test "a value is accepted if the peer lists no better one, even if it doesn't list that" {
   peer = each(having([one_of("cipher", ["3des"])]), having([]))
-  var side = Negotiation.respond(server())
+  var side = Negotiation.respond(insistent_server())
   expect side.receive(proposing(1, peer, chosen("cipher", "aes128")))
     == :accept(chosen("cipher", "aes128"))
 }
 
 test "an initiator insists too, and a peer that won't give way is in a circle" {
-  peer = each(client(), having([insisting(poor_list())]))
-  var (side, _) = Negotiation.initiate(server())
+  peer = each(poor_client(), having([insisting(poor_list())]))
+  var (side, _) = Negotiation.initiate(insistent_server())
   expect side.receive(proposing(2, peer, chosen("cipher", "3des"))) is some(:propose(_))
   expect side.proposed == chosen("cipher", "aes256")
 

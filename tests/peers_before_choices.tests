@@ -1,28 +1,12 @@
 // Handshakes between this release and the one from before choices.
 import handshake {
-  Choice, ChoiceValue, Declaration, Feature, Message, Negotiation, Outcome, Reason, Role, Terms,
+  Choice, ChoiceValue, Declaration, Failure, Feature, Message, Negotiation, Outcome, Reason, Role,
+  Terms,
 }
 import ./before_choices
-
-// Runs a handshake over JSON, with this release in the given role. Returns both outcomes.
-pub fn meet_before_choices(
-  own: Declaration,
-  role: Role,
-  theirs: before_choices.Declaration,
-) -> (Outcome, before_choices.Outcome) {
-  var (side, opening) = Negotiation.initiate(own)
-  var (peer, deployed_opening) = before_choices.Negotiation.initiate(theirs)
-  var line: Text? = deployed_opening.to_json()
-  if role is :initiator {
-    peer = before_choices.Negotiation.respond(theirs)
-    line = peer.receive_json(opening.to_json())
-  } else {
-    side = Negotiation.respond(own)
-  }
-
-  while line is some(sent) { line = peer.receive_json(side.receive_json(sent) else break) }
-  (side.outcome, peer.outcome)
-}
+import ./helpers { meet_before_choices, outcome_of }
+import ./model { Side }
+import ./plans { InsistentPlan, Plan, PlanWithChoices, pairs_of, side_of }
 
 fn compressing(is_required: Bool, max_rounds: Int = 16) -> Declaration {
   values: List<ChoiceValue> = [ChoiceValue { name: "zstd" }, ChoiceValue { name: "gzip" }]
@@ -76,4 +60,73 @@ test "the release from before choices can read any rejection" (reason: Reason) {
   // What's lacking is never a choice, since nothing can need one.
   if reason is :missing_feature(missing) and missing.lacks is :choice(_) { return }
   expect before_choices.read_message(Message.reject(reason).to_json()) is :reject(_)
+}
+
+// Has both releases play both sides, and checks that they send the same lines.
+fn expect_lines_from_before_choices(initiator: Side, responder: Side, max_rounds: Int) {
+  var (speaker, opening) = Negotiation.initiate(initiator.declare(max_rounds))
+  var (deployed_speaker, deployed_opening) =
+    before_choices.Negotiation.initiate(before_choices.declare(initiator.declare(max_rounds)))
+  var listener = Negotiation.respond(responder.declare())
+  var deployed_listener =
+    before_choices.Negotiation.respond(before_choices.declare(responder.declare()))
+  var line = opening.to_json()
+  expect line == deployed_opening.to_json()
+  loop {
+    reply = listener.receive_json(line)
+    expect reply == deployed_listener.receive_json(line)
+    line = reply else break
+    swap(edit speaker, edit listener)
+    swap(edit deployed_speaker, edit deployed_listener)
+  }
+}
+
+test "sides without choices send just the lines that the release from before choices does" (
+  first: Plan,
+  second: Plan,
+) {
+  max_rounds = each(1, 2, 16)
+  expect_lines_from_before_choices(side_of(first), side_of(second), max_rounds)
+  expect_lines_from_before_choices(side_of(first).relaxed(), side_of(second).relaxed(), max_rounds)
+}
+
+// The release from before choices lists a disputed choice among its features, and not last.
+fn in_order(take outcome: Outcome) -> Outcome {
+  if edit outcome is :failed(Failure { reason: :out_of_rounds(ended), .. }) {
+    ended.disputed.sort_by(topic => topic is :choice(_))
+  }
+
+  outcome
+}
+
+fn expect_ends_as_with_no_choices(own: Declaration, peer: Declaration) {
+  role = each(Role.all)
+  (ours, theirs) = meet_before_choices(own, role, before_choices.declare(peer))
+  with_this_release = if role is :initiator { outcome_of(own, peer) } else { outcome_of(peer, own) }
+  expect in_order(ours) == in_order(with_this_release)
+  if ours is :agreed(Terms { version, features, limits, choices }) {
+    expect choices.is_empty()
+      and theirs == :agreed(before_choices.Terms { version, features, limits })
+  } else {
+    expect theirs is :failed(failure) and failure.reason is not :malformed(_)
+  }
+}
+
+test "the release from before choices counts as a side with none, and both agree or both fail" (
+  first: PlanWithChoices,
+  second: Plan,
+) {
+  (ours, theirs) = each(pairs_of(first.side(), side_of(second)))
+  expect_ends_as_with_no_choices(ours.declare(), theirs.declare(each(1, 2, 16)))
+}
+
+test "the release from before choices counts as a side with none for one that insists too" (
+  first: InsistentPlan,
+  second: Plan,
+) {
+  (own, peer) = (first.side(), side_of(second).relaxed())
+  expect_ends_as_with_no_choices(
+    each(own.choosy(), own.relaxed()).declare(),
+    peer.declare(each(1, 16)),
+  )
 }
