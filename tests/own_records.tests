@@ -1,9 +1,10 @@
-// Messages inside a caller's own JSON.
+// Messages inside a caller's own JSON, as a field of a record or flattened into one.
+import format
 import handshake {
-  Declaration, DroppedFeature, Feature, Message, Negotiation, Offer, Proposal, Terms,
+  Declaration, DroppedFeature, Feature, FlatMessage, Message, Negotiation, Offer, Proposal, Terms,
 }
 import json { Json }
-import ./flattened
+import ./before_choices
 
 data Envelope is Json { m: Message }
 
@@ -70,7 +71,7 @@ fn read_everywhere(fields: Str) -> List<Message> {
     json.parse(enveloped(line)).at("m").decode<Message>(),
     json.decode<List<Message>>("[{line},{line}]")[1],
     untagged,
-    flattened.read_back(`{` + fields + `,"id":1,"type":"propose"}`).1,
+    read_flat(`{` + fields + `,"id":1,"type":"propose"}`).1,
   ]
 }
 
@@ -117,4 +118,61 @@ test "wherever a proposal is read, it does just what its line does, whatever it 
     expect side.receive(message).map(answer => answer.to_json()) == reply
     expect side.outcome == by_line.outcome
   }
+}
+
+// The rest are about a message that's flattened into a record.
+
+data Numbered is Json { id: Int, m: format.Flat<FlatMessage> }
+
+fn write_flat(id: Int, message: Message) -> Text {
+  json.encode(Numbered { id, m: format.Flat(FlatMessage.of(message)) })
+}
+
+fn read_flat(line: Str) -> (Int, Message) {
+  record = json.decode<Numbered>(line)
+  (record.id, record.m.value.into_message())
+}
+
+test "a flattened opening is written as it was before choices, and reads back" {
+  (_, opening) = Negotiation.initiate(Declaration.new([1]))
+  line = `{"type":"propose","id":1,"round":1,"max_rounds":16,"offer":{`
+    + `"terms":{"version":1,"features":[],"limits":{}},"versions":[1],"ranges":{}}}`
+
+  expect write_flat(1, opening) == line
+  expect read_flat(line) == (1, opening)
+}
+
+test "a flattened acceptance lists its choice as a feature, and reads back without that" {
+  acceptance = Message.accept(Terms { version: 1, choices: Map.of_pairs([("cipher", "aes256")]) })
+  line = `{"type":"accept","id":1,"version":1,"features":["$choice:cipher"],"limits":{},`
+    + `"choices":{"cipher":"aes256"}}`
+
+  expect write_flat(1, acceptance) == line
+  expect read_flat(line) == (1, acceptance)
+}
+
+test "any message is flattened as its line with the record's own fields, and reads back" (
+  id: Int,
+  message: Message,
+) {
+  line = write_flat(id, message)
+  var members = json.parse(line).tree()
+  _ = members.remove("id")
+  expect members == json.parse(message.to_json()).tree()
+  expect read_flat(line) == (id, message)
+}
+
+data NumberedBeforeChoices is Json { id: Int, m: format.Flat<before_choices.Message> }
+
+test "whatever the release from before choices could flatten is read, and written the same" (
+  id: Int,
+  message: before_choices.Message,
+) {
+  line = json.encode(NumberedBeforeChoices { id, m: format.Flat(message) })
+
+  // That release has to rename such a feature.
+  if line.contains("$choice") { return }
+  (read_id, same) = read_flat(line)
+  expect read_id == id and same.to_json() == message.to_json()
+  expect write_flat(id, same) == line
 }
