@@ -1,11 +1,13 @@
 // Handshakes in a caller's own frames, with programs that are deployed and can't be changed.
 import handshake {
-  Declaration, Failure, FramedMessage, FramedProposal, Message, MissingChoice, Negotiation, Outcome,
-  Proposal, Reason, Role, Terms,
+  Choice, Declaration, Failure, FramedMessage, FramedProposal, Message, MissingChoice, Negotiation,
+  Outcome, Proposal, Reason, Role, Terms,
 }
 import json { Json }
 import ./before_choices
-import ./helpers { chosen, having, meet_before_choices, one_of, outcome_of }
+import ./helpers {
+  chosen, having, insisting, meet_before_choices, one_of, outcome_of, poor_client, value,
+}
 import ./plans { InsistentPlan, Plan, pairs_of, side_of }
 
 // A program that uses the framed calls, as README.md shows.
@@ -137,8 +139,8 @@ fn meet_before_choices_in_frames(
   (side.outcome, peer.outcome)
 }
 
-fn with_cipher(is_required: Bool) -> Declaration {
-  having([one_of("cipher", ["aes256"], is_required)])
+fn with_cipher(is_required: Bool, max_rounds: Int = 16) -> Declaration {
+  Declaration.new([1], max_rounds: max_rounds, choices: [one_of("cipher", ["aes256"], is_required)])
 }
 
 test "an optional choice is left out with a peer from before choices" {
@@ -180,6 +182,62 @@ test "a peer that has choices, but declares none, holds the same reason" {
     == (failed, failed)
 }
 
+const out_of_rounds = "the responder gave up: max_rounds is 1, which didn't settle"
+
+test "a peer that uses the plain calls needs a second round for an opening that has a choice" {
+  (hasty, peer) = (with_cipher(is_required: true, max_rounds: 1), with_cipher(is_required: true))
+  agreed = Outcome.agreed(chosen("cipher", "aes256"))
+  expect meet_in_frames(hasty, :initiator, :framed, peer) == (agreed, agreed)
+
+  (ours, theirs) = meet_in_frames(hasty, :initiator, :plain, peer)
+  expect ours == theirs
+  expect ours is :failed(failure) and "{failure}" == "{out_of_rounds} the feature $choice:cipher"
+
+  patient = with_cipher(is_required: true, max_rounds: 2)
+  expect meet_in_frames(patient, :initiator, :plain, peer) == (agreed, agreed)
+}
+
+test "a choice that a peer from before choices disputes is a feature in frames, but not in lines" {
+  own = with_cipher(is_required: false, max_rounds: 1)
+  peer = before_choices.declare(having([]))
+  expect meet_before_choices_in_frames(own, :initiator, peer).0 is :failed(failure)
+    and "{failure}" == "{out_of_rounds} the feature $choice:cipher"
+  expect meet_before_choices(own, :initiator, peer).0 is :failed(failure)
+    and "{failure}" == "{out_of_rounds} the choice cipher"
+}
+
+test "a missing choice is worded as a feature only if the peer's offer has no `choices`" {
+  (choices, reason) = each(
+    ("", `"missing_feature","name":"$choice:cipher","lacks":{"feature":"$choice:cipher"}`),
+    (`,"choices":{}`, `"missing_choice","name":"cipher"`),
+  )
+
+  line = `{"hello":{"round":1,"max_rounds":16,"offer":{"terms":{"version":1},"versions":[1]`
+    + choices
+    + `}}}`
+
+  var side = Negotiation.respond(with_cipher(is_required: true))
+  expect Calls.framed.answer(edit side, line) == `{"no":{"reason":` + reason + `}}`
+  expect side.outcome is :failed(failure)
+    and "{failure}" == "the responder gave up: it requires the choice cipher, which wasn't offered"
+}
+
+test "the frame of a side that insists lists its values as far as the first sure one" {
+  values = [value("aes256", ["hardware"]), value("chacha"), value("aes128"), value("3des")]
+  server = having([insisting(Choice { name: "cipher", values })], ["hardware"])
+  opening = Calls.framed.start(poor_client(), :initiator).1 else panic("there's no opening")
+  var side = Negotiation.respond(server)
+  expect Calls.framed.answer(edit side, opening)
+    == `{"hello":{"round":2,"max_rounds":16,"offer":{`
+      + `"terms":{"version":1,"features":[],"limits":{},"choices":{"cipher":"aes128"}},`
+      + `"versions":[1],"ranges":{},"choices":{"cipher":[`
+      + `{"name":"aes256","needs":["hardware"]},{"name":"chacha"},{"name":"aes128"}]},`
+      + `"insists_on":["cipher"]},"dropped":[]}}`
+
+  agreed = Outcome.agreed(chosen("cipher", "aes128"))
+  expect meet_in_frames(poor_client(), :initiator, :framed, server) == (agreed, agreed)
+}
+
 // The deployed programs write and read these, so a change to one breaks the handshake with them.
 test "the frames stay as they are, except that an opening lists its choices as features" {
   own = with_cipher(is_required: true)
@@ -203,6 +261,15 @@ test "no JSON in place of what was dropped stops an agreement" (dropped: json.Sa
     + `,"offer":{"terms":{"version":1},"versions":[1]}}}`
 
   expect side.receive_framed(read(line)) == :accept(Terms { version: 1 })
+}
+
+test "a `dropped` that can't be read fails the read of a plain proposal, but not of a framed one" {
+  line = `{"hello":{"round":1,"max_rounds":16,"offer":{"terms":{"version":1},"versions":[1]},`
+    + `"dropped":7}}`
+
+  var side = Negotiation.respond(having([]))
+  expect side.receive_framed(read(line)) == :accept(Terms { version: 1 })
+  expect read_plain(line) fails json.Error { path: "hello.dropped", .. }
 }
 
 test "in frames, a side and the release from before choices end just as they do with lines" (

@@ -1,7 +1,8 @@
 // Messages inside a caller's own JSON, as a field of a record or flattened into one.
 import format
 import handshake {
-  Declaration, DroppedFeature, Feature, FlatMessage, Message, Negotiation, Offer, Proposal, Terms,
+  Declaration, DroppedFeature, Feature, FlatMessage, Message, MissingChoice, Negotiation, Offer,
+  Proposal, Terms,
 }
 import json { Json }
 import ./before_choices
@@ -44,6 +45,16 @@ test "anything else that's wrong with the message still fails the read, and is n
 test "the read also fails if the list isn't JSON, or its name is given twice" {
   dropped = each(`[],"dropped":[]`, "", `[`, `[{"name":"zip"},]`, `"\x"`, "[".repeat(100_000))
   expect json.decode<Envelope>(enveloped(proposal_line(1, dropped))) fails json.Error { .. }
+}
+
+test "a line that has the name twice is accepted, though it can't be read in a record" {
+  line = proposal_line(1, `[],"dropped":[]`)
+  var side = Negotiation.respond(Declaration.new([1]))
+  expect side.receive_json(line) == Message.accept(Terms { version: 1 }).to_json()
+
+  var problem = ""
+  _ = json.decode<Envelope>(enveloped(line)) catch e { problem = "{e}" }
+  expect problem == `"m.dropped": appears twice`
 }
 
 test "a list is used if it can be read, and one bad entry empties it" {
@@ -149,6 +160,15 @@ test "a flattened acceptance lists its choice as a feature, and reads back witho
 
   expect write_flat(1, acceptance) == line
   expect read_flat(line) == (1, acceptance)
+}
+
+test "a flattened rejection gives a missing choice as a feature too, and reads back as a choice" {
+  rejection = Message.reject(:missing_choice(MissingChoice { name: "cipher" }))
+  line = `{"type":"reject","reason":"missing_feature","id":1,"name":"$choice:cipher",`
+    + `"lacks":{"feature":"$choice:cipher"},"choice":{"reason":"missing_choice","name":"cipher"}}`
+
+  expect write_flat(1, rejection) == line
+  expect read_flat(line) == (1, rejection)
 }
 
 test "any message is flattened as its line with the record's own fields, and reads back" (

@@ -1,8 +1,15 @@
 // How many rounds a handshake takes, and what happens when fewer are allowed.
-import handshake { Failure, Feature, Terms }
-import ./helpers { meet, outcome_of, rounds_of }
+import handshake { Declaration, Failure, Feature, Limit, Terms }
+import ./helpers { failure_of, meet, optional, outcome_of, rounds_of, with_features }
 import ./model { Side, shared_option_count }
 import ./plans { Plan, PlanWithChoices, Small, side_of }
+
+test "two rounds settle the highest shared version, and the value nearest to the initiator's wish" {
+  a = Declaration.new([3, 1, 2], limits: [Limit { name: "size", min: 1, max: 100, preferred: 50 }])
+  b = Declaration.new([2, 4, 1], limits: [Limit { name: "size", min: 60, max: 200, preferred: 80 }])
+  expect meet(a, b) == (:agreed(Terms { version: 2, limits: Map.of_pairs([("size", 60)]) }), 2)
+  expect meet(b, a) == (:agreed(Terms { version: 2, limits: Map.of_pairs([("size", 80)]) }), 2)
+}
 
 test "fewer rounds change nothing but a handshake that needed more" (
   first: Plan,
@@ -41,6 +48,22 @@ test "sides that disagree about prerequisites use a round for each disagreement"
   expect handshake.negotiate(first.declare(13), second.declare()) == Terms { version: 1 }
   expect outcome_of(first.declare(), second.declare(12))
     is :failed(Failure { reason: :out_of_rounds(_), .. })
+}
+
+// A side with these numbered features, where every second one needs the one before it.
+fn chain(first: Int, last: Int) -> Declaration {
+  var features = List<Feature>()
+  for n in first..=last {
+    features.push(optional("f{n}", if (n - first) % 2 == 1 { ["f{n - 1}"] } else { [] }))
+  }
+
+  with_features(features)
+}
+
+test "the default rounds are enough for 14 shared features, and may not be for 15" {
+  expect meet(chain(0, 14), chain(1, 14)) == (:agreed(Terms { version: 1 }), 16)
+  expect failure_of(chain(0, 15), chain(1, 15))
+    == ("the initiator gave up: max_rounds is 16, which didn't settle the feature f15", 16)
 }
 
 test "two rounds are enough, plus one for each option that the sides share" (
