@@ -3,11 +3,12 @@
 import ./choice { has_need, names_choice_conflict }
 import ./conflict { has_shared_limits, is_true_conflict }
 import ./declaration { Declaration }
-import ./message { Proposal, root_cause }
-import ./negotiation { Role }
+import ./dropped { DroppedFeature, is_listed, root_cause }
+import ./message { Proposal }
+import ./offer { Counter, Offer, counter_terms, is_lacking }
 import ./preference { lists_contenders }
-import ./offer { Counter, DroppedFeature, Offer, counter_terms, is_lacking, is_listed }
 import ./reason { MissingFeature, Reason, UnusableChoice }
+import ./role { Role }
 import ./terms { Terms, Topic }
 
 // Whether `lacks` is at the root of why two sides can't have this feature.

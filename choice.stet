@@ -1,8 +1,8 @@
 // Which value each choice gets, once the features and limits are known.
 import ./declaration { Choice, ChoiceValue, Declaration, can_use }
-import ./negotiation { Role }
 import ./offer { Offer }
 import ./reason { ChoiceConflict, MissingChoice, Reason, UnusableChoice }
+import ./role { Role }
 import ./terms { Terms, Topic }
 
 // Whether the order that counts for a choice is this side's, and not its peer's.

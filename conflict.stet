@@ -2,10 +2,10 @@
 // compiled.
 import ./choice { has_value, have_none_usable, lists_disjoint, names_choice_conflict }
 import ./declaration { Declaration }
-import ./negotiation { Role }
-import ./preference { lists_contenders }
 import ./offer { Offer, could_enable, counter_terms }
+import ./preference { lists_contenders }
 import ./reason { Reason }
+import ./role { Role }
 import ./terms { Range, Terms }
 
 // Whether a reason names something that rules out any agreement between the side that gave it and

@@ -4,7 +4,7 @@
 // unknown one, even if it has choices. So only the opening has them, since that's sent before the
 // peer is known. Later terms have only choices that the peer has listed.
 import ./declaration { ChoiceValue, Round }
-import ./dropped_list { DroppedList }
+import ./dropped { DroppedList }
 import ./message { Message, Proposal }
 import ./offer { Offer }
 import ./reason { MissingFeature, Reason }

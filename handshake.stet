@@ -7,7 +7,7 @@ pub module
 must not panic
 
 import ./declaration
-import ./dropped_list
+import ./dropped
 import ./dry_run
 import ./framed
 import ./json_message
@@ -15,6 +15,7 @@ import ./message
 import ./negotiation
 import ./offer
 import ./reason
+import ./role
 import ./terms
 
 // What each side declares.
@@ -28,7 +29,7 @@ pub type InvalidDeclaration = declaration.InvalidDeclaration
 
 // One side of a handshake, and how it ends.
 pub type Negotiation = negotiation.Negotiation
-pub type Role = negotiation.Role
+pub type Role = role.Role
 pub type Outcome = negotiation.Outcome
 pub type Terms = terms.Terms
 pub type Failure = negotiation.Failure
@@ -51,14 +52,14 @@ pub type Topic = terms.Topic
 pub type Message = message.Message
 pub type Proposal = message.Proposal
 pub type Offer = offer.Offer
-pub type DroppedFeature = offer.DroppedFeature
+pub type DroppedFeature = dropped.DroppedFeature
 pub type Range = terms.Range
 
 // The same, for a caller that puts a message's parts in frames of its own.
 pub type FramedMessage = framed.FramedMessage
 pub type FramedProposal = framed.FramedProposal
 pub type FramedOffer = framed.FramedOffer
-pub type DroppedList = dropped_list.DroppedList
+pub type DroppedList = dropped.DroppedList
 
 // A message in a form that can be flattened into a caller's record.
 pub type FlatMessage = json_message.FlatMessage

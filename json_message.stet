@@ -3,7 +3,7 @@
 import format
 import json { Json }
 import ./declaration { Round }
-import ./dropped_list { DroppedList }
+import ./dropped { DroppedList }
 import ./message { Message }
 import ./wire { WireMessage, WireOffer, WireProposal, WireReason, WireTerms }
 

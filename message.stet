@@ -1,10 +1,11 @@
 // What the peers send each other.
 import json { Json }
 import ./declaration { Round }
+import ./dropped { DroppedFeature }
 import ./json_message { JsonMessage }
-import ./offer { DroppedFeature, Offer, is_listed }
+import ./offer { Offer }
 import ./reason { Reason }
-import ./terms { Terms, Topic }
+import ./terms { Terms }
 import ./wire { WireMessage, WireOffer, WireProposal, WireReason, WireTerms, equal_wires_are_alike }
 
 // A counterproposal is a proposal in a round after the first. An acceptance repeats the terms, so
@@ -19,37 +20,6 @@ pub data Proposal {
   // What either side has dropped so far, oldest first. It's kept apart from the offer, since it's
   // taken on trust and must have no say in the terms.
   dropped: List<DroppedFeature> = [],
-}
-
-// Follows something that's been left out back through the rounds, to what began it.
-pub fn root_cause(dropped: [DroppedFeature], missing: Topic) -> Topic {
-  // It goes as far back as the list does.
-  claim if is_listed(dropped, missing) {
-    any at, feature in dropped {
-      feature.lacks == result and not is_listed(dropped[..at], result)
-    }
-  } else {
-    result == missing
-  }
-
-  // If the list is true, there's no having what's missing without the result.
-  claim every terms: Terms {
-    if has_causes(terms, dropped) and terms.includes(missing) { terms.includes(result) }
-  }
-
-  var cause = missing
-  for feature in reverse dropped {
-    if cause is :feature(name) and name == feature.name { cause = feature.lacks }
-  }
-
-  cause
-}
-
-// Whether these terms have what each of their listed features is said to have lacked.
-spec fn has_causes(terms: Terms, dropped: [DroppedFeature]) -> Bool {
-  every feature in dropped {
-    if terms.features.has(feature.name) { terms.includes(feature.lacks) }
-  }
 }
 
 // A message that's part of a caller's own type is written as `to_json` writes it.

@@ -3,7 +3,7 @@ import ./reason {
   ChoiceConflict, Dispute, LimitConflict, Malformed, MissingChoice, MissingFeature, MissingLimit,
   OutOfRounds, UnusableChoice, VersionConflict,
 }
-import ./terms { Range }
+import ./terms { Range, Topic }
 
 // Other releases write and read these lines, so a change to one breaks the handshake with them.
 fn expect_pinned(message: Message, line: Str) {

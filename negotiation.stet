@@ -4,18 +4,14 @@ import ./choice {
   names_choice_conflict,
 }
 import ./declaration { Declaration, Round }
+import ./dropped { root_cause }
 import ./framed { FramedMessage, for_peer_before_choices }
-import ./message { Message, Proposal, is_line_of, read_message, root_cause }
+import ./message { Message, Proposal, is_line_of, read_message }
 import ./offer { Counter, Offer, counter_terms, names_conflict, opening_terms }
 import ./reason { Dispute, Malformed, MissingFeature, OutOfRounds, Reason, UnusableChoice }
+import ./role { Role }
 import ./terms { Terms, Topic, is_safe_to_print }
 import ./wire { choice_feature }
-
-pub type Role = initiator | responder
-
-pub fn Role.peer(self) -> Role {
-  if self is :initiator { :responder } else { :initiator }
-}
 
 pub type Outcome = pending | agreed(Terms) | failed(Failure)
 

@@ -1,6 +1,6 @@
 // Which terms a side opens with, and how it counters terms that it can't accept.
-import json { Json }
 import ./declaration { ChoiceValue, Declaration, Feature, Limit }
+import ./dropped { DroppedFeature, is_listed }
 import ./reason { LimitConflict, MissingFeature, MissingLimit, Reason, VersionConflict }
 import ./terms { Range, Terms, Topic }
 
@@ -58,12 +58,6 @@ pub fn opening_terms(own: Declaration) -> Terms {
   prove own.can_choose(choices, features, limits)
   Terms { version, features, limits, choices }
 }
-
-// A feature that both sides declare, and the prerequisite, however indirect, that was missing when
-// it was dropped. If that's a feature, it may have been dropped itself, in an earlier round.
-pub data DroppedFeature { name: Text, lacks: Topic }
-
-pub DroppedFeature is Json
 
 // Some terms, and why they leave out features that were offered and that this side declares.
 pub data Counter { terms: Terms, dropped: List<DroppedFeature> }
@@ -431,10 +425,6 @@ pub spec fn could_enable(own: Declaration, offer: Offer, possible: Terms) -> Boo
     and own.is_in_range(possible.limits)
     and offer.terms.has_options_of(possible)
     and offer.tolerates_values(possible.limits)
-}
-
-pub spec fn is_listed(dropped: [DroppedFeature], topic: Topic) -> Bool {
-  topic is :feature(name) and any feature in dropped { feature.name == name }
 }
 
 // Whether `lacks` is something that this side's feature needs, and that the offer doesn't give it.

@@ -5,8 +5,8 @@ import ./choice {
   is_start_of, lists_enough,
 }
 import ./declaration { ChoiceValue, Declaration, can_use, have_distinct_names }
-import ./negotiation { Role }
 import ./offer { Offer }
+import ./role { Role }
 import ./terms { Terms }
 
 // Whether, with these features and limits, no earlier value would work for both sides, and no

@@ -1,13 +1,14 @@
 // Laws about whole handshakes. Each is a function that makes the real calls. This file is only here
 // for its proofs, and the package's users can't import it.
 import ./declaration { Choice, Declaration, Feature, Limit }
+import ./dropped { DroppedFeature }
 import ./dry_run { converse, has_one_nearest_value }
 import ./framed { FramedMessage, FramedProposal }
 import ./message { Message, Proposal }
-import ./negotiation { Failure, Negotiation, Outcome, Role, after_receiving }
-import ./offer { DroppedFeature }
+import ./negotiation { Failure, Negotiation, Outcome, after_receiving }
 import ./packet { Encoding, Packet }
-import ./preference { has_one_best_value, differ_only_in_insisting }
+import ./preference { differ_only_in_insisting, has_one_best_value }
+import ./role { Role }
 
 // One side, against a peer that may send anything at all.
 pub fn face_any_peer(

@@ -6,14 +6,16 @@ import ./conflict {
   counters_fairly, has_shared_limits, is_true_conflict, keeps_what_works, refuses_choice_fairly,
 }
 import ./declaration { ChoiceValue, Declaration, can_use }
+import ./dropped { DroppedFeature }
 import ./message { Message, Proposal }
-import ./negotiation { Failure, Negotiation, Role, after_receiving, counter_proposal }
-import ./offer { DroppedFeature, Offer, counter_terms, is_clamped }
+import ./negotiation { Failure, Negotiation, after_receiving, counter_proposal }
+import ./offer { Offer, counter_terms, is_clamped }
 import ./packet { Packet }
 import ./preference {
   chooses_best, has_best_values, has_best_values_for, has_first_values, insists_on_best,
   is_content_with_best, keeps_usable_choices, lists_contenders, replies_with_contenders,
 }
+import ./role { Role }
 import ./terms { Terms }
 
 // Has the listener answer the speaker's proposal. Its answer becomes the packet.

@@ -3,8 +3,9 @@
 // feature.
 import json { Json }
 import ./declaration { ChoiceValue, Round }
+import ./dropped { DroppedFeature }
 import ./message { Message, Proposal }
-import ./offer { DroppedFeature, Offer }
+import ./offer { Offer }
 import ./reason {
   ChoiceConflict, Dispute, LimitConflict, Malformed, MissingChoice, MissingFeature, MissingLimit,
   OutOfRounds, Reason, UnusableChoice, VersionConflict,
