@@ -275,12 +275,12 @@ Make a peer's `round` and `max_rounds` with `Round.of(n)`, since building a prop
 **When both sides use this release, and every message arrives once and in order** (dry_run.stet):
 - Neither side is left waiting. They end with the same terms, or with the same failure.
 - If any terms would satisfy both sides, they agree or run out of rounds.
-- They don't run out if both allow the rounds that "How terms are chosen" says are enough, and they never use more than that (rounds.stet).
+- They don't run out if both allow the rounds that "How terms are chosen" says are enough, and they never use more than that (laws/rounds.stet).
 - What they agree on has the highest version, and every feature and limit, that they could have had without choices. Each limit has the value in both ranges that's nearest to the initiator's preference.
-- With those features and limits, no value that comes before the chosen one would work for both sides, and no choice is left out that has a value that would. That's in the responder's order if it alone insists, and otherwise in the initiator's (preference.stet).
+- With those features and limits, no value that comes before the chosen one would work for both sides, and no choice is left out that has a value that would. That's in the responder's order if it alone insists, and otherwise in the initiator's (laws/preference.stet).
 - If two handshakes differ only in what the sides insist on, and both end in agreement, they have the same version, features and limits. A choice's value can differ only if a side insists on that choice in one of them and not in the other (proved.stet).
-- A failure that isn't `out_of_rounds` has one of the first seven reasons in the table, and it's true. The versions, ranges or values that it gives are the declared ones, and don't meet. The limit, feature or choice that it names is required by the side that gave up, and the two couldn't have had it (conflict.stet).
-- What a `missing_feature` `lacks` is the feature itself, if the peer doesn't declare it. Otherwise it's one of its prerequisites, by either side's needs, that only one side declares or that's a limit whose ranges don't meet. An `unusable_choice` names a value that both sides declare, and such a prerequisite of it (cause.stet).
+- A failure that isn't `out_of_rounds` has one of the first seven reasons in the table, and it's true. The versions, ranges or values that it gives are the declared ones, and don't meet. The limit, feature or choice that it names is required by the side that gave up, and the two couldn't have had it (laws/conflict.stet).
+- What a `missing_feature` `lacks` is the feature itself, if the peer doesn't declare it. Otherwise it's one of its prerequisites, by either side's needs, that only one side declares or that's a limit whose ranges don't meet. An `unusable_choice` names a value that both sides declare, and such a prerequisite of it (laws/cause.stet).
 
 The laws about two sides are proved for `Message` values passed to `receive`, for lines passed to `receive_json`, and for `FramedMessage` values when both sides use the framed calls. That takes it that your encoding delivers each value unchanged.
 

@@ -1,14 +1,15 @@
 // A whole handshake in memory.
-import ./cause { is_root_cause, is_root_cause_of_value }
-import ./conflict { is_true_conflict }
 import ./declaration { Declaration }
+import ./laws/answer { are_sides_of, can_counter, carries_latest_from, is_turn }
+import ./laws/cause { is_root_cause, is_root_cause_of_value }
+import ./laws/conflict { is_true_conflict }
+import ./laws/nearest { has_nearest_values, has_preferred_values, keeps_nearest_values }
+import ./laws/preference { has_best_values }
+import ./laws/rounds { enough_rounds, is_on_pace, keeps_pace }
 import ./negotiation { Failure, Negotiation }
-import ./offer { is_clamped }
 import ./packet { Encoding, Packet }
-import ./preference { has_best_values }
-import ./rounds { enough_rounds, is_on_pace, keeps_pace }
 import ./terms { Terms }
-import ./turn { are_sides_of, can_counter, carries_latest_from, hear_verdict, is_turn, take_turn }
+import ./turn { hear_verdict, take_turn }
 
 // Returns the terms that both sides end with, or fails as they both do.
 pub fn negotiate(initiator: Declaration, responder: Declaration) -> Terms fails Failure {
@@ -167,75 +168,4 @@ pub fn converse(initiator: Declaration, responder: Declaration, encoding: Encodi
   prove if listener.outcome is :agreed(terms) { has_nearest_values(initiator, responder, terms) }
   hear_verdict(listener, packet, edit speaker)
   Ending { proposer: speaker, answerer: listener }
-}
-
-// No value that's in both sides' ranges is nearer to what the initiator prefers.
-pub spec fn has_nearest_values(
-  initiator: Declaration,
-  responder: Declaration,
-  terms: Terms,
-) -> Bool {
-  every name, value in terms.limits {
-    if initiator.limits.get(name) is some(ours) and responder.limits.get(name) is some(theirs) {
-      preferred = ours.preferred else ours.max
-      every other in max(ours.min, theirs.min)..=min(ours.max, theirs.max) {
-        distance(value, preferred) <= distance(other, preferred)
-      }
-    }
-  }
-}
-
-pub proof fn has_one_nearest_value(
-  initiator: Declaration,
-  responder: Declaration,
-  a: Terms,
-  b: Terms,
-) {
-  require has_nearest_values(initiator, responder, a)
-    and has_nearest_values(initiator, responder, b)
-  require initiator.is_in_range(a.limits) and responder.is_in_range(a.limits)
-  require initiator.is_in_range(b.limits) and responder.is_in_range(b.limits)
-  require a.has_options_of(b) and b.has_options_of(a)
-  claim a.limits == b.limits
-
-  prove every name, value in a.limits { b.limits.get(name) == value } by {
-    if initiator.limits.get(name) is some(ours)
-        and responder.limits.get(name) is some(theirs)
-        and b.limits.get(name) is some(other) {
-      preferred = ours.preferred else ours.max
-      nearest = max(max(ours.min, theirs.min), min(preferred, min(ours.max, theirs.max)))
-      prove distance(value, preferred) <= distance(nearest, preferred)
-
-      // The same goes for the other terms' value, so both are the nearest one.
-      prove distance(other, preferred) <= distance(nearest, preferred)
-    }
-  }
-}
-
-spec fn distance(a: Int, b: Int) -> Int { max(a - b, b - a) }
-
-spec fn has_preferred_values(own: Declaration, terms: Terms) -> Bool {
-  every name, value in terms.limits {
-    own.limits.get(name) is some(limit) and value == (limit.preferred else limit.max)
-  }
-}
-
-// The second round moves each value into the responder's range, and no later one has to move it.
-proof fn keeps_nearest_values(
-  initiator: Declaration,
-  responder: Declaration,
-  round: Int,
-  offered: Terms,
-  counter: Terms,
-) {
-  spec own = if round % 2 == 1 { responder } else { initiator }
-
-  require is_clamped(own, offered, counter)
-  require if round == 1 {
-    has_preferred_values(initiator, offered)
-  } else {
-    has_nearest_values(initiator, responder, offered) and own.is_in_range(offered.limits)
-  }
-
-  claim has_nearest_values(initiator, responder, counter)
 }

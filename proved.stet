@@ -2,12 +2,13 @@
 // for its proofs, and the package's users can't import it.
 import ./declaration { Choice, Declaration, Feature, Limit }
 import ./dropped { DroppedFeature }
-import ./dry_run { converse, has_one_nearest_value }
+import ./dry_run { converse }
 import ./framed { FramedMessage, FramedProposal }
+import ./laws/nearest { has_one_nearest_value }
+import ./laws/preference { differ_only_in_insisting, has_one_best_value }
 import ./message { Message, Proposal }
 import ./negotiation { Failure, Negotiation, Outcome, after_receiving }
 import ./packet { Encoding, Packet }
-import ./preference { differ_only_in_insisting, has_one_best_value }
 import ./role { Role }
 
 // One side, against a peer that may send anything at all.

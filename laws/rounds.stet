@@ -1,8 +1,8 @@
 // How many rounds two sides of this package need, and why. None of this is compiled.
-import ./declaration { Declaration }
-import ./negotiation { Negotiation }
-import ./terms { Terms }
-import ./turn { are_sides_of, can_counter, is_turn }
+import ../declaration { Declaration }
+import ../negotiation { Negotiation }
+import ../terms { Terms }
+import ./answer { are_sides_of, can_counter, is_turn }
 
 pub spec fn enough_rounds(a: Declaration, b: Declaration) -> Int {
   if have_same_prerequisites(a, b) { 2 } else { 2 + shared_option_count(a, b) }

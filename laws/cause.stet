@@ -1,15 +1,15 @@
 // What it means for a failure to say that it lacks something that a person could go and change,
 // and why it does. None of this is compiled.
-import ./choice { has_need, names_choice_conflict }
+import ../choice { has_need, names_choice_conflict }
+import ../declaration { Declaration }
+import ../dropped { DroppedFeature, is_listed, root_cause }
+import ../message { Proposal }
+import ../offer { Counter, Offer, counter_terms, is_lacking }
+import ../reason { MissingFeature, Reason, UnusableChoice }
+import ../role { Role }
+import ../terms { Terms, Topic }
 import ./conflict { has_shared_limits, is_true_conflict }
-import ./declaration { Declaration }
-import ./dropped { DroppedFeature, is_listed, root_cause }
-import ./message { Proposal }
-import ./offer { Counter, Offer, counter_terms, is_lacking }
 import ./preference { lists_contenders }
-import ./reason { MissingFeature, Reason, UnusableChoice }
-import ./role { Role }
-import ./terms { Terms, Topic }
 
 // Whether `lacks` is at the root of why two sides can't have this feature.
 pub spec fn is_root_cause(a: Declaration, b: Declaration, name: Text, lacks: Topic) -> Bool {

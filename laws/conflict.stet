@@ -1,12 +1,12 @@
 // What it means for a reason to be true of two declarations, and why it is. None of this is
 // compiled.
-import ./choice { has_value, have_none_usable, lists_disjoint, names_choice_conflict }
-import ./declaration { Declaration }
-import ./offer { Offer, could_enable, counter_terms }
+import ../choice { has_value, have_none_usable, lists_disjoint, names_choice_conflict }
+import ../declaration { Declaration }
+import ../offer { Offer, could_enable, counter_terms }
+import ../reason { Reason }
+import ../role { Role }
+import ../terms { Range, Terms }
 import ./preference { lists_contenders }
-import ./reason { Reason }
-import ./role { Role }
-import ./terms { Range, Terms }
 
 // Whether a reason names something that rules out any agreement between the side that gave it and
 // its peer.

@@ -1,13 +1,13 @@
 // What it means for two sides to have the best value of each choice, and why they do. None of this
 // is compiled.
-import ./choice {
+import ../choice {
   changes_only_insisted, choose, counts_over, ends_with_sure_value, has_insisted_values, is_best,
   is_start_of, lists_enough,
 }
-import ./declaration { ChoiceValue, Declaration, can_use, have_distinct_names }
-import ./offer { Offer }
-import ./role { Role }
-import ./terms { Terms }
+import ../declaration { ChoiceValue, Declaration, can_use, have_distinct_names }
+import ../offer { Offer }
+import ../role { Role }
+import ../terms { Terms }
 
 // Whether, with these features and limits, no earlier value would work for both sides, and no
 // choice is left out that has a value that would. The order is the responder's if it alone insists,
