@@ -1,7 +1,7 @@
 // What one side can do, and which terms satisfy it.
 import json { Json }
+import ./choice_features { is_reserved }
 import ./terms { Range, Terms, Topic }
-import ./wire { is_reserved }
 
 pub const default_max_rounds = 16
 

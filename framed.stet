@@ -1,15 +1,16 @@
 // A message for a caller that puts its parts in frames of its own.
 //
-// A deployed peer passes those parts straight to `receive`, so to it a `$choice` feature is just an
-// unknown one, even if it has choices. So only the opening has them, since that's sent before the
-// peer is known. Later terms have only choices that the peer has listed.
+// Only an opening has the features of choice_features.stet, since it's sent before the peer is
+// known. Later terms need none, since they have only choices that the peer has listed.
+import ./choice_features {
+  as_missing_feature, choice_feature, with_choice_features, without_choice_features,
+}
 import ./declaration { ChoiceValue, Round }
 import ./dropped { DroppedList }
 import ./message { Message, Proposal }
 import ./offer { Offer }
-import ./reason { MissingFeature, Reason }
+import ./reason { Reason }
 import ./terms { Range, Terms }
-import ./wire { choice_feature, features_in, with_choice_features }
 
 pub type FramedMessage = propose(FramedProposal) | accept(Terms) | reject(Reason)
 
@@ -60,7 +61,7 @@ internal fn FramedMessage.into_message(take self) -> Message {
     :propose(FramedProposal { round, max_rounds, offer, dropped }) => {
       FramedOffer { terms, versions, ranges, choices, insists_on } = take offer
       meant = if round == 1 {
-        Terms { ..terms, features: features_in(terms.features, terms.choices) }
+        Terms { ..terms, features: without_choice_features(terms.features, terms.choices) }
       } else {
         terms
       }
@@ -86,6 +87,5 @@ pub spec fn FramedMessage.holds(self, message: Message) -> Bool {
 // so a missing choice is the only one that a reply to it can name.
 pub fn for_peer_before_choices(take reply: Message) -> Message {
   :reject(:missing_choice(missing)) = reply else return reply
-  name = choice_feature(missing.name)
-  :reject(:missing_feature(MissingFeature { name, lacks: :feature(name) }))
+  :reject(:missing_feature(as_missing_feature(missing.name)))
 }

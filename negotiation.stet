@@ -3,6 +3,7 @@ import ./choice {
   changes_only_insisted, choose, counter_offer, has_insisted_values, insisted_terms,
   names_choice_conflict,
 }
+import ./choice_features { choice_feature }
 import ./declaration { Declaration, Round }
 import ./dropped { root_cause }
 import ./framed { FramedMessage, for_peer_before_choices }
@@ -11,7 +12,6 @@ import ./offer { Counter, Offer, counter_terms, names_conflict, opening_terms }
 import ./reason { Dispute, Malformed, MissingFeature, OutOfRounds, Reason, UnusableChoice }
 import ./role { Role }
 import ./terms { Terms, Topic, is_safe_to_print }
-import ./wire { choice_feature }
 
 pub type Outcome = pending | agreed(Terms) | failed(Failure)
 

@@ -1,7 +1,10 @@
-// A message as it's written in JSON. The release from before choices reads these lines too. It
-// skips a field that it doesn't know, but not a kind of topic or reason, so a choice is named as a
-// feature.
+// A message as it's written in JSON. The release from before choices reads these lines too, so each
+// choice is disguised as choice_features.stet says.
 import json { Json }
+import ./choice_features {
+  as_missing_feature, read_topics, stand_for_features, stand_for_topics, with_choice_features,
+  without_choice_features, written_topics,
+}
 import ./declaration { ChoiceValue, Round }
 import ./dropped { DroppedFeature }
 import ./message { Message, Proposal }
@@ -37,8 +40,7 @@ pub data WireOffer {
 
 pub data WireTerms {
   version: Int,
-  // This also has a feature for each choice. The release from before choices would skip `choices`
-  // and accept the rest, but a feature that it doesn't know makes it counter.
+  // This also has a feature for each choice.
   features: Set<Text> = Set(),
   limits: Map<Text, Int> = Map(),
   choices: Map<Text, Text>? = none,
@@ -139,45 +141,7 @@ fn WireTerms.into_terms(take self) -> Terms {
 
   WireTerms { version, features, limits, choices } = take self
   chosen = choices else Map()
-  Terms { version, features: features_in(features, chosen), limits, choices: chosen }
-}
-
-// Adds a name that stands for each of these choices.
-pub fn with_choice_features(take features: Set<Text>, choices: Map<Text, Text>) -> Set<Text> {
-  claim stand_for_features(result, old features, choices)
-  claim every name, _ in choices { result.has(choice_feature(name)) }
-
-  var names = features
-  if names.any(name => is_reserved(name)) { names = Set.of(names.map(name => escaped(name))) }
-  for name, _ in choices { names.add(choice_feature(name)) }
-  names
-}
-
-// Leaves out the names that stand for these choices. One for a choice that has no value is kept, so
-// that it's dropped as any unknown feature is.
-pub fn features_in(take names: Set<Text>, choices: Map<Text, Text>) -> Set<Text> {
-  claim every sent: Set<Text> {
-    if stand_for_features(old names, sent, choices) { result == sent }
-  }
-
-  if not names.any(name => is_reserved(name)) { return names }
-  var features = Set<Text>()
-  for name in names {
-    invariant every sent: Set<Text> {
-      if stand_for_features(names, sent, choices) {
-        every feature in features { sent.has(feature) }
-      }
-    }
-
-    invariant every seen in names {
-      _rest.has(seen) or choice_named(seen) is not none or features.has(unescaped(seen))
-    }
-
-    if choice_named(name) is some(choice) and choices.has(choice) { continue }
-    features.add(unescaped(name))
-  }
-
-  features
+  Terms { version, features: without_choice_features(features, chosen), limits, choices: chosen }
 }
 
 fn WireReason.of(take reason: Reason) -> WireReason {
@@ -189,27 +153,27 @@ fn WireReason.of(take reason: Reason) -> WireReason {
     :missing_limit(missing) => :missing_limit(missing)
     :missing_feature(MissingFeature { name, lacks }) =>
       :missing_feature(WireMissingFeature { name, lacks })
-    :missing_choice(missing) => as_missing_feature(:missing_choice(missing))
-    :no_common_choice(conflict) => as_missing_feature(:no_common_choice(conflict))
-    :unusable_choice(unusable) => as_missing_feature(:unusable_choice(unusable))
-    :circular(dispute) => :circular(Dispute { disputed: wire_topics(dispute.disputed) })
+    :missing_choice(missing) => WireReason.of_choice(:missing_choice(missing))
+    :no_common_choice(conflict) => WireReason.of_choice(:no_common_choice(conflict))
+    :unusable_choice(unusable) => WireReason.of_choice(:unusable_choice(unusable))
+    :circular(dispute) => :circular(Dispute { disputed: written_topics(dispute.disputed) })
     :out_of_rounds(OutOfRounds { max_rounds, disputed }) =>
-      :out_of_rounds(OutOfRounds { max_rounds, disputed: wire_topics(disputed) })
+      :out_of_rounds(OutOfRounds { max_rounds, disputed: written_topics(disputed) })
     :out_of_turn => :out_of_turn
     :wrong_terms_accepted(dispute) =>
-      :wrong_terms_accepted(Dispute { disputed: wire_topics(dispute.disputed) })
+      :wrong_terms_accepted(Dispute { disputed: written_topics(dispute.disputed) })
     :malformed(malformed) => :malformed(malformed)
   }
 }
 
-fn as_missing_feature(take choice: ChoiceReason) -> WireReason {
-  name = choice_feature(match choice {
+fn WireReason.of_choice(take choice: ChoiceReason) -> WireReason {
+  MissingFeature { name, lacks } = as_missing_feature(match choice {
     :missing_choice(missing) => missing.name
     :no_common_choice(conflict) => conflict.name
     :unusable_choice(unusable) => unusable.name
   })
 
-  :missing_feature(WireMissingFeature { name, lacks: :feature(name), choice })
+  :missing_feature(WireMissingFeature { name, lacks, choice })
 }
 
 fn WireReason.into_reason(take self) -> Reason {
@@ -235,58 +199,6 @@ fn WireReason.into_reason(take self) -> Reason {
       :wrong_terms_accepted(Dispute { disputed: read_topics(dispute.disputed) })
     :malformed(malformed) => :malformed(malformed)
   }
-}
-
-fn wire_topics(topics: [Topic]) -> List<Topic> {
-  claim stand_for_topics(result, topics)
-
-  topics.map(topic => wire_topic(topic))
-}
-
-fn read_topics(topics: [Topic]) -> List<Topic> {
-  claim every sent: List<Topic> {
-    if stand_for_topics(topics, sent) { result == sent }
-  }
-
-  topics.map(topic => read_topic(topic))
-}
-
-fn wire_topic(topic: Topic) -> Topic {
-  claim stands_for_topic(result, topic)
-
-  match topic {
-    :version | :limit(_) => topic
-    :feature(name) => :feature(escaped(name))
-    :choice(name) => :feature(choice_feature(name))
-  }
-}
-
-fn read_topic(topic: Topic) -> Topic {
-  :feature(name) = topic else return topic
-  if choice_named(name) is some(choice) { :choice(choice) } else { :feature(unescaped(name)) }
-}
-
-// Whether a name is one that no feature may be declared with, since it could stand for a choice.
-pub fn is_reserved(name: Str) -> Bool { name.starts_with("$choice") }
-
-pub fn choice_feature(choice: Str) -> Text {
-  claim choice_named(result) == choice
-
-  "$choice:{choice}"
-}
-
-fn choice_named(feature: Str) -> Str? { feature.strip_prefix("$choice:") }
-
-// A peer can still send a reserved name. It gets the prefix again, so that it isn't read back as a
-// choice.
-fn escaped(feature: Str) -> Text {
-  claim stands_for_feature(result, feature)
-
-  if is_reserved(feature) { "$choice{feature}" } else { feature }
-}
-
-fn unescaped(feature: Str) -> Str {
-  if feature.strip_prefix("$choice") is some(rest) and is_reserved(rest) { rest } else { feature }
 }
 
 // What's written stands for just one message, which is why that reads back unchanged.
@@ -331,27 +243,6 @@ spec fn WireTerms.stands_for(self, terms: Terms) -> Bool {
     and stand_for_features(@features, terms.features, terms.choices)
 }
 
-pub spec fn stand_for_features(
-  names: Set<Text>,
-  features: Set<Text>,
-  choices: Map<Text, Text>,
-) -> Bool {
-  (every feature in features {
-    any name in names { stands_for_feature(name, feature) }
-  })
-    and every name in names {
-      if choice_named(name) is some(choice) {
-        choices.has(choice)
-      } else {
-        features.has(unescaped(name))
-      }
-    }
-}
-
-spec fn stands_for_feature(name: Str, feature: Str) -> Bool {
-  choice_named(name) is none and unescaped(name) == feature
-}
-
 spec fn WireReason.stands_for(self, reason: Reason) -> Bool {
   opaque
   match (self, reason) {
@@ -370,18 +261,6 @@ spec fn WireReason.stands_for(self, reason: Reason) -> Bool {
     (:wrong_terms_accepted(a), :wrong_terms_accepted(b)) => stand_for_topics(a.disputed, b.disputed)
     (:malformed(a), :malformed(b)) => a == b
     else => false
-  }
-}
-
-spec fn stand_for_topics(written: [Topic], topics: [Topic]) -> Bool {
-  written.size == topics.size and every at, topic in topics { stands_for_topic(written[at], topic) }
-}
-
-spec fn stands_for_topic(written: Topic, topic: Topic) -> Bool {
-  match topic {
-    :version | :limit(_) => written == topic
-    :feature(feature) => written is :feature(name) and stands_for_feature(name, feature)
-    :choice(choice) => written is :feature(name) and choice_named(name) == choice
   }
 }
 
