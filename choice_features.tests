@@ -1,4 +1,5 @@
-import ./message { Message, read_message }
+import ./line { read_message }
+import ./message { Message }
 import ./reason { Dispute }
 import ./terms { Terms }
 

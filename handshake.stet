@@ -9,8 +9,8 @@ must not panic
 import ./declaration
 import ./dropped
 import ./dry_run
+import ./embedded
 import ./framed
-import ./json_message
 import ./message
 import ./negotiation
 import ./offer
@@ -62,7 +62,7 @@ pub type FramedOffer = framed.FramedOffer
 pub type DroppedList = dropped.DroppedList
 
 // A message in a form that can be flattened into a caller's record.
-pub type FlatMessage = json_message.FlatMessage
+pub type FlatMessage = embedded.FlatMessage
 
 // Returns what peers with these declarations would agree on, or fails as they would. It suits a
 // test that a new release can still talk to an old one.

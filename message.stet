@@ -1,12 +1,25 @@
 // What the peers send each other.
-import json { Json }
+//
+// A proposal has five shapes. The rules see only the first, and the others are ways to carry it.
+// - `Proposal`, here, is the plain value that `receive` takes.
+// - `LineProposal` (line.stet) is its JSON in a line, with the choices disguised. It has no reader
+//   that's written by hand, so json's claims cover it, and the laws hold for `receive_json`.
+// - `FallbackProposal` (line.stet) is that without `dropped`. A line that fails to read is read
+//   again as this, which forgives a `dropped` that's unreadable or is given twice.
+// - `EmbeddedProposal` (embedded.stet) is the same JSON inside a caller's own. That read is the
+//   caller's and can't be tried again, so a `DroppedList` forgives an unreadable list as it goes.
+//   Lines can't use this shape, since json's claims leave it out, and it refuses `dropped` twice.
+// - `FramedProposal` (framed.stet) is for a caller that sends a message's parts in its own frames.
+//   It has a `Proposal`'s JSON, but also shows whether its sender is from before choices, and has a
+//   `DroppedList`. `Proposal` can't take that over, since callers rely on the types of its fields.
+import json
 import ./declaration { Round }
 import ./dropped { DroppedFeature }
-import ./json_message { JsonMessage }
+import ./embedded { EmbeddedMessage }
+import ./line { LineMessage, is_line_of, read_message }
 import ./offer { Offer }
 import ./reason { Reason }
 import ./terms { Terms }
-import ./wire { WireMessage, WireOffer, WireProposal, WireReason, WireTerms, equal_wires_are_alike }
 
 // A counterproposal is a proposal in a round after the first. An acceptance repeats the terms, so
 // that the proposer can see that they're the same.
@@ -24,14 +37,14 @@ pub data Proposal {
 
 // A message that's part of a caller's own type is written as `to_json` writes it.
 pub Message is StandIn {
-  fn stand_in(self) -> JsonMessage { JsonMessage.of(self) }
+  fn stand_in(self) -> EmbeddedMessage { EmbeddedMessage.of(self) }
 
-  fn from_stand_in(take written: JsonMessage) -> Message? { written.into_message() }
+  fn from_stand_in(take written: EmbeddedMessage) -> Message? { written.into_message() }
 }
 
 // A message loses nothing on its way to its stand-in and back. This can't be claimed of
 // `json.encode` and `json.decode`, since json's claims leave out a reader that's written by hand.
-pub proof fn reads_back_through_stand_in(message: Message) {
+pub proof fn converts_to_stand_in_and_back(message: Message) {
   claim Message.from_stand_in(message.stand_in()) == message
 }
 
@@ -40,44 +53,5 @@ pub fn Message.to_json(take self) -> Text {
   claim read_message(result) == old self
   claim is_line_of(result, old self)
 
-  json.encode(WireMessage.of(self))
+  json.encode(LineMessage.of(self))
 }
-
-// Reads a line of JSON. A proposal whose `dropped` can't be read is taken without it, since nothing
-// that a peer puts there may change whether the sides agree.
-pub fn read_message(line: [u8]) -> Message fails json.Error {
-  claim if json.decode<WireMessage>(line) returns wire {
-    succeeds and identical(result, wire.into_message())
-  }
-
-  claim every message: Message {
-    if is_line_of(line, message) { succeeds and result == message }
-  }
-
-  wire = json.decode<WireMessage>(line) catch e {
-    :propose(bare) = json.decode<BareMessage>(line) else fail e
-    :propose(WireProposal { round: bare.round, max_rounds: bare.max_rounds, offer: bare.offer })
-  }
-
-  prove every message: Message {
-    every written: WireMessage {
-      if json.spells(line, written) and written.stands_for(message) { wire.stands_for(message) }
-    }
-  } by {
-    equal_wires_are_alike(written, wire, message)
-  }
-
-  wire.into_message()
-}
-
-// Whether this is one line of JSON that means the message to every reader.
-pub spec fn is_line_of(line: [u8], message: Message) -> Bool {
-  opaque
-  any wire: WireMessage { json.spells(line, wire) and wire.stands_for(message) }
-}
-
-// A message as it's read by a release that skips `dropped`.
-type BareMessage = propose(BareProposal) | accept(WireTerms) | reject(WireReason)
-data BareProposal { round: Round, max_rounds: Round, offer: WireOffer }
-
-BareMessage is Json { tag = :member("type") }

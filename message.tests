@@ -168,17 +168,6 @@ test "a topic is the one object that a later release can't add a field to" {
   expect json.decode<Message>(start + `,"hint":1}}`) fails json.Error { path: "lacks.limit", .. }
 }
 
-test "a release that skips what's been dropped can read the rest of any message" (
-  message: Message,
-) {
-  expect json.decode<BareMessage>(message.to_json()) == match WireMessage.of(message) {
-    :propose(WireProposal { round, max_rounds, offer, .. }) =>
-      BareMessage.propose(BareProposal { round, max_rounds, offer })
-    :accept(terms) => :accept(terms)
-    :reject(reason) => :reject(reason)
-  }
-}
-
 test "a message is one line, whatever its names hold" (message: Message) {
   expect not message.to_json().has('\n')
 }

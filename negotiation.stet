@@ -7,7 +7,8 @@ import ./choice_features { choice_feature }
 import ./declaration { Declaration, Round }
 import ./dropped { root_cause }
 import ./framed { FramedMessage, for_peer_before_choices }
-import ./message { Message, Proposal, is_line_of, read_message }
+import ./line { is_line_of, read_message }
+import ./message { Message, Proposal }
 import ./offer { Counter, Offer, counter_terms, names_conflict, opening_terms }
 import ./reason { Dispute, Malformed, MissingFeature, OutOfRounds, Reason, UnusableChoice }
 import ./role { Role }

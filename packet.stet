@@ -1,7 +1,8 @@
 // A message on its way to a side, in any of the forms that a side takes. The laws about two
 // sides pass these, so that one proof covers `receive`, `receive_json` and `receive_framed`.
 import ./framed { FramedMessage }
-import ./message { Message, is_line_of }
+import ./line { is_line_of }
+import ./message { Message }
 import ./negotiation { Negotiation, after_receiving }
 
 pub type Encoding = values | json_lines | frames

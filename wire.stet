@@ -1,33 +1,18 @@
-// A message as it's written in JSON. The release from before choices reads these lines too, so each
-// choice is disguised as choice_features.stet says.
+// An offer, terms and a reason as they're written in a message's JSON, whether that's a line or is
+// embedded. The release from before choices reads these too, so each choice is disguised as
+// choice_features.stet says.
 import json { Json }
 import ./choice_features {
   as_missing_feature, read_topics, stand_for_features, stand_for_topics, with_choice_features,
   without_choice_features, written_topics,
 }
-import ./declaration { ChoiceValue, Round }
-import ./dropped { DroppedFeature }
-import ./message { Message, Proposal }
+import ./declaration { ChoiceValue }
 import ./offer { Offer }
 import ./reason {
   ChoiceConflict, Dispute, LimitConflict, Malformed, MissingChoice, MissingFeature, MissingLimit,
   OutOfRounds, Reason, UnusableChoice, VersionConflict,
 }
 import ./terms { Range, Terms, Topic }
-
-pub type WireMessage = propose(WireProposal) | accept(WireTerms) | reject(WireReason)
-
-// Fields that aren't known are skipped, so that a later release can add some.
-pub WireMessage is Json { tag = :member("type") }
-
-pub data WireProposal {
-  round: Round,
-  max_rounds: Round,
-  offer: WireOffer,
-  dropped: List<DroppedFeature> = [],
-}
-
-WireProposal is Json { omits_defaults = true }
 
 pub data WireOffer {
   terms: WireTerms,
@@ -70,31 +55,7 @@ pub type ChoiceReason =
 
 pub ChoiceReason is Json { tag = :member("reason") }
 
-pub fn WireMessage.of(take message: Message) -> WireMessage {
-  claim result.stands_for(old message)
-
-  match take message {
-    :propose(Proposal { round, max_rounds, offer, dropped }) =>
-      :propose(WireProposal { round, max_rounds, offer: WireOffer.of(offer), dropped })
-    :accept(terms) => :accept(WireTerms.of(terms))
-    :reject(reason) => :reject(WireReason.of(reason))
-  }
-}
-
-pub fn WireMessage.into_message(take self) -> Message {
-  claim every message: Message {
-    if (old self).stands_for(message) { result == message }
-  }
-
-  match take self {
-    :propose(WireProposal { round, max_rounds, offer, dropped }) =>
-      :propose(Proposal { round, max_rounds, offer: offer.into_offer(), dropped })
-    :accept(terms) => :accept(terms.into_terms())
-    :reject(reason) => :reject(reason.into_reason())
-  }
-}
-
-fn WireOffer.of(take offer: Offer) -> WireOffer {
+internal fn WireOffer.of(take offer: Offer) -> WireOffer {
   claim result.stands_for(old offer)
 
   Offer { terms, versions, ranges, choices, insists_on } = take offer
@@ -107,7 +68,7 @@ fn WireOffer.of(take offer: Offer) -> WireOffer {
   }
 }
 
-fn WireOffer.into_offer(take self) -> Offer {
+internal fn WireOffer.into_offer(take self) -> Offer {
   claim every offer: Offer {
     if (old self).stands_for(offer) { result == offer }
   }
@@ -122,7 +83,7 @@ fn WireOffer.into_offer(take self) -> Offer {
   }
 }
 
-fn WireTerms.of(take terms: Terms) -> WireTerms {
+internal fn WireTerms.of(take terms: Terms) -> WireTerms {
   claim result.stands_for(old terms)
 
   Terms { version, features, limits, choices } = take terms
@@ -134,7 +95,7 @@ fn WireTerms.of(take terms: Terms) -> WireTerms {
   }
 }
 
-fn WireTerms.into_terms(take self) -> Terms {
+internal fn WireTerms.into_terms(take self) -> Terms {
   claim every sent: Terms {
     if (old self).stands_for(sent) { result == sent }
   }
@@ -144,7 +105,7 @@ fn WireTerms.into_terms(take self) -> Terms {
   Terms { version, features: without_choice_features(features, chosen), limits, choices: chosen }
 }
 
-fn WireReason.of(take reason: Reason) -> WireReason {
+internal fn WireReason.of(take reason: Reason) -> WireReason {
   claim result.stands_for(old reason)
 
   match take reason {
@@ -176,7 +137,7 @@ fn WireReason.of_choice(take choice: ChoiceReason) -> WireReason {
   :missing_feature(WireMissingFeature { name, lacks, choice })
 }
 
-fn WireReason.into_reason(take self) -> Reason {
+internal fn WireReason.into_reason(take self) -> Reason {
   claim every reason: Reason {
     if (old self).stands_for(reason) { result == reason }
   }
@@ -201,20 +162,8 @@ fn WireReason.into_reason(take self) -> Reason {
   }
 }
 
-// What's written stands for just one message, which is why that reads back unchanged.
-pub spec fn WireMessage.stands_for(self, message: Message) -> Bool {
-  match (self, message) {
-    (:propose(wire), :propose(proposal)) => wire.round == proposal.round
-      and wire.max_rounds == proposal.max_rounds
-      and wire.offer.stands_for(proposal.offer)
-      and wire.dropped == proposal.dropped
-    (:accept(wire), :accept(terms)) => wire.stands_for(terms)
-    (:reject(wire), :reject(reason)) => wire.stands_for(reason)
-    else => false
-  }
-}
-
-spec fn WireOffer.stands_for(self, offer: Offer) -> Bool {
+// What's written stands for just one value, which is why that reads back unchanged.
+internal spec fn WireOffer.stands_for(self, offer: Offer) -> Bool {
   opaque
   @terms.stands_for(offer.terms)
     and @versions == offer.versions
@@ -231,7 +180,7 @@ spec fn WireOffer.stands_for(self, offer: Offer) -> Bool {
     }
 }
 
-spec fn WireTerms.stands_for(self, terms: Terms) -> Bool {
+internal spec fn WireTerms.stands_for(self, terms: Terms) -> Bool {
   opaque
   @version == terms.version
     and @limits == terms.limits
@@ -243,7 +192,7 @@ spec fn WireTerms.stands_for(self, terms: Terms) -> Bool {
     and stand_for_features(@features, terms.features, terms.choices)
 }
 
-spec fn WireReason.stands_for(self, reason: Reason) -> Bool {
+internal spec fn WireReason.stands_for(self, reason: Reason) -> Bool {
   opaque
   match (self, reason) {
     (:no_common_version(a), :no_common_version(b)) => a == b
@@ -262,10 +211,4 @@ spec fn WireReason.stands_for(self, reason: Reason) -> Bool {
     (:malformed(a), :malformed(b)) => a == b
     else => false
   }
-}
-
-// What's read from JSON equals what was written, but isn't identical to it.
-pub proof fn equal_wires_are_alike(written: WireMessage, read: WireMessage, message: Message) {
-  require read == written and written.stands_for(message)
-  claim read.stands_for(message)
 }

@@ -1,17 +1,17 @@
-// A message as it's written and read inside a caller's own JSON. That's the same text as a line,
-// which has types of its own in wire.stet, since json's claims leave out a DroppedList.
+// A message as it's written and read inside a caller's own JSON. Its text is the same as a line's.
 import format
 import json { Json }
 import ./declaration { Round }
 import ./dropped { DroppedList }
+import ./line { LineMessage, LineProposal }
 import ./message { Message }
-import ./wire { WireMessage, WireOffer, WireProposal, WireReason, WireTerms }
+import ./wire { WireOffer, WireReason, WireTerms }
 
-pub type JsonMessage = propose(JsonProposal) | accept(WireTerms) | reject(WireReason)
+pub type EmbeddedMessage = propose(EmbeddedProposal) | accept(WireTerms) | reject(WireReason)
 
-pub JsonMessage is Json { tag = :member("type") }
+pub EmbeddedMessage is Json { tag = :member("type") }
 
-pub data JsonProposal {
+pub data EmbeddedProposal {
   round: Round,
   max_rounds: Round,
   offer: WireOffer,
@@ -19,11 +19,11 @@ pub data JsonProposal {
   dropped: DroppedList? = none,
 }
 
-pub fn JsonMessage.of(take message: Message) -> JsonMessage {
+pub fn EmbeddedMessage.of(take message: Message) -> EmbeddedMessage {
   claim result.into_message() == old message
 
-  match WireMessage.of(message) {
-    :propose(WireProposal { round, max_rounds, offer, dropped }) => :propose(JsonProposal {
+  match LineMessage.of(message) {
+    :propose(LineProposal { round, max_rounds, offer, dropped }) => :propose(EmbeddedProposal {
       round,
       max_rounds,
       offer,
@@ -34,27 +34,27 @@ pub fn JsonMessage.of(take message: Message) -> JsonMessage {
   }
 }
 
-pub fn JsonMessage.into_message(take self) -> Message {
-  wire: WireMessage = match take self {
-    :propose(JsonProposal { round, max_rounds, offer, dropped }) =>
-      :propose(WireProposal { round, max_rounds, offer, dropped: dropped else [] })
+pub fn EmbeddedMessage.into_message(take self) -> Message {
+  line: LineMessage = match take self {
+    :propose(EmbeddedProposal { round, max_rounds, offer, dropped }) =>
+      :propose(LineProposal { round, max_rounds, offer, dropped: dropped else [] })
     :accept(terms) => :accept(terms)
     :reject(reason) => :reject(reason)
   }
 
-  wire.into_message()
+  line.into_message()
 }
 
 // A type that has a stand-in can't go in a `format.Flat`, so this goes there in place of a Message.
 // Its field is private, which keeps the `$choice` features from callers.
-pub type FlatMessage { members: format.Flat<JsonMessage> }
+pub type FlatMessage { members: format.Flat<EmbeddedMessage> }
 
 pub FlatMessage is Json, Equal
 
 pub fn FlatMessage.of(take message: Message) -> FlatMessage {
   claim result.into_message() == old message
 
-  FlatMessage { members: format.Flat(JsonMessage.of(message)) }
+  FlatMessage { members: format.Flat(EmbeddedMessage.of(message)) }
 }
 
 pub fn FlatMessage.into_message(take self) -> Message { @members.value.into_message() }
