@@ -203,12 +203,6 @@ fn counter_features(
     }
   }
 
-  claim every possible: Terms {
-    if succeeds and is_within_reach(own, possible, offered, limits) {
-      every name in possible.features { result.0.has(name) }
-    }
-  }
-
   claim if succeeds {
     own.can_enable(result.0, limits) and own.has_requirements_in(result.0)
   }
@@ -217,10 +211,14 @@ fn counter_features(
     every name in result.0 { offered.has(name) }
   }
 
+  // It keeps each feature that's within reach, and fails only if a required one isn't.
   claim every possible: Terms {
-    if is_within_reach(own, possible, offered, limits)
-        and own.has_requirements_in(possible.features) {
-      succeeds and every name in possible.features { result.0.has(name) }
+    if is_within_reach(own, possible, offered, limits) {
+      if succeeds {
+        every name in possible.features { result.0.has(name) }
+      } else {
+        not own.has_requirements_in(possible.features)
+      }
     }
   }
 
@@ -441,7 +439,7 @@ pub spec fn is_lacking(own: Declaration, offer: Offer, name: Text, lacks: Topic)
     }
 }
 
-// The same, once the limits have been countered.
+// What `is_lacking` says, in terms of the limits that have been countered.
 spec fn is_cause(
   own: Declaration,
   offered: Set<Text>,

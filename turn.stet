@@ -1,5 +1,5 @@
 // One turn between two sides of this package. Its claims are about the sides and not the messages,
-// so the laws in dry_run.stet that rest on them hold for either encoding.
+// so the laws in dry_run.stet that rest on them hold for values, lines and frames alike.
 import ./laws/answer {
   answers_proposal, carries_latest_from, has_answered, is_latest_from, is_turn,
   reading_keeps_meaning,

@@ -154,14 +154,21 @@ pub proof fn answers_proposal(speaker: Negotiation, message: Message, listener: 
     and is_latest_from(after, speaker.declaration, reply)
   claim has_answered(speaker, listener, after)
 
+  // Terms that come round again are ones that the listener accepts, so it never finds a circle.
   never_circles(speaker, listener)
   if speaker.proposed is some(offered) and message is :propose(proposal) {
     (own, peer, role) = (listener.declaration, speaker.declaration, listener.role)
+
+    // What was read only equals what the speaker holds, so carry the facts from one to the other.
     equal_terms_are_alike(offered, proposal.offer.terms)
     equal_terms_are_alike(proposal.offer.terms, offered)
     prove listener.refused.has(proposal.offer.terms) == listener.refused.has(offered)
+
+    // If the terms don't satisfy the listener, it gives up for a true reason or narrows them.
     gives_up_fairly(own, peer, role, offered, proposal)
     counters_narrowly(own, peer, role, offered, proposal)
+
+    // If they do, only an opening can have a value that the listener insists on bettering.
     prove role.peer() == speaker.role
     if speaker.round > 1 {
       is_content_with_best(own, peer, role, proposal.offer)
@@ -169,12 +176,14 @@ pub proof fn answers_proposal(speaker: Negotiation, message: Message, listener: 
       insists_narrowly(own, peer, offered, proposal)
     }
 
+    // A counterproposal lists each value that could win, so the speaker can choose from it in turn.
     prove every reply: Offer {
       if lists_enough(reply, own, role, proposal.offer) { lists_contenders(reply, role, own, peer) }
     } by {
       replies_with_contenders(own, peer, role, proposal.offer, reply)
     }
 
+    // After the opening, choices alone never call for a counter, and countered terms are new ones.
     if counter_proposal(own, role, proposal) returns counter and not own.is_satisfied_by(offered) {
       if speaker.round > 1 {
         has_required_choices(own, peer, speaker.role, offered, counter.terms)
@@ -184,6 +193,7 @@ pub proof fn answers_proposal(speaker: Negotiation, message: Message, listener: 
       prove not listener.refused.has(offered)
     }
 
+    // Trace each outcome of `receive` to the call that decided it, so that the facts above apply.
     prove if after.outcome is :pending {
       if own.is_satisfied_by(offered) {
         identical(after.proposed, insisted_terms(own, role, proposal.offer))
@@ -207,6 +217,7 @@ pub proof fn answers_proposal(speaker: Negotiation, message: Message, listener: 
       counter_proposal(own, role, proposal) fails reason and reason == failure.reason
     }
 
+    // If the listener has countered, the sides are in step again, with their parts swapped.
     prove if after.outcome is :pending { only_narrowed(after) }
     prove if after.outcome is :pending { is_narrowing(after, speaker) }
     prove if after.outcome is :pending { is_turn(after, speaker) }

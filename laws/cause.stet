@@ -11,11 +11,21 @@ import ../terms { Terms, Topic }
 import ./conflict { has_shared_limits, is_true_conflict }
 import ./preference { lists_contenders }
 
+// Whether what a reason says is lacking, if anything, is at the root of why the two sides failed.
+pub spec fn names_root_cause(reason: Reason, own: Declaration, peer: Declaration) -> Bool {
+  opaque
+  match reason {
+    :missing_feature(missing) => is_root_cause(own, peer, missing.name, missing.lacks)
+    :unusable_choice(unusable) => is_root_cause_of_value(own, peer, unusable)
+    else => true
+  }
+}
+
 // Whether `lacks` is at the root of why two sides can't have this feature.
 pub spec fn is_root_cause(a: Declaration, b: Declaration, name: Text, lacks: Topic) -> Bool {
   is_mismatch(a, b, lacks)
     and if a.features.has(name) and b.features.has(name) {
-      is_needed_for(a, b, name, lacks)
+      leads_to(a, b, :feature(name), lacks)
     } else {
       lacks == :feature(name)
     }
@@ -37,22 +47,13 @@ spec fn value_needs(own: Declaration, unusable: UnusableChoice, need: Topic) -> 
   own.choices.get(unusable.name) is some(choice) and has_need(choice.values, unusable.value, need)
 }
 
-// Whether the second topic is the first, or one of its prerequisites by either side's needs.
+// Whether `root` is `need` or one of its prerequisites, however indirect, by either side's needs or
+// a mix of both. Those are just what any terms have if they have `need` and meet all needs.
 spec fn leads_to(a: Declaration, b: Declaration, need: Topic, root: Topic) -> Bool {
   every terms: Terms {
     if a.has_needs_met_by(terms) and b.has_needs_met_by(terms) and terms.includes(need) {
       terms.includes(root)
     }
-  }
-}
-
-// The same of a reason, if it says that something is lacking.
-pub spec fn names_root_cause(reason: Reason, own: Declaration, peer: Declaration) -> Bool {
-  opaque
-  match reason {
-    :missing_feature(missing) => is_root_cause(own, peer, missing.name, missing.lacks)
-    :unusable_choice(unusable) => is_root_cause_of_value(own, peer, unusable)
-    else => true
   }
 }
 
@@ -65,16 +66,6 @@ spec fn is_mismatch(a: Declaration, b: Declaration, topic: Topic) -> Bool {
       ours.max < theirs.min or theirs.max < ours.min
     } else {
       a.limits.has(name) != b.limits.has(name)
-    }
-  }
-}
-
-// Whether a topic is this feature or one of its prerequisites, however indirect, by either side's
-// needs or a mix of both. Those are just what any terms have if they have it and meet all needs.
-spec fn is_needed_for(a: Declaration, b: Declaration, name: Text, topic: Topic) -> Bool {
-  every terms: Terms {
-    if a.has_needs_met_by(terms) and b.has_needs_met_by(terms) and terms.features.has(name) {
-      terms.includes(topic)
     }
   }
 }
@@ -99,7 +90,7 @@ spec fn is_well_founded(a: Declaration, b: Declaration, dropped: [DroppedFeature
   every at, feature in dropped {
     a.features.has(feature.name)
       and b.features.has(feature.name)
-      and is_needed_for(a, b, feature.name, feature.lacks)
+      and leads_to(a, b, :feature(feature.name), feature.lacks)
       and (is_mismatch(a, b, feature.lacks) or is_listed(dropped[..at], feature.lacks))
   }
 }
@@ -133,7 +124,7 @@ pub proof fn traces_causes(own: Declaration, peer: Declaration, proposal: Propos
   prove every name: Text {
     every lacks: Topic {
       if is_lacking(own, offer, name, lacks) {
-        is_needed_for(own, peer, name, lacks)
+        leads_to(own, peer, :feature(name), lacks)
           and (is_mismatch(own, peer, lacks) or is_listed(proposal.dropped, lacks))
       }
     }
@@ -159,7 +150,7 @@ proof fn stays_well_founded(
   require every feature in later {
     a.features.has(feature.name)
       and b.features.has(feature.name)
-      and is_needed_for(a, b, feature.name, feature.lacks)
+      and leads_to(a, b, :feature(feature.name), feature.lacks)
       and (is_mismatch(a, b, feature.lacks) or is_listed(earlier, feature.lacks))
   }
 
@@ -168,10 +159,10 @@ proof fn stays_well_founded(
 
 // An entry that points to no earlier one is a mismatch, and that's where `root_cause` stops.
 proof fn finds_root(a: Declaration, b: Declaration, proposal: Proposal, name: Text, lacks: Topic) {
-  require is_well_founded(a, b, proposal.dropped) and is_needed_for(a, b, name, lacks)
+  require is_well_founded(a, b, proposal.dropped) and leads_to(a, b, :feature(name), lacks)
   require is_mismatch(a, b, lacks) or is_listed(proposal.dropped, lacks)
   claim is_mismatch(a, b, root_cause(proposal.dropped, lacks))
-  claim is_needed_for(a, b, name, root_cause(proposal.dropped, lacks))
+  claim leads_to(a, b, :feature(name), root_cause(proposal.dropped, lacks))
 }
 
 // A side that gives up over a value finds the root too, through its own list and then the peer's.
@@ -210,7 +201,7 @@ pub proof fn traces_value(
     or is_listed(counter.dropped, found.lacks)
     or is_listed(proposal.dropped, found.lacks)
   prove every feature in counter.dropped {
-    is_needed_for(own, peer, feature.name, feature.lacks)
+    leads_to(own, peer, :feature(feature.name), feature.lacks)
       and (is_mismatch(own, peer, feature.lacks) or is_listed(proposal.dropped, feature.lacks))
   }
 
@@ -222,6 +213,6 @@ pub proof fn traces_value(
 }
 
 proof fn follows_needs(a: Declaration, b: Declaration, dropped: [DroppedFeature], need: Topic) {
-  require every feature in dropped { is_needed_for(a, b, feature.name, feature.lacks) }
+  require every feature in dropped { leads_to(a, b, :feature(feature.name), feature.lacks) }
   claim leads_to(a, b, need, root_cause(dropped, need))
 }
