@@ -37,7 +37,7 @@
 - A later release may add a field to the JSON, except inside a topic, but not a kind of message or reason. A rejection with such a topic, or a line of such a kind, is `malformed`.
 - A line leaves out a proposal's `dropped` and `insists_on` when they're empty. If it has `dropped` twice, `receive_json` takes that as empty.
 - A counterproposal passes the peer's `dropped` back unchanged, and adds an entry for each shared feature that it drops. So it can be larger than the opening: about four times, if every feature is dropped and the names are short.
-- Each proposal lists its sender's values, with what they need, even if the peer has no such choice. A counterproposal's list is cut short only where its sender insists and its order counts, and then at a value that needs nothing by either side.
+- Each proposal says which choices its sender insists on. It lists the sender's values, with what they need, even if the peer has no such choice. A counterproposal's list is cut short only where its sender insists and its order counts, and then at a value that needs nothing by either side.
 
 ### Costs
 - Dropping a chain of dependents can take time in proportion to the square of its length: about 10 ms for 1,000 features, and 3 s for 16,000. It's quick if each feature is declared after those that it needs.
