@@ -213,6 +213,7 @@ pub proof fn answers_proposal(speaker: Negotiation, message: Message, listener: 
       }
     }
 
+    // It's in turn and not in a circle, so any other failure is a conflict.
     prove if after.outcome is :failed(failure) and failure.reason is not :out_of_rounds(_) {
       counter_proposal(own, role, proposal) fails reason and reason == failure.reason
     }

@@ -39,6 +39,8 @@ pub proof fn has_one_nearest_value(
         and b.limits.get(name) is some(other) {
       preferred = ours.preferred else ours.max
       nearest = max(max(ours.min, theirs.min), min(preferred, min(ours.max, theirs.max)))
+
+      // That's in both ranges, so the first terms' value is at least as near.
       prove distance(value, preferred) <= distance(nearest, preferred)
 
       // The same goes for the other terms' value, so both are the nearest one.
